@@ -1,0 +1,16 @@
+// The order in which items win, and the record that stands for an item while it's being selected.
+
+// An item's position in the stream.
+pub type Arrival = Int where it >= 0
+
+// No two items of a stream have the same Rank, so there's only one right order for them.
+pub data Rank<Score: Number> { score: Score, arrival: Arrival }
+
+// Whether this ranks ahead of the other: it has a higher score, or the same one and came earlier.
+pub inline fn Rank.beats(self, other: Rank<Score>) -> Bool {
+  // `and` and `or` would compile to branches, which can't be predicted during a selection.
+  (@score > other.score) | ((@score == other.score) & (@arrival < other.arrival))
+}
+
+// The item itself stays in its slot, so selection moves the same few bytes whatever its size.
+pub data Candidate<Score: Number> { rank: Rank<Score>, slot: Size }
