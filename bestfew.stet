@@ -8,6 +8,7 @@ pub module
 
 import hint
 import ./rank { Candidate, Rank }
+import ./scanning
 import ./selection
 
 pub type Arrival = rank.Arrival
@@ -58,6 +59,27 @@ pub inline fn Collector.offer(edit self, score: Score, take item: Item) fails No
   // A tie loses, since this item came later. A NaN passes this test, and is caught below.
   if @threshold is some(last) and score <= last.score { return }
   @consider(Rank { score, arrival }, item)
+}
+
+// Offers a run of items, as `offer` would one by one, but compares many scores at a time.
+// `item_at` is given a position in `scores`, and is only called for those that pass the cutoff.
+// It stops at a NaN, with the items before it offered and those after it not.
+pub fn Collector.offer_all(edit self, scores: [Score], item_at: fn(Size) -> Item) fails NotANumber {
+  start = @next_arrival
+  var at: Size = 0
+  while at < scores.size {
+    // Testing one score first saves a scan for each item of a stream that keeps improving.
+    if @threshold is some(last) and scores[at] <= last.score {
+      at += scanning.first_above(scores[at..], last.score)
+      if at == scores.size { break }
+    }
+
+    @next_arrival = start + at + 1
+    @consider(Rank { score: scores[at], arrival: start + at }, item_at(at))
+    at += 1
+  }
+
+  @next_arrival = start + scores.size
 }
 
 // Returns the winners so far, best first. More items can be offered afterward.
