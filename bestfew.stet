@@ -6,14 +6,20 @@
 
 pub module
 
-import hint
+import ./categories { Limiter }
 import ./rank { Candidate, Rank }
 import ./scanning
 import ./selection
 
 pub type Arrival = rank.Arrival
+pub type Category = rank.Category
 
-pub data Winner<Score: Number, Item: Owned> { score: Score, item: Item, arrival: Arrival }
+pub data Winner<Score: Number, Item: Owned> {
+  score: Score,
+  item: Item,
+  category: Category,
+  arrival: Arrival,
+}
 
 // A score was NaN, which has no place in any order.
 pub data NotANumber { arrival: Arrival }
@@ -33,18 +39,27 @@ pub type Collector<Score: Number, Item: Owned> {
   buffer: List<Candidate<Score>>,
   size: Size,
   slots: List<Item?>,
+  limiter: Limiter<Score>?,
 }
 
 // Makes a collector for the best `count` items, with all the memory that it will ever use.
-pub fn Collector.new(count: Size) -> Collector<Score, Item> {
-  unused = Rank<Score> { score: 0, arrival: 0 }
+// - `per_category` is the most winners that may share a category.
+// - `hash_seed` never changes the winners. If other people choose the categories, pass a random
+//   one, so that they can't slow the collector down with categories that collide.
+pub fn Collector.new(
+  count: Size,
+  per_category: Size? = none,
+  hash_seed: u64 = 0,
+) -> Collector<Score, Item> {
+  capacity = 2 * count
   Collector {
     count,
     next_arrival: 0,
     threshold: none,
-    buffer: List.filled_by(2 * count, slot => Candidate { rank: unused, slot }),
+    buffer: List.filled_by(capacity, slot => Candidate<Score>.unused(slot)),
     size: 0,
-    slots: List.filled_by(2 * count, _ => none),
+    slots: List.filled_by(capacity, _ => none),
+    limiter: per_category.map(limit => Limiter<Score>.new(limit, capacity, hash_seed)),
   }
 }
 
@@ -52,19 +67,26 @@ pub fn Collector.new(count: Size) -> Collector<Score, Item> {
 pub fn Collector.cutoff(self) -> Score? { @threshold?.score }
 
 // Offers the stream's next item. A NaN is refused, but still takes up its position in the stream.
-pub inline fn Collector.offer(edit self, score: Score, take item: Item) fails NotANumber {
+pub inline fn Collector.offer(edit self, score: Score, take item: Item, category: Category = 0)
+    fails NotANumber {
   arrival = @next_arrival
   @next_arrival += 1
 
   // A tie loses, since this item came later. A NaN passes this test, and is caught below.
   if @threshold is some(last) and score <= last.score { return }
-  @consider(Rank { score, arrival }, item)
+  rank = checked_rank(score, arrival)
+  if @admits(rank, category) { @append(rank, item, category) }
 }
 
 // Offers a run of items, as `offer` would one by one, but compares many scores at a time.
-// `item_at` is given a position in `scores`, and is only called for those that pass the cutoff.
-// It stops at a NaN, with the items before it offered and those after it not.
-pub fn Collector.offer_all(edit self, scores: [Score], item_at: fn(Size) -> Item) fails NotANumber {
+// `item_at` and `category_at` are given a position in `scores`, and are only called for items that
+// might win. It stops at a NaN, with the items before it offered and those after it not.
+pub fn Collector.offer_all(
+  edit self,
+  scores: [Score],
+  item_at: fn(Size) -> Item,
+  category_at: fn(Size) -> Category = no_category,
+) fails NotANumber {
   start = @next_arrival
   var at: Size = 0
   while at < scores.size {
@@ -75,7 +97,9 @@ pub fn Collector.offer_all(edit self, scores: [Score], item_at: fn(Size) -> Item
     }
 
     @next_arrival = start + at + 1
-    @consider(Rank { score: scores[at], arrival: start + at }, item_at(at))
+    rank = checked_rank(scores[at], start + at)
+    category = category_at(at)
+    if @admits(rank, category) { @append(rank, item_at(at), category) }
     at += 1
   }
 
@@ -91,6 +115,7 @@ pub fn Collector.winners<Score: Number, Item: Owned + Copy>(
   @buffer[..@size].map(candidate => Winner {
     score: candidate.rank.score,
     item: @item_of(candidate),
+    category: candidate.category,
     arrival: candidate.rank.arrival,
   })
 }
@@ -99,21 +124,37 @@ fn Collector.item_of(self, candidate: Candidate<Score>) -> read Item {
   @slots[candidate.slot] else panic("a candidate's slot holds its item")
 }
 
-// Appends an item that has passed the cutoff, and makes room for the next if the buffer is full.
-fn Collector.consider(edit self, rank: Rank<Score>, take item: Item) fails NotANumber {
-  hint.no_inline()
-  if rank.score != rank.score { fail NotANumber { arrival: rank.arrival } }
-  if @count == 0 { return }
+// Puts every item of a batch in category 0, for a caller that has no categories.
+pub fn no_category(_position: Size) -> Category { 0 }
 
+fn checked_rank<Score: Number>(score: Score, arrival: Arrival) -> Rank<Score> fails NotANumber {
+  if score != score { fail NotANumber { arrival } }
+  Rank { score, arrival }
+}
+
+// Whether an item that has passed the cutoff could be a winner.
+fn Collector.admits(self, rank: Rank<Score>, category: Category) -> Bool {
+  if @count == 0 { return false }
+  if @limiter is some(limiter) { limiter.admits(category, rank) } else { true }
+}
+
+// Adds a candidate to the buffer, and makes room for the next if that fills it.
+fn Collector.append(edit self, rank: Rank<Score>, take item: Item, category: Category) {
   edit candidate = @buffer[@size]
   candidate.rank = rank
+  candidate.category = category
   @slots[candidate.slot] = item
   @size += 1
   if @size == @buffer.size { @drop_losers() }
 }
 
 // Leaves only the winners so far in the buffer, and raises the cutoff if there are enough of them.
+//
+// An item that loses now can never win later: it's either behind `count` winners or behind a full
+// category's, and a winner only ever gives way to a better one. The limit is applied first, since
+// a candidate that's over it mustn't count toward the cutoff.
 fn Collector.drop_losers(edit self) {
+  if edit @limiter is some(limiter) { @size = limiter.trim(edit @buffer[..@size]) }
   if @count == 0 or @size < @count { return }
 
   selection.select_best(edit @buffer[..@size], @count)

@@ -3,6 +3,9 @@
 // An item's position in the stream.
 pub type Arrival = Int where it >= 0
 
+// Any number that the caller chooses, such as the id of an author or a site.
+pub type Category = Int
+
 // No two items of a stream have the same Rank, so there's only one right order for them.
 pub data Rank<Score: Number> { score: Score, arrival: Arrival }
 
@@ -13,4 +16,9 @@ pub inline fn Rank.beats(self, other: Rank<Score>) -> Bool {
 }
 
 // The item itself stays in its slot, so selection moves the same few bytes whatever its size.
-pub data Candidate<Score: Number> { rank: Rank<Score>, slot: Size }
+pub data Candidate<Score: Number> { rank: Rank<Score>, category: Category, slot: Size }
+
+// Fills a place in a buffer that no item has reached yet.
+pub fn Candidate.unused(slot: Size) -> Candidate<Score> {
+  Candidate { rank: Rank { score: 0, arrival: 0 }, category: 0, slot }
+}

@@ -14,7 +14,7 @@ fn candidates_of(shape: Shape, size: Size, seed: Int) -> List<Candidate<Int>> {
       :peaked => min(at, size - at)
     }
 
-    Candidate { rank: Rank { score, arrival: at }, slot: at }
+    Candidate { rank: Rank { score, arrival: at }, category: 0, slot: at }
   })
 }
 
@@ -66,6 +66,7 @@ test "a partition is right wherever the pivot falls" {
 
 test "the pivot is the median of its three samples" {
   scores = each([1, 2, 3], [1, 3, 2], [2, 1, 3], [2, 3, 1], [3, 1, 2], [3, 2, 1])
-  candidates = scores.map(score => Candidate { rank: Rank { score, arrival: 0 }, slot: 0 })
+  candidates =
+    scores.map(score => Candidate { rank: Rank { score, arrival: 0 }, category: 0, slot: 0 })
   expect scores[choose_pivot(candidates)] == 2
 }

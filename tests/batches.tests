@@ -1,17 +1,15 @@
 import bestfew { Collector, NotANumber }
 import ./model { TestCollector }
-import ./streams { Shape, stream_of }
+import ./streams { Shape, offer_batch, stream_of }
 
 test "a stream has the same winners however it's cut into batches" {
-  stream = stream_of(each(Shape.all), 1000, 5)
-  var best = TestCollector.new(each(0, 1, 20))
-  for batch in stream.chunks(each(1, 33, 1000)) {
-    start = best.next_arrival
-    best.offer_all(batch, at => model.item_at(start + at))
-  }
+  stream = stream_of(each(Shape.all), 1000, 5, category_count: 30)
+  per_category: Size? = each(none, 1)
+  var best = TestCollector.new(each(0, 1, 20), per_category)
+  for batch in stream.chunks(each(1, 33, 1000)) { offer_batch(edit best, batch) }
 
   expect best.next_arrival == stream.size
-  expect best.winners() == model.ranking(stream).first_items(best.count)
+  expect best.winners() == model.ranking(stream, per_category).first_items(best.count)
 }
 
 test "an item that the cutoff turns away is never made" {

@@ -1,6 +1,6 @@
 import bestfew { Collector, NotANumber }
-import ./model { TestCollector }
-import ./streams { FewScores, Shape, SmallCount, offer_each, stream_of }
+import ./model { Offer, TestCollector }
+import ./streams { Shape, SmallCount, SmallOffer, offer_each, offers_of, stream_of, with_scores }
 
 test "the best are returned best first, and a tie goes to the earlier arrival" {
   var best = Collector<Int, Text>.new(3)
@@ -13,19 +13,19 @@ test "the best are returned best first, and a tie goes to the earlier arrival" {
 
 test "the cutoff appears when the buffer fills, and then rises" {
   var best = TestCollector.new(2)
-  offer_each(edit best, [1, 4, 3])
+  offer_each(edit best, with_scores([1, 4, 3]))
   expect best.cutoff() is none
-  offer_each(edit best, [2])
+  offer_each(edit best, with_scores([2]))
   expect best.cutoff() == 3
-  offer_each(edit best, [3, 3, 0, 6])
+  offer_each(edit best, with_scores([3, 3, 0, 6]))
   expect best.cutoff() == 3
-  offer_each(edit best, [5])
+  offer_each(edit best, with_scores([5]))
   expect best.cutoff() == 5
 }
 
 test "a collector of none, or of an empty stream, has no winners" {
   var of_none = TestCollector.new(0), of_nothing = TestCollector.new(3)
-  offer_each(edit of_none, [1, 2, 3])
+  offer_each(edit of_none, with_scores([1, 2, 3]))
   expect of_none.winners().is_empty() and of_nothing.winners().is_empty()
 }
 
@@ -48,18 +48,19 @@ test "a NaN is refused, with or without a cutoff" {
 
 test "the winners are those of a full sort, whenever they're read" (
   count: SmallCount,
-  runs: List<List<FewScores>>,
+  per_category: SmallCount?,
+  runs: List<List<SmallOffer>>,
 ) {
-  var best = TestCollector.new(count), stream = List<Int>()
+  var best = TestCollector.new(count, per_category), stream = List<Offer>()
   for run in runs {
-    for score in run {
+    for offer in offers_of(run) {
       before = best.cutoff()
-      offer_each(edit best, [score])
-      stream.push(score)
+      offer_each(edit best, [offer])
+      stream.push(offer)
       if before is some(earlier) { expect best.cutoff() is some(now) and now >= earlier }
     }
 
-    expect best.winners() == model.ranking(stream).first_items(count)
+    expect best.winners() == model.ranking(stream, per_category).first_items(count)
   }
 }
 

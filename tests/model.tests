@@ -5,13 +5,31 @@ import bestfew { Collector, Winner }
 // Each item is a Text that names its position, so one that ends up in the wrong slot is noticed.
 pub type TestCollector = Collector<Int, Text>
 pub type TestWinner = Winner<Int, Text>
+pub data Offer { score: Int, category: Int = 0 }
 
 pub fn item_at(arrival: Int) -> Text { "item {arrival}" }
 
-// Sorts the whole stream. The sort is stable, so ties stay in the order that they arrived in.
-pub fn ranking(scores: [Int]) -> List<TestWinner> {
+// Sorts the whole stream, and then applies the category limit. The sort is stable, so ties stay in
+// the order that they arrived in.
+pub fn ranking(stream: [Offer], per_category: Size? = none) -> List<TestWinner> {
   var all = List<TestWinner>()
-  for arrival, score in scores { all.push(Winner { score, item: item_at(arrival), arrival }) }
+  for arrival, offer in stream {
+    all.push(Winner {
+      score: offer.score,
+      item: item_at(arrival),
+      category: offer.category,
+      arrival,
+    })
+  }
+
   all.sort_with((a, b) => a.score > b.score)
-  all
+  limit = per_category else return all
+
+  var allowed = List<TestWinner>(), seen = Map<Int, Int>()
+  for winner in all {
+    seen.increment(winner.category)
+    if seen[winner.category] <= limit { allowed.push(winner) }
+  }
+
+  allowed
 }

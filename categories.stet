@@ -1,0 +1,126 @@
+// Limits how many candidates share a category, in fixed memory however many categories there are.
+//
+// Only the categories that were in the buffer at the latest trim are remembered. Each one that was
+// full then has a cutoff of its own. Without those, a stream with too few categories to fill the
+// collector, or one that a single category dominates, would put nearly every item in the buffer.
+
+import splitmix
+import ./rank { Candidate, Category, Rank }
+import ./selection
+
+// The candidates of one category. While they're trimmed, they're `scratch[start..start + size]`.
+type Group<Score: Number> {
+  category: Category,
+  start: Size = 0,
+  size: Size = 0,
+  // The worst that was kept, if the category was full.
+  threshold: Rank<Score>? = none,
+}
+
+pub type Limiter<Score: Number> {
+  pub readonly limit: Size,
+  hash_seed: u64,
+  // A hash table with linear probing, which is never more than half full. Each bucket holds 0 if
+  // it's empty, and otherwise one more than a position in `groups`.
+  buckets: List<Size>,
+  groups: List<Group<Score>>,
+  // For each candidate that's being trimmed, its position in `groups`.
+  group_numbers: List<Size>,
+  scratch: List<Candidate<Score>>,
+}
+
+// `capacity` is the most candidates that will be trimmed at once.
+pub fn Limiter.new(limit: Size, capacity: Size, hash_seed: u64) -> Limiter<Score> {
+  Limiter {
+    limit,
+    hash_seed,
+    buckets: List.filled(1 << u64(2 * capacity).bit_width(), 0),
+    groups: List.filled(capacity, Group<Score> { category: 0 }),
+    group_numbers: List.filled(capacity, 0),
+    scratch: List.filled(capacity, Candidate<Score>.unused(0)),
+  }
+}
+
+// False if the category is known to have all the winners that it may, each of them better.
+pub fn Limiter.admits(self, category: Category, rank: Rank<Score>) -> Bool {
+  entry = @buckets[@bucket_for(category)]
+  if entry == 0 { return @limit > 0 }
+  if @groups[entry - 1].threshold is some(last) { rank.beats(last) } else { true }
+}
+
+// Moves the candidates that are within their category's limit to the front, and returns how many
+// there are. All of them must have been admitted. The others are kept behind those, since each
+// holds a slot that will be used again.
+pub fn Limiter.trim(edit self, edit candidates: [Candidate<Score>]) -> Size {
+  require candidates.size <= @scratch.size
+
+  group_count = @count_groups(candidates)
+  @sort_into_groups(candidates, group_count)
+
+  var kept = 0, dropped_from = candidates.size
+  for edit group in @groups[..group_count] {
+    edit members = @scratch[group.start..group.start + group.size]
+    if members.size >= @limit {
+      selection.select_best(edit members, @limit)
+      group.threshold = members[@limit - 1].rank
+    }
+
+    for place, member in members {
+      if place < @limit {
+        candidates[kept] = member
+        kept += 1
+      } else {
+        dropped_from -= 1
+        candidates[dropped_from] = member
+      }
+    }
+  }
+
+  kept
+}
+
+// Starts the table afresh, with a group for each category that's here, and returns their number.
+fn Limiter.count_groups(edit self, candidates: [Candidate<Score>]) -> Size {
+  @buckets.fill(0)
+  var group_count = 0
+  for at, candidate in candidates {
+    bucket = @bucket_for(candidate.category)
+    if @buckets[bucket] == 0 {
+      @groups[group_count] = Group { category: candidate.category }
+      group_count += 1
+      @buckets[bucket] = group_count
+    }
+
+    number = @buckets[bucket] - 1
+    @group_numbers[at] = number
+    @groups[number].size += 1
+  }
+
+  group_count
+}
+
+// A counting sort into `scratch`. Each group is filled from its end, which leaves `start` right.
+fn Limiter.sort_into_groups(edit self, candidates: [Candidate<Score>], group_count: Size) {
+  var end = 0
+  for edit group in @groups[..group_count] {
+    end += group.size
+    group.start = end
+  }
+
+  for at, candidate in candidates {
+    edit group = @groups[@group_numbers[at]]
+    group.start -= 1
+    @scratch[group.start] = candidate
+  }
+}
+
+// Returns the bucket that holds the category, or else the empty one where it would go.
+fn Limiter.bucket_for(self, category: Category) -> Size {
+  mask = @buckets.size - 1
+  var bucket = Int(splitmix.mix(u64.wrap(category) ^ @hash_seed) >> 1) & mask
+  while @buckets[bucket] != 0 and @groups[@buckets[bucket] - 1].category != category {
+    bucket = (bucket + 1) & mask
+  }
+
+  bucket
+}
