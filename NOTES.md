@@ -17,3 +17,7 @@
 5. No category has more winners than its limit.
 6. When I page through a stream, no winner is shown twice and none is missed.
 7. Splitting a stream among collectors and merging them doesn't change the winners.
+
+## Other rules
+- A collector for 0 items, or with a category limit of 0, is allowed. It has no winners and no next page.
+- 0.0 and -0.0 tie, and an infinite score is ranked like any other.

@@ -21,6 +21,22 @@ pub data Winner<Score: Number, Item: Owned> {
   arrival: Arrival,
 }
 
+// Where a page ended. It's plain data, so it can be saved or sent to a client.
+pub data Cursor<Score: Number> {
+  // The score and the position of the page's last winner.
+  score: Score,
+  arrival: Arrival,
+  per_category: Size?,
+  // With a limit, how many winners each category has had on this page and those before it.
+  shown: Map<Category, Size>,
+} where score == score, "a cursor's score can't be NaN"
+
+// `next` is none if the page isn't full, which means that the stream has no more winners.
+pub data Page<Score: Number, Item: Owned> {
+  winners: List<Winner<Score, Item>>,
+  next: Cursor<Score>?,
+}
+
 // A score was NaN, which has no place in any order.
 pub data NotANumber { arrival: Arrival }
 
@@ -35,6 +51,8 @@ pub type Collector<Score: Number, Item: Owned> {
   pub readonly next_arrival: Arrival,
   // The last of `count` winners, as of the latest selection.
   threshold: Rank<Score>?,
+  // The last winner of the page before this one.
+  last_shown: Rank<Score>?,
   // The first `size` are in use. Each of the rest holds the number of a slot that's free.
   buffer: List<Candidate<Score>>,
   size: Size,
@@ -51,15 +69,37 @@ pub fn Collector.new(
   per_category: Size? = none,
   hash_seed: u64 = 0,
 ) -> Collector<Score, Item> {
-  capacity = 2 * count
+  limiter = per_category.map(limit => Limiter<Score>.new(limit, Map(), 2 * count, hash_seed))
+  Collector<Score, Item>.empty(count, none, limiter)
+}
+
+// Makes a collector for the page after a cursor, with the category limit that the cursor has. Offer
+// it the same stream again from the start, since ties are settled by position.
+pub fn Collector.after(
+  cursor: Cursor<Score>,
+  count: Size,
+  hash_seed: u64 = 0,
+) -> Collector<Score, Item> {
+  last_shown = Rank { score: cursor.score, arrival: cursor.arrival }
+  limiter =
+    cursor.per_category.map(limit => Limiter<Score>.new(limit, cursor.shown, 2 * count, hash_seed))
+  Collector<Score, Item>.empty(count, last_shown, limiter)
+}
+
+fn Collector.empty(
+  count: Size,
+  last_shown: Rank<Score>?,
+  take limiter: Limiter<Score>?,
+) -> Collector<Score, Item> {
   Collector {
     count,
     next_arrival: 0,
     threshold: none,
-    buffer: List.filled_by(capacity, slot => Candidate<Score>.unused(slot)),
+    last_shown,
+    buffer: List.filled_by(2 * count, slot => Candidate<Score>.unused(slot)),
     size: 0,
-    slots: List.filled_by(capacity, _ => none),
-    limiter: per_category.map(limit => Limiter<Score>.new(limit, capacity, hash_seed)),
+    slots: List.filled_by(2 * count, _ => none),
+    limiter,
   }
 }
 
@@ -120,6 +160,24 @@ pub fn Collector.winners<Score: Number, Item: Owned + Copy>(
   })
 }
 
+// Returns the winners so far, with a cursor for `Collector.after` to continue from.
+pub fn Collector.page<Score: Number, Item: Owned + Copy>(edit self) -> Page<Score, Item> {
+  winners = @winners()
+  next = if winners.size == @count { @cursor_after(winners) } else { none }
+  Page { winners, next }
+}
+
+fn Collector.cursor_after(self, winners: [Winner<Score, Item>]) -> Cursor<Score>? {
+  last = try winners.last()
+  var shown = Map<Category, Size>()
+  if @limiter is some(limiter) {
+    shown = limiter.shown
+    for winner in winners { shown.get_or_insert(winner.category, 0) += 1 }
+  }
+
+  Cursor { score: last.score, arrival: last.arrival, per_category: @limiter?.limit, shown }
+}
+
 fn Collector.item_of(self, candidate: Candidate<Score>) -> read Item {
   @slots[candidate.slot] else panic("a candidate's slot holds its item")
 }
@@ -135,6 +193,7 @@ fn checked_rank<Score: Number>(score: Score, arrival: Arrival) -> Rank<Score> fa
 // Whether an item that has passed the cutoff could be a winner.
 fn Collector.admits(self, rank: Rank<Score>, category: Category) -> Bool {
   if @count == 0 { return false }
+  if @last_shown is some(last) and not last.beats(rank) { return false }
   if @limiter is some(limiter) { limiter.admits(category, rank) } else { true }
 }
 

@@ -11,6 +11,7 @@ import ./selection
 // The candidates of one category. While they're trimmed, they're `scratch[start..start + size]`.
 type Group<Score: Number> {
   category: Category,
+  quota: Int,
   start: Size = 0,
   size: Size = 0,
   // The worst that was kept, if the category was full.
@@ -19,6 +20,8 @@ type Group<Score: Number> {
 
 pub type Limiter<Score: Number> {
   pub readonly limit: Size,
+  // How many winners each category had on earlier pages. This is only ever read.
+  pub readonly shown: Map<Category, Size>,
   hash_seed: u64,
   // A hash table with linear probing, which is never more than half full. Each bucket holds 0 if
   // it's empty, and otherwise one more than a position in `groups`.
@@ -30,21 +33,30 @@ pub type Limiter<Score: Number> {
 }
 
 // `capacity` is the most candidates that will be trimmed at once.
-pub fn Limiter.new(limit: Size, capacity: Size, hash_seed: u64) -> Limiter<Score> {
+pub fn Limiter.new(
+  limit: Size,
+  take shown: Map<Category, Size>,
+  capacity: Size,
+  hash_seed: u64,
+) -> Limiter<Score> {
   Limiter {
     limit,
+    shown,
     hash_seed,
     buckets: List.filled(1 << u64(2 * capacity).bit_width(), 0),
-    groups: List.filled(capacity, Group<Score> { category: 0 }),
+    groups: List.filled(capacity, Group<Score> { category: 0, quota: 0 }),
     group_numbers: List.filled(capacity, 0),
     scratch: List.filled(capacity, Candidate<Score>.unused(0)),
   }
 }
 
+// How many winners the category may have on this page.
+fn Limiter.quota(self, category: Category) -> Int { @limit - (@shown.get(category) else 0) }
+
 // False if the category is known to have all the winners that it may, each of them better.
 pub fn Limiter.admits(self, category: Category, rank: Rank<Score>) -> Bool {
   entry = @buckets[@bucket_for(category)]
-  if entry == 0 { return @limit > 0 }
+  if entry == 0 { return @quota(category) > 0 }
   if @groups[entry - 1].threshold is some(last) { rank.beats(last) } else { true }
 }
 
@@ -60,13 +72,13 @@ pub fn Limiter.trim(edit self, edit candidates: [Candidate<Score>]) -> Size {
   var kept = 0, dropped_from = candidates.size
   for edit group in @groups[..group_count] {
     edit members = @scratch[group.start..group.start + group.size]
-    if members.size >= @limit {
-      selection.select_best(edit members, @limit)
-      group.threshold = members[@limit - 1].rank
+    if members.size >= group.quota {
+      selection.select_best(edit members, group.quota)
+      group.threshold = members[group.quota - 1].rank
     }
 
     for place, member in members {
-      if place < @limit {
+      if place < group.quota {
         candidates[kept] = member
         kept += 1
       } else {
@@ -86,7 +98,11 @@ fn Limiter.count_groups(edit self, candidates: [Candidate<Score>]) -> Size {
   for at, candidate in candidates {
     bucket = @bucket_for(candidate.category)
     if @buckets[bucket] == 0 {
-      @groups[group_count] = Group { category: candidate.category }
+      @groups[group_count] = Group {
+        category: candidate.category,
+        quota: @quota(candidate.category),
+      }
+
       group_count += 1
       @buckets[bucket] = group_count
     }
