@@ -44,10 +44,25 @@ NotANumber is Shown {
   fn text(self) -> Text { "the score of item {@arrival} isn't a number" }
 }
 
+pub type MergeError = fewer_winners | different_limit | different_page | overlapping_pages
+
+MergeError is Shown {
+  fn text(self) -> Text {
+    match self {
+      :fewer_winners => "the other collector keeps fewer winners, so it may have dropped some"
+      :different_limit => "the collectors have different category limits"
+      :different_page => "the collectors are for different pages"
+      :overlapping_pages =>
+        "after a cursor, each part needs its first_arrival, and they merge in order"
+    }
+  }
+}
+
 pub type Collector<Score: Number, Item: Owned> {
   // How many winners are wanted.
   pub readonly count: Size,
-  // The position that the next item will have in the stream.
+  // The positions in the stream of its first item, and of the next that it will be offered.
+  pub readonly first_arrival: Arrival,
   pub readonly next_arrival: Arrival,
   // The last of `count` winners, as of the latest selection.
   threshold: Rank<Score>?,
@@ -62,15 +77,17 @@ pub type Collector<Score: Number, Item: Owned> {
 
 // Makes a collector for the best `count` items, with all the memory that it will ever use.
 // - `per_category` is the most winners that may share a category.
+// - `first_arrival` is where its items start in the whole stream, if it only gets a part of that.
 // - `hash_seed` never changes the winners. If other people choose the categories, pass a random
 //   one, so that they can't slow the collector down with categories that collide.
 pub fn Collector.new(
   count: Size,
   per_category: Size? = none,
+  first_arrival: Size = 0,
   hash_seed: u64 = 0,
 ) -> Collector<Score, Item> {
   limiter = per_category.map(limit => Limiter<Score>.new(limit, Map(), 2 * count, hash_seed))
-  Collector<Score, Item>.empty(count, none, limiter)
+  Collector<Score, Item>.empty(count, first_arrival, none, limiter)
 }
 
 // Makes a collector for the page after a cursor, with the category limit that the cursor has. Offer
@@ -78,22 +95,25 @@ pub fn Collector.new(
 pub fn Collector.after(
   cursor: Cursor<Score>,
   count: Size,
+  first_arrival: Size = 0,
   hash_seed: u64 = 0,
 ) -> Collector<Score, Item> {
   last_shown = Rank { score: cursor.score, arrival: cursor.arrival }
   limiter =
     cursor.per_category.map(limit => Limiter<Score>.new(limit, cursor.shown, 2 * count, hash_seed))
-  Collector<Score, Item>.empty(count, last_shown, limiter)
+  Collector<Score, Item>.empty(count, first_arrival, last_shown, limiter)
 }
 
 fn Collector.empty(
   count: Size,
+  first_arrival: Arrival,
   last_shown: Rank<Score>?,
   take limiter: Limiter<Score>?,
 ) -> Collector<Score, Item> {
   Collector {
     count,
-    next_arrival: 0,
+    first_arrival,
+    next_arrival: first_arrival,
     threshold: none,
     last_shown,
     buffer: List.filled_by(2 * count, slot => Candidate<Score>.unused(slot)),
@@ -144,6 +164,39 @@ pub fn Collector.offer_all(
   }
 
   @next_arrival = start + scores.size
+}
+
+// Takes in another collector's stream, as though it had been offered after this one's. Its items
+// keep their positions if those all come later, and are otherwise renumbered to follow on. A merge
+// that fails changes nothing.
+pub fn Collector.merge<Score: Number, Item: Owned + Copy>(edit self, later: Collector<Score, Item>)
+    fails MergeError {
+  if @merge_error(later) is some(error) { fail error }
+
+  shift = max(@next_arrival - later.first_arrival, 0)
+  @next_arrival = later.next_arrival + shift
+  for candidate in later.buffer[..later.size] {
+    rank = Rank { score: candidate.rank.score, arrival: candidate.rank.arrival + shift }
+
+    // These aren't in order of arrival, so one that ties with the cutoff may still beat it.
+    if @threshold is some(last) and not rank.beats(last) { continue }
+    if @admits(rank, candidate.category) {
+      @append(rank, later.item_of(candidate), candidate.category)
+    }
+  }
+}
+
+fn Collector.merge_error(self, later: Collector<Score, Item>) -> MergeError? {
+  if later.count < @count { return :fewer_winners }
+  if later.limiter?.limit != @limiter?.limit { return :different_limit }
+  if later.last_shown != @last_shown { return :different_page }
+  if @limiter is some(ours) and later.limiter is some(theirs) and ours.shown != theirs.shown {
+    return :different_page
+  }
+
+  // The other has already compared its positions with the cursor's, so it's too late to move them.
+  if @last_shown is not none and later.first_arrival < @next_arrival { return :overlapping_pages }
+  none
 }
 
 // Returns the winners so far, best first. More items can be offered afterward.

@@ -1,0 +1,139 @@
+import bestfew { Collector, Cursor, MergeError }
+import ./model { Offer, TestCollector, TestWinner }
+import ./streams { Shape, SmallCount, SmallOffer, offer_each, offers_of, stream_of, with_scores }
+
+test "a tie goes to the collector that's merged into" {
+  var first = Collector<Int, Text>.new(3), second = Collector<Int, Text>.new(3)
+  for (score, name) in [(1, "ann"), (5, "bo")] { first.offer(score, name) }
+  for (score, name) in [(5, "cy"), (8, "di"), (5, "ed")] { second.offer(score, name) }
+  first.merge(second)
+  expect first.winners().map(winner => winner.item) == ["di", "bo", "cy"]
+  expect first.winners().map(winner => winner.arrival) == [3, 1, 2]
+  expect first.next_arrival == 5
+}
+
+test "parts that say where they start keep their positions" {
+  var first = TestCollector.new(2), second = TestCollector.new(2, first_arrival: 1 << 40)
+  offer_each(edit first, with_scores([1]))
+  offer_each(edit second, with_scores([0, 2]))
+  first.merge(second)
+  expect first.winners().map(winner => winner.arrival) == [(1 << 40) + 1, 0]
+}
+
+// Each step adds to the stream in one of the ways that a caller can.
+type Step =
+  | offer(List<SmallOffer>)
+  | batch(List<SmallOffer>)
+  | merge(List<SmallOffer>, SmallCount)
+  | look
+
+test "any mix of offers and merges has the winners of one stream" (
+  count: SmallCount,
+  per_category: SmallCount?,
+  steps: List<Step>,
+) {
+  var best = TestCollector.new(count, per_category), stream = List<Offer>()
+  for step in steps {
+    before = best.cutoff()
+    match step {
+      :offer(small) => {
+        offer_each(edit best, offers_of(small))
+        stream.append(offers_of(small))
+      }
+      :batch(small) => {
+        streams.offer_batch(edit best, offers_of(small))
+        stream.append(offers_of(small))
+      }
+      :merge(small, spare) => {
+        var later = TestCollector.new(count + spare, per_category)
+        for offer in offers_of(small) {
+          later.offer(offer.score, model.item_at(stream.size), offer.category)
+          stream.push(offer)
+        }
+
+        best.merge(later)
+      }
+      :look => expect best.winners() == model.ranking(stream, per_category).first_items(count)
+    }
+
+    if before is some(earlier) { expect best.cutoff() is some(now) and now >= earlier }
+  }
+
+  expect best.winners() == model.ranking(stream, per_category).first_items(count)
+}
+
+// Collects a page by halving the stream, down to parts of `part_size`, and merging the halves.
+fn collect_in_parts(
+  part: [Offer],
+  start: Size,
+  part_size: Size,
+  make: fn(Size) -> TestCollector,
+) -> TestCollector {
+  if part.size <= part_size {
+    var best = make(start)
+    offer_each(edit best, part)
+    return best
+  }
+
+  half = part.size / 2
+  var best = collect_in_parts(part[..half], start, part_size, make)
+  best.merge(collect_in_parts(part[half..], start + half, part_size, make))
+  best
+}
+
+test "each page can be collected in different parts" {
+  stream = stream_of(each(Shape.all), 400, 6, category_count: 40)
+  per_category: Size? = each(none, 3)
+  var best = collect_in_parts(stream, 0, 60, start => TestCollector.new(12, per_category, start))
+  var winners = List<TestWinner>()
+  for part_size in [7, 200, 25] {
+    page = best.page()
+    winners.append(page.winners)
+    cursor = page.next else panic("the page is full")
+    best = collect_in_parts(stream, 0, part_size, start => TestCollector.after(cursor, 12, start))
+  }
+
+  expect winners + best.winners() == model.ranking(stream, per_category)[..48]
+}
+
+// A selection leaves the later buffer out of order, so the cutoff can pass a tie that came earlier.
+test "an item that ties with a cutoff from the same merge wins if it came first" {
+  var first = TestCollector.new(1), later = TestCollector.new(40, first_arrival: 1)
+  offer_each(edit first, with_scores([0]))
+  stream = stream_of(:few_scores, 80, each(0..8))
+  offer_each(edit later, stream)
+  first.merge(later)
+  expect first.winners() == model.ranking(with_scores([0]) + stream)[..1]
+}
+
+fn expect_refused(take first: TestCollector, take later: TestCollector, expected: MergeError) {
+  offer_each(edit first, with_scores([1]))
+  offer_each(edit later, with_scores([2]))
+  error: MergeError? = {
+    first.merge(later)
+    none
+  } catch failure {
+    failure
+  }
+
+  expect error == expected
+  expect first.next_arrival == 1 and first.winners().map(winner => winner.score) == [1]
+}
+
+test "a merge that could give wrong winners is refused, and changes nothing" {
+  expect_refused(TestCollector.new(2), TestCollector.new(1), :fewer_winners)
+  expect_refused(TestCollector.new(2), TestCollector.new(2, 1), :different_limit)
+  expect_refused(TestCollector.new(2, 2), TestCollector.new(2, 1), :different_limit)
+
+  cursor = Cursor { score: 9, arrival: 0, per_category: 2, shown: Map() }
+  second_page = TestCollector.after(cursor, 2)
+  expect_refused(second_page, TestCollector.new(2, 2, 1), :different_page)
+  expect_refused(
+    second_page,
+    TestCollector.after(Cursor { ..cursor, arrival: 1 }, 2, 1),
+    :different_page,
+  )
+  other_counts = Cursor { ..cursor, shown: Map.of_pairs([(0, 1)]) }
+  expect_refused(second_page, TestCollector.after(other_counts, 2, 1), :different_page)
+  expect_refused(second_page, second_page, :overlapping_pages)
+}
