@@ -23,8 +23,8 @@ pub type Limiter<Score: Number> {
   // How many winners each category had on earlier pages. This is only ever read.
   pub readonly shown: Map<Category, Size>,
   hash_seed: u64,
-  // A hash table with linear probing, which is never more than half full. Each bucket holds 0 if
-  // it's empty, and otherwise one more than a position in `groups`.
+  // A hash table with linear probing, which is never more than a quarter full. Each bucket holds 0
+  // if it's empty, and otherwise one more than a position in `groups`.
   buckets: List<Size>,
   groups: List<Group<Score>>,
   // For each candidate that's being trimmed, its position in `groups`.
@@ -43,7 +43,7 @@ pub fn Limiter.new(
     limit,
     shown,
     hash_seed,
-    buckets: List.filled(1 << u64(2 * capacity).bit_width(), 0),
+    buckets: List.filled(1 << u64(4 * capacity).bit_width(), 0),
     groups: List.filled(capacity, Group<Score> { category: 0, quota: 0 }),
     group_numbers: List.filled(capacity, 0),
     scratch: List.filled(capacity, Candidate<Score>.unused(0)),
