@@ -6,6 +6,7 @@
 
 pub module
 
+import sorted
 import ./categories { Limiter }
 import ./rank { Candidate, Rank }
 import ./scanning
@@ -204,14 +205,18 @@ pub fn Collector.winners<Score: Number, Item: Owned + Copy>(
   edit self,
 ) -> List<Winner<Score, Item>> {
   @drop_losers()
-  selection.sort_best_first(edit @buffer[..@size])
-  @buffer[..@size].map(candidate => Winner {
+  var winners = @buffer[..@size].map(candidate => Winner<Score, Item> {
     score: candidate.rank.score,
     item: @item_of(candidate),
     category: candidate.category,
     arrival: candidate.rank.arrival,
   })
+
+  sorted.sort_unstable(edit winners, (a, b) => a.rank().beats(b.rank()))
+  winners
 }
+
+fn Winner.rank(self) -> Rank<Score> { Rank { score: @score, arrival: @arrival } }
 
 // Returns the winners so far, with a cursor for `Collector.after` to continue from.
 pub fn Collector.page<Score: Number, Item: Owned + Copy>(edit self) -> Page<Score, Item> {

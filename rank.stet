@@ -7,7 +7,7 @@ pub type Arrival = Int where it >= 0
 pub type Category = Int
 
 // No two items of a stream have the same Rank, so there's only one right order for them.
-pub data Rank<Score: Number> { score: Score, arrival: Arrival }
+pub data Rank<Score: Number> { score: Score, arrival: Arrival } where score == score
 
 // Whether this ranks ahead of the other: it has a higher score, or the same one and came earlier.
 pub inline fn Rank.beats(self, other: Rank<Score>) -> Bool {

@@ -1,52 +1,68 @@
 // Finds the best few of a slice of candidates in place, by quickselect with block partitioning
 // (Edelkamp and Weiss, "BlockQuicksort", 2016).
 
-import sorted
+import ./heapsort
 import ./rank { Candidate, Rank }
 
 const block_size = 64
 
-// A range this short is quicker to sort than to partition.
-const short_range = 8
-
 // Moves the best `count` candidates to the front, with the worst of those last.
 pub fn select_best<Score: Number>(edit candidates: [Candidate<Score>], count: Size) {
   require 1 <= count <= candidates.size
+  claim is_permutation(candidates, old candidates)
+  claim is_split_at(candidates, count - 1), is_split_at(candidates, count)
 
   select_within(edit candidates, count - 1, 2 * u64(candidates.size).bit_width())
 }
 
-pub fn sort_best_first<Score: Number>(edit candidates: [Candidate<Score>]) {
-  sorted.sort_unstable(edit candidates, (a, b) => a.rank.beats(b.rank))
+// No candidate from `at` on beats any that's before it.
+pub spec fn is_split_at<Score: Number>(candidates: [Candidate<Score>], at: Int) -> Bool {
+  every i in 0..at {
+    every j in at..candidates.size { not candidates[j].rank.beats(candidates[i].rank) }
+  }
 }
 
 // Puts at `target` the candidate that a sort would put there, with all better ones before it.
-// What's left after `max_rounds` is sorted, so no order of input can make this quadratic.
+// After `max_rounds` it finds a perfect pivot by sorting, so no input can make it quadratic.
 fn select_within<Score: Number>(
   edit candidates: [Candidate<Score>],
   target: Size,
   max_rounds: Int,
 ) {
   require target < candidates.size
+  claim is_permutation(candidates, old candidates)
+  claim is_split_at(candidates, target), is_split_at(candidates, target + 1)
 
-  var low = 0, high = candidates.size
-  for _ in 0..max_rounds {
-    if high - low <= short_range { break }
+  var low = 0, high = candidates.size, rounds_left = max_rounds
+  while high - low > 1 {
+    invariant 0 <= low <= target < high <= candidates.size
+    invariant is_permutation(candidates, old candidates)
+    invariant is_split_at(candidates, low), is_split_at(candidates, high)
+    decreases high - low
 
-    pivot_at = low + partition(edit candidates[low..high])
+    var chosen = target - low
+    if rounds_left > 0 {
+      rounds_left -= 1
+      chosen = choose_pivot(candidates[low..high])
+    } else {
+      heapsort.sort_best_first(edit candidates[low..high])
+    }
+
+    pivot_at = low + partition(edit candidates[low..high], chosen)
     if pivot_at == target { return }
     if pivot_at < target { low = pivot_at + 1 } else { high = pivot_at }
   }
-
-  sort_best_first(edit candidates[low..high])
 }
 
-// Chooses a pivot, moves the candidates that beat it before it and the rest after it, and returns
-// its position.
-fn partition<Score: Number>(edit candidates: [Candidate<Score>]) -> Size {
-  require candidates.size > 0
+// Moves the candidates that beat the chosen one before it and the rest after it, and returns its
+// new position.
+fn partition<Score: Number>(edit candidates: [Candidate<Score>], chosen: Size) -> Size {
+  require chosen < candidates.size
+  claim result < candidates.size
+  claim is_permutation(candidates, old candidates)
+  claim is_split_at(candidates, result), is_split_at(candidates, result + 1)
 
-  candidates.swap(0, choose_pivot(candidates))
+  candidates.swap(0, chosen)
   pivot = copy candidates[0].rank
   better_count = partition_in_blocks(edit candidates[1..], pivot)
   candidates.swap(0, better_count)
@@ -56,6 +72,7 @@ fn partition<Score: Number>(edit candidates: [Candidate<Score>]) -> Size {
 // Returns the position of the median of three candidates that are spread over the slice.
 fn choose_pivot<Score: Number>(candidates: [Candidate<Score>]) -> Size {
   require candidates.size > 0
+  claim result < candidates.size
 
   (a, b, c) = (candidates.size / 4, candidates.size / 2, candidates.size * 3 / 4)
   a_beats_b = candidates[a].rank.beats(candidates[b].rank)
@@ -64,52 +81,125 @@ fn choose_pivot<Score: Number>(candidates: [Candidate<Score>]) -> Size {
   if a_beats_b == b_beats_c { b } else if a_beats_b == a_beats_c { c } else { a }
 }
 
-// Moves the candidates that beat the pivot to the front, and returns how many there are.
-//
-// It scans a block from each end and notes the offsets of the candidates that are on the wrong
-// side, and then swaps those in pairs. A comparison only ever moves a counter, so there's no branch
-// that depends on one.
+// The offsets of the candidates in one block that are on the wrong side of the pivot, in rising
+// order. Those at `done..count` have yet to be swapped.
+type Misplaced { offsets: [u8; block_size] = [0; block_size], count: Size = 0, done: Size = 0 }
+
+// A comparison only moves a counter here, so there's no branch that depends on one.
+inline fn Misplaced.scan(edit self, is_misplaced: pure fn(Int) -> Bool) {
+  var count = 0
+  for offset in 0..block_size {
+    invariant 0 <= count <= offset
+    invariant every i in 0..count { @offsets[i] < offset and is_misplaced(@offsets[i]) }
+    invariant every i in 0..count {
+      every j in 0..i { @offsets[j] < @offsets[i] }
+    }
+
+    invariant every o in 0..offset {
+      if is_misplaced(o) {
+        any i in 0..count { @offsets[i] == o }
+      }
+    }
+
+    @offsets[count] = u8(offset)
+    count += Int(is_misplaced(offset))
+  }
+
+  (@count, @done) = (count, 0)
+}
+
+spec fn Misplaced.is_in_order(self) -> Bool {
+  @done <= @count <= block_size
+    and (every i in @done..@count { @offsets[i] < block_size })
+    and every i in @done..@count {
+      every j in @done..i { @offsets[j] < @offsets[i] }
+    }
+}
+
+spec fn Misplaced.has(self, offset: Int) -> Bool {
+  any i in @done..@count { @offsets[i] == offset }
+}
+
+// Moves the candidates that beat the pivot to the front, and returns how many there are. It scans
+// a block from each end for those that are on the wrong side, and then swaps them in pairs.
 fn partition_in_blocks<Score: Number>(
   edit candidates: [Candidate<Score>],
   pivot: Rank<Score>,
 ) -> Size {
-  // All before `left` beat the pivot, and none from `right` on does.
+  claim result <= candidates.size
+  claim is_permutation(candidates, old candidates)
+  claim every at, candidate in candidates { candidate.rank.beats(pivot) == (at < result) }
+
   var left = 0, right = candidates.size
-  var left_offsets = [u8(0); block_size], left_count = 0, left_done = 0
-  var right_offsets = [u8(0); block_size], right_count = 0, right_done = 0
-
+  var on_left = Misplaced {}, on_right = Misplaced {}
   while right - left >= 2 * block_size {
-    if left_done == left_count {
-      (left_count, left_done) = (0, 0)
-      for offset in 0..block_size {
-        left_offsets[left_count] = u8(offset)
-        left_count += Int(not candidates[left + offset].rank.beats(pivot))
-      }
+    invariant 0 <= left <= right <= candidates.size
+    invariant is_permutation(candidates, old candidates)
+    invariant every at in 0..left { candidates[at].rank.beats(pivot) }
+    invariant every at in right..candidates.size { not candidates[at].rank.beats(pivot) }
+    invariant on_left.is_in_order(), on_right.is_in_order()
+    invariant on_left.done == on_left.count or on_right.done == on_right.count
+    invariant if on_left.done < on_left.count {
+      left + block_size <= right and describes_left_block(on_left, candidates, left, pivot)
     }
 
-    if right_done == right_count {
-      (right_count, right_done) = (0, 0)
-      for offset in 0..block_size {
-        right_offsets[right_count] = u8(offset)
-        right_count += Int(candidates[right - 1 - offset].rank.beats(pivot))
-      }
+    invariant if on_right.done < on_right.count {
+      left + block_size <= right and describes_right_block(on_right, candidates, right, pivot)
     }
 
-    pairs = min(left_count - left_done, right_count - right_done)
-    for pair in 0..pairs {
+    if on_left.done == on_left.count {
+      on_left.scan(offset => not candidates[left + offset].rank.beats(pivot))
+    }
+
+    if on_right.done == on_right.count {
+      on_right.scan(offset => candidates[right - 1 - offset].rank.beats(pivot))
+    }
+
+    for _ in 0..min(on_left.count - on_left.done, on_right.count - on_right.done) {
+      invariant is_permutation(candidates, old candidates)
+      invariant every at in 0..left { candidates[at].rank.beats(pivot) }
+      invariant every at in right..candidates.size { not candidates[at].rank.beats(pivot) }
+      invariant on_left.is_in_order(), on_right.is_in_order()
+      invariant describes_left_block(on_left, candidates, left, pivot)
+      invariant describes_right_block(on_right, candidates, right, pivot)
+
       candidates.swap(
-        left + left_offsets[left_done + pair],
-        right - 1 - right_offsets[right_done + pair],
+        left + on_left.offsets[on_left.done],
+        right - 1 - on_right.offsets[on_right.done],
       )
+      on_left.done += 1
+      on_right.done += 1
     }
 
-    left_done += pairs
-    right_done += pairs
-    if left_done == left_count { left += block_size }
-    if right_done == right_count { right -= block_size }
+    if on_left.done == on_left.count { left += block_size }
+    if on_right.done == on_right.count { right -= block_size }
   }
 
   left + partition_singly(edit candidates[left..right], pivot)
+}
+
+// Exactly the candidates that are listed are on the wrong side, in the block that starts at `left`.
+spec fn describes_left_block<Score: Number>(
+  misplaced: Misplaced,
+  candidates: [Candidate<Score>],
+  left: Int,
+  pivot: Rank<Score>,
+) -> Bool {
+  every at in left..left + block_size {
+    misplaced.has(at - left) == not candidates[at].rank.beats(pivot)
+  }
+}
+
+// The same for the block that ends at `right`, whose offsets count backward from there.
+spec fn describes_right_block<Score: Number>(
+  misplaced: Misplaced,
+  candidates: [Candidate<Score>],
+  right: Int,
+  pivot: Rank<Score>,
+) -> Bool {
+  every at in right - block_size..right {
+    misplaced.has(right - 1 - at) == candidates[at].rank.beats(pivot)
+  }
 }
 
 // Does the same for fewer than two blocks. It swaps every candidate, to avoid a branch.
@@ -117,8 +207,16 @@ fn partition_singly<Score: Number>(
   edit candidates: [Candidate<Score>],
   pivot: Rank<Score>,
 ) -> Size {
+  claim result <= candidates.size
+  claim is_permutation(candidates, old candidates)
+  claim every at, candidate in candidates { candidate.rank.beats(pivot) == (at < result) }
+
   var better_count = 0
   for at in 0..candidates.size {
+    invariant 0 <= better_count <= at
+    invariant is_permutation(candidates, old candidates)
+    invariant every i in 0..at { candidates[i].rank.beats(pivot) == (i < better_count) }
+
     is_better = candidates[at].rank.beats(pivot)
     candidates.swap(better_count, at)
     better_count += Int(is_better)
