@@ -75,6 +75,15 @@ pub type Collector<Score: Number, Item: Owned> {
   slots: List<Item?>,
   limiter: Limiter<Score>?,
 }
+  claim @size <= @buffer.size
+  claim if @threshold is some(last) {
+    every at in 0..@size { @buffer[at].rank.score >= last.score }
+  }
+
+  // The cutoff never gets looser.
+  claim every method {
+    if (old self).cutoff() is some(earlier) { @cutoff() is some(now) and now >= earlier }
+  }
 
 // Makes a collector for the best `count` items, with all the memory that it will ever use.
 // - `per_category` is the most winners that may share a category.
@@ -257,6 +266,8 @@ fn Collector.admits(self, rank: Rank<Score>, category: Category) -> Bool {
 
 // Adds a candidate to the buffer, and makes room for the next if that fills it.
 fn Collector.append(edit self, rank: Rank<Score>, take item: Item, category: Category) {
+  proved require if @threshold is some(last) { rank.score >= last.score }
+
   edit candidate = @buffer[@size]
   candidate.rank = rank
   candidate.category = category

@@ -8,7 +8,7 @@ import splitmix
 import ./rank { Candidate, Category, Rank }
 import ./selection
 
-// The candidates of one category. While they're trimmed, they're `scratch[start..start + size]`.
+// The candidates of one category. While they're trimmed, they're at `start..start + size`.
 type Group<Score: Number> {
   category: Category,
   quota: Int,
@@ -65,30 +65,39 @@ pub fn Limiter.admits(self, category: Category, rank: Rank<Score>) -> Bool {
 // holds a slot that will be used again.
 pub fn Limiter.trim(edit self, edit candidates: [Candidate<Score>]) -> Size {
   require candidates.size <= @scratch.size
+  claim result <= candidates.size
+  claim comes_from(candidates, old candidates)
 
   group_count = @count_groups(candidates)
-  @sort_into_groups(candidates, group_count)
+  @sort_into_groups(edit candidates, group_count)
 
-  var kept = 0, dropped_from = candidates.size
+  var kept = 0
   for edit group in @groups[..group_count] {
-    edit members = @scratch[group.start..group.start + group.size]
-    if members.size >= group.quota {
+    invariant 0 <= kept <= candidates.size
+    invariant comes_from(candidates, old candidates)
+
+    if group.size >= group.quota {
+      edit members = candidates[group.start..group.start + group.size]
       selection.select_best(edit members, group.quota)
       group.threshold = members[group.quota - 1].rank
     }
 
-    for place, member in members {
-      if place < group.quota {
-        candidates[kept] = member
-        kept += 1
-      } else {
-        dropped_from -= 1
-        candidates[dropped_from] = member
-      }
+    for at in group.start..group.start + min(group.size, group.quota) {
+      invariant 0 <= kept <= candidates.size
+      invariant comes_from(candidates, old candidates)
+
+      candidates.swap(kept, at)
+      kept += 1
     }
   }
 
   kept
+}
+
+spec fn comes_from<Score: Number>(after: [Candidate<Score>], before: [Candidate<Score>]) -> Bool {
+  every candidate in after {
+    any other in before { identical(candidate, other) }
+  }
 }
 
 // Starts the table afresh, with a group for each category that's here, and returns their number.
@@ -115,18 +124,24 @@ fn Limiter.count_groups(edit self, candidates: [Candidate<Score>]) -> Size {
   group_count
 }
 
-// A counting sort into `scratch`. Each group is filled from its end, which leaves `start` right.
-fn Limiter.sort_into_groups(edit self, candidates: [Candidate<Score>], group_count: Size) {
+// A counting sort. Each group is filled from its end, which leaves `start` right.
+fn Limiter.sort_into_groups(edit self, edit candidates: [Candidate<Score>], group_count: Size) {
+  claim comes_from(candidates, old candidates)
+
   var end = 0
   for edit group in @groups[..group_count] {
     end += group.size
     group.start = end
   }
 
-  for at, candidate in candidates {
+  edit unsorted = @scratch[..candidates.size]
+  unsorted.copy_from(candidates)
+  for at, candidate in unsorted {
+    invariant comes_from(candidates, old candidates)
+
     edit group = @groups[@group_numbers[at]]
     group.start -= 1
-    @scratch[group.start] = candidate
+    candidates[group.start] = candidate
   }
 }
 
