@@ -139,6 +139,9 @@ pub fn Collector.cutoff(self) -> Score? { @threshold?.score }
 // Offers the stream's next item. A NaN is refused, but still takes up its position in the stream.
 pub inline fn Collector.offer(edit self, score: Score, take item: Item, category: Category = 0)
     fails NotANumber {
+  claim never allocates
+  claim fails == (score != score)
+
   arrival = @next_arrival
   @next_arrival += 1
 
@@ -157,6 +160,8 @@ pub fn Collector.offer_all(
   item_at: fn(Size) -> Item,
   category_at: fn(Size) -> Category = no_category,
 ) fails NotANumber {
+  claim never allocates
+
   start = @next_arrival
   var at: Size = 0
   while at < scores.size {
@@ -181,6 +186,9 @@ pub fn Collector.offer_all(
 // that fails changes nothing.
 pub fn Collector.merge<Score: Number, Item: Owned + Copy>(edit self, later: Collector<Score, Item>)
     fails MergeError {
+  claim never allocates
+  claim if fails { identical(self, old self) }
+
   if @merge_error(later) is some(error) { fail error }
 
   shift = max(@next_arrival - later.first_arrival, 0)

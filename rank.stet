@@ -11,6 +11,9 @@ pub data Rank<Score: Number> { score: Score, arrival: Arrival } where score == s
 
 // Whether this ranks ahead of the other: it has a higher score, or the same one and came earlier.
 pub inline fn Rank.beats(self, other: Rank<Score>) -> Bool {
+  claim result
+    == if @score == other.score { @arrival < other.arrival } else { @score > other.score }
+
   // `and` and `or` would compile to branches, which can't be predicted during a selection.
   (@score > other.score) | ((@score == other.score) & (@arrival < other.arrival))
 }

@@ -33,36 +33,70 @@ fn select_within<Score: Number>(
   claim is_permutation(candidates, old candidates)
   claim is_split_at(candidates, target), is_split_at(candidates, target + 1)
 
-  var low = 0, high = candidates.size, rounds_left = max_rounds
+  var low = 0, high = candidates.size, rounds = 0
   while high - low > 1 {
     invariant 0 <= low <= target < high <= candidates.size
     invariant is_permutation(candidates, old candidates)
     invariant is_split_at(candidates, low), is_split_at(candidates, high)
     decreases high - low
 
-    var chosen = target - low
-    if rounds_left > 0 {
-      rounds_left -= 1
-      chosen = choose_pivot(candidates[low..high])
-    } else {
-      heapsort.sort_best_first(edit candidates[low..high])
-    }
+    spec before = candidates
+    pivot_at = low + partition(edit candidates[low..high], target - low, rounds >= max_rounds)
+    rounds += 1
+    proof splits_survive(before, candidates, low, high)
+    proof split_extends(candidates, low, high, pivot_at)
+    proof split_extends(candidates, low, high, pivot_at + 1)
 
-    pivot_at = low + partition(edit candidates[low..high], chosen)
     if pivot_at == target { return }
     if pivot_at < target { low = pivot_at + 1 } else { high = pivot_at }
   }
 }
 
-// Moves the candidates that beat the chosen one before it and the rest after it, and returns its
-// new position.
-fn partition<Score: Number>(edit candidates: [Candidate<Score>], chosen: Size) -> Size {
-  require chosen < candidates.size
+// Reordering the candidates between two splits keeps both.
+proof fn splits_survive<Score: Number>(
+  before: [Candidate<Score>],
+  after: [Candidate<Score>],
+  low: Int,
+  high: Int,
+) {
+  require 0 <= low <= high <= before.size, after.size == before.size
+  require every at in 0..after.size { low <= at < high or identical(after[at], before[at]) }
+  require is_permutation(after[low..high], before[low..high])
+  require is_split_at(before, low), is_split_at(before, high)
+  claim is_split_at(after, low), is_split_at(after, high)
+
+  prove every at in low..high {
+    any from in low..high { identical(after[at], before[from]) }
+  }
+}
+
+// A split of the range between two splits is a split of the whole.
+proof fn split_extends<Score: Number>(
+  candidates: [Candidate<Score>],
+  low: Int,
+  high: Int,
+  at: Int,
+) {
+  require 0 <= low <= at <= high <= candidates.size
+  require is_split_at(candidates, low), is_split_at(candidates, high)
+  require is_split_at(candidates[low..high], at - low)
+  claim is_split_at(candidates, at)
+}
+
+// Chooses a pivot, moves the candidates that beat it before it and the rest after it, and returns
+// its position. With `must_hit`, it sorts them to find the pivot that belongs at `target`.
+fn partition<Score: Number>(
+  edit candidates: [Candidate<Score>],
+  target: Size,
+  must_hit: Bool,
+) -> Size {
+  require target < candidates.size
   claim result < candidates.size
   claim is_permutation(candidates, old candidates)
   claim is_split_at(candidates, result), is_split_at(candidates, result + 1)
 
-  candidates.swap(0, chosen)
+  if must_hit { heapsort.sort_best_first(edit candidates) }
+  candidates.swap(0, if must_hit { target } else { choose_pivot(candidates) })
   pivot = copy candidates[0].rank
   better_count = partition_in_blocks(edit candidates[1..], pivot)
   candidates.swap(0, better_count)

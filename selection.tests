@@ -70,3 +70,9 @@ test "the pivot is the median of its three samples" {
     scores.map(score => Candidate { rank: Rank { score, arrival: 0 }, category: 0, slot: 0 })
   expect scores[choose_pivot(candidates)] == 2
 }
+
+test "a partition that must hit its target does, so that it's the last" {
+  var candidates = candidates_of(each(Shape.all), 300, 4)
+  target = each(0, 77, 299)
+  expect partition(edit candidates, target, true) == target
+}
