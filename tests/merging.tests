@@ -106,6 +106,18 @@ test "an item that ties with a cutoff from the same merge wins if it came first"
   expect first.winners() == model.ranking(with_scores([0]) + stream)[..1]
 }
 
+// The limit is below the count, so the category's cutoff is the only one. The first collector's
+// buffer has room for 14, and fills partway through the merge.
+test "so does an item that ties with its category's cutoff" {
+  var first = TestCollector.new(7, per_category: 6), later = TestCollector.new(7, 6, 13)
+  start = with_scores([9, 9, 9, 9, 9] + List.filled(8, -1))
+  rest = stream_of(:few_scores, 14, each(0..20))
+  offer_each(edit first, start)
+  offer_each(edit later, rest)
+  first.merge(later)
+  expect first.winners() == model.ranking(start + rest, 6)
+}
+
 fn expect_refused(take first: TestCollector, take later: TestCollector, expected: MergeError) {
   offer_each(edit first, with_scores([1]))
   offer_each(edit later, with_scores([2]))
