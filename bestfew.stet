@@ -75,7 +75,7 @@ pub type Collector<Score: Number, Item: Owned> {
   slots: List<Item?>,
   limiter: Limiter<Score>?,
 }
-  claim @size <= @buffer.size
+  claim @size <= @buffer.size, @buffer.size == 2 * @count, @slots.size == 2 * @count
   claim if @threshold is some(last) {
     every at in 0..@size { @buffer[at].rank.score >= last.score }
   }
