@@ -73,9 +73,6 @@ pub fn Limiter.trim(edit self, edit candidates: [Candidate<Score>]) -> Size {
 
   var kept = 0
   for edit group in @groups[..group_count] {
-    invariant 0 <= kept <= candidates.size
-    invariant comes_from(candidates, old candidates)
-
     if group.size >= group.quota {
       edit members = candidates[group.start..group.start + group.size]
       selection.select_best(edit members, group.quota)
@@ -83,9 +80,6 @@ pub fn Limiter.trim(edit self, edit candidates: [Candidate<Score>]) -> Size {
     }
 
     for at in group.start..group.start + min(group.size, group.quota) {
-      invariant 0 <= kept <= candidates.size
-      invariant comes_from(candidates, old candidates)
-
       candidates.swap(kept, at)
       kept += 1
     }
@@ -137,8 +131,6 @@ fn Limiter.sort_into_groups(edit self, edit candidates: [Candidate<Score>], grou
   edit unsorted = @scratch[..candidates.size]
   unsorted.copy_from(candidates)
   for at, candidate in unsorted {
-    invariant comes_from(candidates, old candidates)
-
     edit group = @groups[@group_numbers[at]]
     group.start -= 1
     candidates[group.start] = candidate

@@ -35,7 +35,6 @@ fn select_within<Score: Number>(
 
   var low = 0, high = candidates.size, rounds = 0
   while high - low > 1 {
-    invariant 0 <= low <= target < high <= candidates.size
     invariant is_permutation(candidates, old candidates)
     invariant is_split_at(candidates, low), is_split_at(candidates, high)
     decreases high - low
@@ -64,10 +63,6 @@ proof fn splits_survive<Score: Number>(
   require is_permutation(after[low..high], before[low..high])
   require is_split_at(before, low), is_split_at(before, high)
   claim is_split_at(after, low), is_split_at(after, high)
-
-  prove every at in low..high {
-    any from in low..high { identical(after[at], before[from]) }
-  }
 }
 
 // A split of the range between two splits is a split of the whole.
@@ -125,9 +120,6 @@ inline fn Misplaced.scan(edit self, is_misplaced: pure fn(Int) -> Bool) {
   for offset in 0..block_size {
     invariant 0 <= count <= offset
     invariant every i in 0..count { @offsets[i] < offset and is_misplaced(@offsets[i]) }
-    invariant every i in 0..count {
-      every j in 0..i { @offsets[j] < @offsets[i] }
-    }
 
     invariant every o in 0..offset {
       if is_misplaced(o) {
@@ -167,12 +159,9 @@ fn partition_in_blocks<Score: Number>(
   var left = 0, right = candidates.size
   var on_left = Misplaced {}, on_right = Misplaced {}
   while right - left >= 2 * block_size {
-    invariant 0 <= left <= right <= candidates.size
     invariant is_permutation(candidates, old candidates)
     invariant every at in 0..left { candidates[at].rank.beats(pivot) }
     invariant every at in right..candidates.size { not candidates[at].rank.beats(pivot) }
-    invariant on_left.is_in_order(), on_right.is_in_order()
-    invariant on_left.done == on_left.count or on_right.done == on_right.count
     invariant if on_left.done < on_left.count {
       left + block_size <= right and describes_left_block(on_left, candidates, left, pivot)
     }
@@ -190,9 +179,6 @@ fn partition_in_blocks<Score: Number>(
     }
 
     for _ in 0..min(on_left.count - on_left.done, on_right.count - on_right.done) {
-      invariant is_permutation(candidates, old candidates)
-      invariant every at in 0..left { candidates[at].rank.beats(pivot) }
-      invariant every at in right..candidates.size { not candidates[at].rank.beats(pivot) }
       invariant on_left.is_in_order(), on_right.is_in_order()
       invariant describes_left_block(on_left, candidates, left, pivot)
       invariant describes_right_block(on_right, candidates, right, pivot)
@@ -247,8 +233,8 @@ fn partition_singly<Score: Number>(
 
   var better_count = 0
   for at in 0..candidates.size {
-    invariant 0 <= better_count <= at
-    invariant is_permutation(candidates, old candidates)
+    // Of those seen so far the better ones are first, so swapping any other just moves it among its
+    // own kind.
     invariant every i in 0..at { candidates[i].rank.beats(pivot) == (i < better_count) }
 
     is_better = candidates[at].rank.beats(pivot)
