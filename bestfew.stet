@@ -6,6 +6,7 @@
 
 pub module
 
+import hint
 import sorted
 import ./categories { Limiter }
 import ./rank { Candidate, Rank }
@@ -65,8 +66,10 @@ pub type Collector<Score: Number, Item: Owned> {
   // The positions in the stream of its first item, and of the next that it will be offered.
   pub readonly first_arrival: Arrival,
   pub readonly next_arrival: Arrival,
-  // The last of `count` winners, as of the latest selection.
-  threshold: Rank<Score>?,
+  // The last of `count` winners, as of the latest selection. This isn't an optional, so that the
+  // compiler can vectorize a caller's loop over `offer`.
+  threshold: Rank<Score>,
+  has_cutoff: Bool,
   // The last winner of the page before this one.
   last_shown: Rank<Score>?,
   // The first `size` are in use. Each of the rest holds the number of a slot that's free.
@@ -76,8 +79,8 @@ pub type Collector<Score: Number, Item: Owned> {
   limiter: Limiter<Score>?,
 }
   claim @size <= @buffer.size, @buffer.size == 2 * @count, @slots.size == 2 * @count
-  claim if @threshold is some(last) {
-    every at in 0..@size { @buffer[at].rank.score >= last.score }
+  claim if @has_cutoff {
+    every at in 0..@size { @buffer[at].rank.score >= @threshold.score }
   }
 
   // The cutoff never gets looser.
@@ -124,7 +127,8 @@ fn Collector.empty(
     count,
     first_arrival,
     next_arrival: first_arrival,
-    threshold: none,
+    threshold: Rank { score: 0, arrival: 0 },
+    has_cutoff: false,
     last_shown,
     buffer: List.filled_by(2 * count, slot => Candidate<Score>.unused(slot)),
     size: 0,
@@ -134,7 +138,9 @@ fn Collector.empty(
 }
 
 // The score that a new item has to exceed, or none if the collector hasn't found one yet.
-pub fn Collector.cutoff(self) -> Score? { @threshold?.score }
+pub fn Collector.cutoff(self) -> Score? {
+  if @has_cutoff { @threshold.score } else { none }
+}
 
 // Offers the stream's next item. A NaN is refused, but still takes up its position in the stream.
 pub inline fn Collector.offer(edit self, score: Score, take item: Item, category: Category = 0)
@@ -146,7 +152,19 @@ pub inline fn Collector.offer(edit self, score: Score, take item: Item, category
   @next_arrival += 1
 
   // A tie loses, since this item came later. A NaN passes this test, and is caught below.
-  if @threshold is some(last) and score <= last.score { return }
+  if (score <= @threshold.score) & @has_cutoff { return }
+  @consider(score, item, category, arrival)
+}
+
+// The rest of `offer`. Out of line, it leaves the caller's loop simple enough to vectorize.
+fn Collector.consider(
+  edit self,
+  score: Score,
+  take item: Item,
+  category: Category,
+  arrival: Arrival,
+) fails NotANumber {
+  hint.no_inline()
   rank = checked_rank(score, arrival)
   if @admits(rank, category) { @append(rank, item, category) }
 }
@@ -166,8 +184,8 @@ pub fn Collector.offer_all(
   var at: Size = 0
   while at < scores.size {
     // Testing one score first saves a scan for each item of a stream that keeps improving.
-    if @threshold is some(last) and scores[at] <= last.score {
-      at += scanning.first_above(scores[at..], last.score)
+    if @has_cutoff and scores[at] <= @threshold.score {
+      at += scanning.first_above(scores[at..], @threshold.score)
       if at == scores.size { break }
     }
 
@@ -197,7 +215,7 @@ pub fn Collector.merge<Score: Number, Item: Owned + Copy>(edit self, later: Coll
     rank = Rank { score: candidate.rank.score, arrival: candidate.rank.arrival + shift }
 
     // These aren't in order of arrival, so one that ties with the cutoff may still beat it.
-    if @threshold is some(last) and not rank.beats(last) { continue }
+    if @has_cutoff and not rank.beats(@threshold) { continue }
     if @admits(rank, candidate.category) {
       @append(rank, later.item_of(candidate), candidate.category)
     }
@@ -274,7 +292,7 @@ fn Collector.admits(self, rank: Rank<Score>, category: Category) -> Bool {
 
 // Adds a candidate to the buffer, and makes room for the next if that fills it.
 fn Collector.append(edit self, rank: Rank<Score>, take item: Item, category: Category) {
-  proved require if @threshold is some(last) { rank.score >= last.score }
+  proved require if @has_cutoff { rank.score >= @threshold.score }
 
   edit candidate = @buffer[@size]
   candidate.rank = rank
@@ -296,4 +314,5 @@ fn Collector.drop_losers(edit self) {
   selection.select_best(edit @buffer[..@size], @count)
   @size = @count
   @threshold = @buffer[@count - 1].rank
+  @has_cutoff = true
 }
