@@ -1,0 +1,56 @@
+// Vector code for a row of eight numbers. A list that's read by rows is padded to whole blocks, so
+// that its last row needs no code of its own.
+
+import arrays
+
+pub const row_size = 8
+
+// The rows of a block have one bit for each number in a u64.
+pub const block_size = 64
+
+pub type Lane = Int where 0 <= it < row_size
+type LaneByte = u8 where it < row_size
+
+pub fn padded(size: Size) -> Int { size.round_up(block_size) }
+
+// Returns a mask in which a lane's bit is set if it passes the test.
+pub inline fn mask(test: fn(Lane) -> Bool) -> u8 {
+  var bits: u8 = 0
+  for lane in 0..row_size {
+    bits |= if test(lane) { u8(1) << lane } else { 0 }
+  }
+
+  bits
+}
+
+// For each mask, the lanes whose bits are set, in order.
+const set_lanes: [[LaneByte; row_size]; 256] = arrays.filled_by(bits => {
+  var lanes: [LaneByte; row_size] = [0; row_size], count = 0
+  for lane in 0..row_size {
+    if ((bits >> lane) & 1) == 1 {
+      lanes[count] = u8(lane)
+      count += 1
+    }
+  }
+
+  lanes
+})
+
+pub inline fn load<T: Number>(numbers: [T], at: Int) -> [T; row_size] {
+  source = numbers[at..at + row_size]
+  var row: [T; row_size] = [0; row_size]
+  for lane in 0..row_size { row[lane] = source[lane] }
+  row
+}
+
+// Writes the lanes that `keep` has bits for at `at`, in order. It overwrites a whole row there.
+pub inline fn pack<T: Number>(row: [T; row_size], keep: u8, edit numbers: [T], at: Int) {
+  lanes = set_lanes[keep]
+  var packed: [T; row_size] = [0; row_size]
+  for lane in 0..row_size { packed[lane] = row[lanes[lane]] }
+  edit target = numbers[at..at + row_size]
+  for lane in 0..row_size { target[lane] = packed[lane] }
+}
+
+// Returns the mask of a row's first `count` lanes, or of all of them if that's more than it has.
+pub inline fn first_lanes(count: Int) -> u8 { u8((1 << min(count, row_size)) - 1) }
