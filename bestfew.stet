@@ -8,10 +8,12 @@ pub module
 
 import hint
 import sorted
+import ./buffer { Buffer }
 import ./categories { Limiter }
-import ./rank { Candidate, Rank }
+import ./rank { Rank }
+import ./rows
 import ./scanning
-import ./selection
+import ./splitting { Split }
 
 pub type Arrival = rank.Arrival
 pub type Category = rank.Category
@@ -66,22 +68,17 @@ pub type Collector<Score: Number, Item: Owned> {
   // The positions in the stream of its first item, and of the next that it will be offered.
   pub readonly first_arrival: Arrival,
   pub readonly next_arrival: Arrival,
-  // The last of `count` winners, as of the latest selection. This isn't an optional, so that the
-  // compiler can vectorize a caller's loop over `offer`.
-  threshold: Rank<Score>,
+  // The score of the last of `count` winners, as of the latest selection. This isn't an optional,
+  // so that the compiler can vectorize a caller's loop over `offer`.
+  threshold: Score,
   has_cutoff: Bool,
   // The last winner of the page before this one.
   last_shown: Rank<Score>?,
-  // The first `size` are in use. Each of the rest holds the number of a slot that's free.
-  buffer: List<Candidate<Score>>,
-  size: Size,
-  slots: List<Item?>,
+  buffer: Buffer<Score, Item>,
+  scratch: List<Score>,
   limiter: Limiter<Score>?,
 }
-  claim @size <= @buffer.size, @buffer.size == 2 * @count, @slots.size == 2 * @count
-  claim if @has_cutoff {
-    every at in 0..@size { @buffer[at].rank.score >= @threshold.score }
-  }
+  claim @buffer.size + @buffer.room() == 2 * @count
 
   // The cutoff never gets looser.
   claim every method {
@@ -127,19 +124,18 @@ fn Collector.empty(
     count,
     first_arrival,
     next_arrival: first_arrival,
-    threshold: Rank { score: 0, arrival: 0 },
+    threshold: 0,
     has_cutoff: false,
     last_shown,
-    buffer: List.filled_by(2 * count, slot => Candidate<Score>.unused(slot)),
-    size: 0,
-    slots: List.filled_by(2 * count, _ => none),
+    buffer: Buffer<Score, Item>.new(2 * count),
+    scratch: List.filled(rows.padded(2 * count), 0),
     limiter,
   }
 }
 
 // The score that a new item has to exceed, or none if the collector hasn't found one yet.
 pub fn Collector.cutoff(self) -> Score? {
-  if @has_cutoff { @threshold.score } else { none }
+  if @has_cutoff { @threshold } else { none }
 }
 
 // Offers the stream's next item. A NaN is refused, but still takes up its position in the stream.
@@ -152,7 +148,7 @@ pub inline fn Collector.offer(edit self, score: Score, take item: Item, category
   @next_arrival += 1
 
   // A tie loses, since this item came later. A NaN passes this test, and is caught below.
-  if (score <= @threshold.score) & @has_cutoff { return }
+  if (score <= @threshold) & @has_cutoff { return }
   @consider(score, item, category, arrival)
 }
 
@@ -184,8 +180,8 @@ pub fn Collector.offer_all(
   var at: Size = 0
   while at < scores.size {
     // Testing one score first saves a scan for each item of a stream that keeps improving.
-    if @has_cutoff and scores[at] <= @threshold.score {
-      at += scanning.first_above(scores[at..], @threshold.score)
+    if @has_cutoff and scores[at] <= @threshold {
+      at += scanning.first_above(scores[at..], @threshold)
       if at == scores.size { break }
     }
 
@@ -211,14 +207,11 @@ pub fn Collector.merge<Score: Number, Item: Owned + Copy>(edit self, later: Coll
 
   shift = max(@next_arrival - later.first_arrival, 0)
   @next_arrival = later.next_arrival + shift
-  for candidate in later.buffer[..later.size] {
-    rank = Rank { score: candidate.rank.score, arrival: candidate.rank.arrival + shift }
-
-    // These aren't in order of arrival, so one that ties with the cutoff may still beat it.
-    if @has_cutoff and not rank.beats(@threshold) { continue }
-    if @admits(rank, candidate.category) {
-      @append(rank, later.item_of(candidate), candidate.category)
-    }
+  for at, score in later.buffer.scores[..later.buffer.size] {
+    if @has_cutoff and score <= @threshold { continue }
+    rank = Rank { score, arrival: later.buffer.arrivals[at] + shift }
+    category = later.buffer.categories[at]
+    if @admits(rank, category) { @append(rank, later.buffer.item(at), category) }
   }
 }
 
@@ -240,11 +233,11 @@ pub fn Collector.winners<Score: Number, Item: Owned + Copy>(
   edit self,
 ) -> List<Winner<Score, Item>> {
   @drop_losers()
-  var winners = @buffer[..@size].map(candidate => Winner<Score, Item> {
-    score: candidate.rank.score,
-    item: @item_of(candidate),
-    category: candidate.category,
-    arrival: candidate.rank.arrival,
+  var winners = List.filled_by(@buffer.size, at => Winner<Score, Item> {
+    score: @buffer.scores[at],
+    item: @buffer.item(at),
+    category: @buffer.categories[at],
+    arrival: @buffer.arrivals[at],
   })
 
   sorted.sort_unstable(edit winners, (a, b) => a.rank().beats(b.rank()))
@@ -271,10 +264,6 @@ fn Collector.cursor_after(self, winners: [Winner<Score, Item>]) -> Cursor<Score>
   Cursor { score: last.score, arrival: last.arrival, per_category: @limiter?.limit, shown }
 }
 
-fn Collector.item_of(self, candidate: Candidate<Score>) -> read Item {
-  @slots[candidate.slot] else panic("a candidate's slot holds its item")
-}
-
 // Puts every item of a batch in category 0, for a caller that has no categories.
 pub fn no_category(_position: Size) -> Category { 0 }
 
@@ -287,19 +276,17 @@ fn checked_rank<Score: Number>(score: Score, arrival: Arrival) -> Rank<Score> fa
 fn Collector.admits(self, rank: Rank<Score>, category: Category) -> Bool {
   if @count == 0 { return false }
   if @last_shown is some(last) and not last.beats(rank) { return false }
-  if @limiter is some(limiter) { limiter.admits(category, rank) } else { true }
+  if @limiter is some(limiter) {
+    limiter.limit > 0 and limiter.admits(category, rank.score)
+  } else {
+    true
+  }
 }
 
 // Adds a candidate to the buffer, and makes room for the next if that fills it.
 fn Collector.append(edit self, rank: Rank<Score>, take item: Item, category: Category) {
-  proved require if @has_cutoff { rank.score >= @threshold.score }
-
-  edit candidate = @buffer[@size]
-  candidate.rank = rank
-  candidate.category = category
-  @slots[candidate.slot] = item
-  @size += 1
-  if @size == @buffer.size { @drop_losers() }
+  @buffer.push(rank.score, item, category, rank.arrival)
+  if @buffer.room() == 0 { @drop_losers() }
 }
 
 // Leaves only the winners so far in the buffer, and raises the cutoff if there are enough of them.
@@ -308,11 +295,27 @@ fn Collector.append(edit self, rank: Rank<Score>, take item: Item, category: Cat
 // category's, and a winner only ever gives way to a better one. The limit is applied first, since
 // a candidate that's over it mustn't count toward the cutoff.
 fn Collector.drop_losers(edit self) {
-  if edit @limiter is some(limiter) { @size = limiter.trim(edit @buffer[..@size]) }
-  if @count == 0 or @size < @count { return }
+  size = @buffer.size
+  if size == 0 { return }
+  lowest = if @has_cutoff {
+    @threshold
+  } else {
+    @buffer.scores[..size].min() else panic("not empty")
+  }
 
-  selection.select_best(edit @buffer[..@size], @count)
-  @size = @count
-  @threshold = @buffer[@count - 1].rank
-  @has_cutoff = true
+  var allowed = size
+  if edit @limiter is some(limiter) {
+    excess = limiter.find_excess(@buffer.scores[..size], @buffer.categories[..size], edit @scratch)
+    @buffer.strike(limiter.excess(excess), lowest)
+    allowed -= excess
+  }
+
+  if allowed < @count {
+    @buffer.partition(Split { score: lowest, ties: allowed })
+    return
+  }
+
+  split = splitting.split(@buffer.scores, size, @count, edit @scratch)
+  @buffer.partition(split)
+  (@threshold, @has_cutoff) = (split.score, true)
 }

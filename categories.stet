@@ -1,149 +1,179 @@
 // Limits how many candidates share a category, in fixed memory however many categories there are.
 //
-// Only the categories that were in the buffer at the latest trim are remembered. Each one that was
-// full then has a cutoff of its own. Without those, a stream with too few categories to fill the
-// collector, or one that a single category dominates, would put nearly every item in the buffer.
+// Most categories are nowhere near their limit, so the candidates are only counted by their hashes,
+// and categories are told apart just in the few buckets that are crowded.
 
 import splitmix
-import ./rank { Candidate, Category, Rank }
-import ./selection
+import ./rank { Category }
+import ./rows { row_size }
+import ./splitting
 
-// The candidates of one category. While they're trimmed, they're at `start..start + size`.
-type Group<Score: Number> {
-  category: Category,
-  quota: Int,
-  start: Size = 0,
-  size: Size = 0,
-  // The worst that was kept, if the category was full.
-  threshold: Rank<Score>? = none,
-}
+// A bucket's low byte counts its candidates, and stops at this. The rest is a link to the first.
+const max_tally = 255
+
+// A later item of the category has to exceed the score.
+type Cutoff<Score: Number> { category: Category, score: Score }
 
 pub type Limiter<Score: Number> {
   pub readonly limit: Size,
   // How many winners each category had on earlier pages. This is only ever read.
   pub readonly shown: Map<Category, Size>,
-  hash_seed: u64,
-  // A hash table with linear probing, which is never more than a quarter full. Each bucket holds 0
-  // if it's empty, and otherwise one more than a position in `groups`.
-  buckets: List<Size>,
-  groups: List<Group<Score>>,
-  // For each candidate that's being trimmed, its position in `groups`.
-  group_numbers: List<Size>,
-  scratch: List<Candidate<Score>>,
+  multiplier: u64,
+  // The cutoffs of categories that have been over their limit, by hash. Without those, a stream
+  // that a few categories dominate would put nearly every item in the buffer. One that's lost in a
+  // collision only costs time.
+  cutoffs: List<Cutoff<Score>>,
+  cutoff_shift: Shift,
+  // For each bucket, the most that any of its categories has been shown.
+  head_starts: List<u8>,
+  buckets: List<Int>,
+  bucket_shift: Shift,
+  // For each candidate, a link to the next in its bucket. A link is a position plus 1, or else 0.
+  links: List<Int>,
+  crowded: List<Int>,
+  // The positions of the candidates found to be over the limit, and then of one category's members.
+  positions: List<Int>,
+  member_scores: List<Score>,
 }
 
-// `capacity` is the most candidates that will be trimmed at once.
+type Shift = Int where 1 <= it < 64
+
+// Returns the shift that leaves a hash with more than `size` values, and at least 64.
+fn shift_for(size: Int) -> Shift { 64 - u64(max(size, 63)).bit_width() }
+
+inline fn hash(category: Category, multiplier: u64, shift: Shift) -> Int {
+  Int((u64.wrap(category) *% multiplier) >> shift)
+}
+
+// `capacity` is the most candidates that will be checked at once.
 pub fn Limiter.new(
   limit: Size,
   take shown: Map<Category, Size>,
   capacity: Size,
   hash_seed: u64,
 ) -> Limiter<Score> {
+  multiplier = splitmix.increment ^ (splitmix.mix(hash_seed) <<% 1)
+  bucket_shift = shift_for(2 * capacity)
+  var head_starts = List.filled(1 << (64 - bucket_shift), u8(0))
+  for category, count in shown {
+    edit head_start = head_starts[hash(category, multiplier, bucket_shift)]
+    head_start = max(head_start, u8(min(count, crowded_at(limit) - 1)))
+  }
+
+  // An unused entry holds a category that's never looked for there. Category 0 hashes to the first
+  // entry, and since the multiplier is odd, the lowest Int hashes to the middle one.
+  cutoff_shift = shift_for(capacity / (limit + 1))
+  var cutoffs = List.filled(1 << (64 - cutoff_shift), Cutoff<Score> { category: 0, score: 0 })
+  cutoffs[0].category = Int.min_value()
+
   Limiter {
     limit,
     shown,
-    hash_seed,
-    buckets: List.filled(1 << u64(4 * capacity).bit_width(), 0),
-    groups: List.filled(capacity, Group<Score> { category: 0, quota: 0 }),
-    group_numbers: List.filled(capacity, 0),
-    scratch: List.filled(capacity, Candidate<Score>.unused(0)),
+    multiplier,
+    cutoffs,
+    cutoff_shift,
+    buckets: List.filled(head_starts.size, 0),
+    head_starts,
+    bucket_shift,
+    links: List.filled(capacity, 0),
+    crowded: List.filled(capacity + 1, 0),
+    positions: List.filled(capacity + row_size, 0),
+    member_scores: List.filled(rows.padded(capacity), 0),
   }
 }
 
-// How many winners the category may have on this page.
-fn Limiter.quota(self, category: Category) -> Int { @limit - (@shown.get(category) else 0) }
+// A bucket whose tally stays below this has no category that's over the limit.
+fn crowded_at(limit: Size) -> Int { min(limit + 1, max_tally - 1) }
 
-// False if the category is known to have all the winners that it may, each of them better.
-pub fn Limiter.admits(self, category: Category, rank: Rank<Score>) -> Bool {
-  entry = @buckets[@bucket_for(category)]
-  if entry == 0 { return @quota(category) > 0 }
-  if @groups[entry - 1].threshold is some(last) { rank.beats(last) } else { true }
+// False if the category is known to have all the winners that it may, none of them with less.
+pub inline fn Limiter.admits(self, category: Category, score: Score) -> Bool {
+  cutoff = @cutoffs[hash(category, @multiplier, @cutoff_shift)]
+  (cutoff.category != category) | (score > cutoff.score)
 }
 
-// Moves the candidates that are within their category's limit to the front, and returns how many
-// there are. All of them must have been admitted. The others are kept behind those, since each
-// holds a slot that will be used again.
-pub fn Limiter.trim(edit self, edit candidates: [Candidate<Score>]) -> Size {
-  require candidates.size <= @scratch.size
-  claim result <= candidates.size
-  claim comes_from(candidates, old candidates)
-
-  group_count = @count_groups(candidates)
-  @sort_into_groups(edit candidates, group_count)
-
-  var kept = 0
-  for edit group in @groups[..group_count] {
-    if group.size >= group.quota {
-      edit members = candidates[group.start..group.start + group.size]
-      selection.select_best(edit members, group.quota)
-      group.threshold = members[group.quota - 1].rank
-    }
-
-    for at in group.start..group.start + min(group.size, group.quota) {
-      candidates.swap(kept, at)
-      kept += 1
-    }
-  }
-
-  kept
-}
-
-spec fn comes_from<Score: Number>(after: [Candidate<Score>], before: [Candidate<Score>]) -> Bool {
-  every candidate in after {
-    any other in before { identical(candidate, other) }
-  }
-}
-
-// Starts the table afresh, with a group for each category that's here, and returns their number.
-fn Limiter.count_groups(edit self, candidates: [Candidate<Score>]) -> Size {
-  @buckets.fill(0)
-  var group_count = 0
-  for at, candidate in candidates {
-    bucket = @bucket_for(candidate.category)
-    if @buckets[bucket] == 0 {
-      @groups[group_count] = Group {
-        category: candidate.category,
-        quota: @quota(candidate.category),
+// Returns the positions of the candidates that are over their category's limit.
+pub simd fn Limiter.find_excess(
+  edit self,
+  scores: [Score],
+  categories: [Category],
+  edit scratch: [Score],
+) -> Size {
+  var excess = 0
+  for number in 0..@fill_buckets(categories) {
+    bucket = @crowded[number]
+    var link = @buckets[bucket] >> 8
+    while link != 0 {
+      // Takes the first category's members off the chain, and leaves any others on it.
+      category = categories[link - 1]
+      var size = 0, first_other = 0, last_other = 0, other_count = 0
+      while link != 0 {
+        at = link - 1
+        link = @links[at]
+        if categories[at] == category {
+          @member_scores[size] = scores[at]
+          @positions[excess + size] = at
+          size += 1
+        } else {
+          if last_other == 0 { first_other = at + 1 } else { @links[last_other - 1] = at + 1 }
+          last_other = at + 1
+          @links[at] = 0
+          other_count += 1
+        }
       }
 
-      group_count += 1
-      @buckets[bucket] = group_count
+      excess = @trim_members(category, size, excess, edit scratch)
+      if other_count + Int(@head_starts[bucket]) >= crowded_at(@limit) { link = first_other }
     }
-
-    number = @buckets[bucket] - 1
-    @group_numbers[at] = number
-    @groups[number].size += 1
   }
 
-  group_count
+  excess
 }
 
-// A counting sort. Each group is filled from its end, which leaves `start` right.
-fn Limiter.sort_into_groups(edit self, edit candidates: [Candidate<Score>], group_count: Size) {
-  claim comes_from(candidates, old candidates)
+pub fn Limiter.excess(self, count: Size) -> [Int] { @positions[..count] }
 
-  var end = 0
-  for edit group in @groups[..group_count] {
-    end += group.size
-    group.start = end
+// Chains the candidates of each bucket in order, lists the crowded buckets, and returns how many.
+inline fn Limiter.fill_buckets(edit self, categories: [Category]) -> Size {
+  edit buckets = @buckets[..@head_starts.size]
+  for at, head_start in @head_starts { buckets[at] = head_start }
+
+  edit links = @links[..categories.size]
+  last_roomy = crowded_at(@limit) - 1
+  var count = 0
+  for at, category in reverse categories {
+    bucket = hash(category, @multiplier, @bucket_shift)
+    tally = buckets[bucket] & max_tally
+    links[at] = buckets[bucket] >> 8
+    buckets[bucket] = ((at + 1) << 8) | min(tally + 1, max_tally)
+    @crowded[count] = bucket
+    count += Int(tally == last_roomy)
   }
 
-  edit unsorted = @scratch[..candidates.size]
-  unsorted.copy_from(candidates)
-  for at, candidate in unsorted {
-    edit group = @groups[@group_numbers[at]]
-    group.start -= 1
-    candidates[group.start] = candidate
-  }
+  count
 }
 
-// Returns the bucket that holds the category, or else the empty one where it would go.
-fn Limiter.bucket_for(self, category: Category) -> Size {
-  mask = @buckets.size - 1
-  var bucket = Int(splitmix.mix(u64.wrap(category) ^ @hash_seed) >> 1) & mask
-  while @buckets[bucket] != 0 and @groups[@buckets[bucket] - 1].category != category {
-    bucket = (bucket + 1) & mask
+// Of a category's `size` members, whose positions start at `start`, leaves only those that are over
+// the limit there. Returns where they end.
+inline fn Limiter.trim_members(
+  edit self,
+  category: Category,
+  size: Size,
+  start: Size,
+  edit scratch: [Score],
+) -> Size {
+  quota = if @shown.is_empty() { @limit } else { @limit - (@shown.get(category) else 0) }
+  if size <= quota { return start }
+
+  var split = splitting.split(@member_scores, size, max(quota, 1), edit scratch)
+  @cutoffs[hash(category, @multiplier, @cutoff_shift)] = Cutoff { category, score: split.score }
+  if quota <= 0 { return start + size }
+
+  var end = start
+  for at in 0..size by row_size {
+    members = rows.first_lanes(size - at)
+    over = members & ~split.take_best(rows.load(@member_scores, at), members)
+    rows.pack(rows.load(@positions, start + at), over, edit @positions, end)
+    end += over.count_ones()
   }
 
-  bucket
+  end
 }

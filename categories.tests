@@ -1,38 +1,72 @@
-// Each pair is a score and a category.
-fn candidates_of(pairs: [(Int, Int)]) -> List<Candidate<Int>> {
-  List.filled_by(pairs.size, at => {
-    (score, category) = pairs[at]
-    Candidate { rank: Rank { score, arrival: at }, category, slot: at }
-  })
+// Each pair is a score and a category. Returns the positions of those that are over the limit.
+fn excess_of(edit limiter: Limiter<Int>, pairs: [(Int, Int)]) -> List<Int> {
+  var scratch = List.filled(rows.padded(pairs.size), 0)
+  count = limiter.find_excess(pairs.map(pair => pair.0), pairs.map(pair => pair.1), edit scratch)
+  limiter.excess(count).sorted()
 }
 
-test "a trim keeps the best of each category, and loses no slot" {
+// Returns categories that share the last bucket.
+fn colliding_in(limiter: Limiter<Int>) -> List<Int> {
+  List
+    .filled_by(500, category => category)
+    .filter(
+      each => hash(each, limiter.multiplier, limiter.bucket_shift) == limiter.buckets.size - 1
+    )
+}
+
+test "the best of each category are within the limit, and a tie goes to the first" {
   var limiter = Limiter<Int>.new(2, Map(), 6, 0)
-  var candidates = candidates_of([(1, 7), (5, 7), (2, 8), (3, 7), (3, 7), (9, -7)])
-  kept = limiter.trim(edit candidates)
-  expect candidates[..kept].map(each => each.slot).sorted() == [1, 2, 3, 5]
-  expect candidates[kept..].map(each => each.slot).sorted() == [0, 4]
+  expect excess_of(edit limiter, [(1, 7), (5, 7), (2, 8), (3, 7), (3, 7), (9, -7)]) == [0, 4]
 }
 
-test "a full category gets a cutoff of its own, and the others don't" {
+test "a category that has been over its limit gets a cutoff of its own, and the others don't" {
   var limiter = Limiter<Int>.new(2, Map(), 4, 0)
-  var candidates = candidates_of([(5, 7), (3, 7), (9, 8)])
-  _ = limiter.trim(edit candidates)
-  expect not limiter.admits(7, Rank { score: 3, arrival: 3 })
-  expect limiter.admits(7, Rank { score: 4, arrival: 3 })
-  expect limiter.admits(8, Rank { score: 0, arrival: 3 })
-  expect limiter.admits(9, Rank { score: 0, arrival: 3 })
+  _ = excess_of(edit limiter, [(5, 7), (3, 7), (9, 8), (1, 7)])
+  expect not limiter.admits(7, 3)
+  expect limiter.admits(7, 4)
+  expect limiter.admits(8, 0)
+  expect limiter.admits(9, 0)
+}
+
+test "no category has a cutoff at first" (category: Int, seed: u64) {
+  limiter = Limiter<Int>.new(1, Map(), 4, seed)
+  expect [category, 0, Int.min_value()].all(each => limiter.admits(each, -1))
 }
 
 test "categories that share the last bucket are told apart" {
   var limiter = Limiter<Int>.new(1, Map(), 4, 0)
-  colliding = List
-    .filled_by(500, category => category)
-    .filter(category => limiter.bucket_for(category) == limiter.buckets.size - 1)
-  var candidates = candidates_of(colliding[..4].map(category => (1, category)))
-  expect limiter.trim(edit candidates) == 4
-  expect limiter.admits(colliding[4], Rank { score: 0, arrival: 4 })
+  colliding = colliding_in(limiter)
+  expect excess_of(edit limiter, colliding[..4].map(category => (1, category))).is_empty()
+  expect limiter.admits(colliding[4], 0)
 
   reseeded = Limiter<Int>.new(1, Map(), 4, 12345)
-  expect Set.of(colliding.map(category => reseeded.bucket_for(category))).size > 1
+  expect colliding != colliding_in(reseeded)
+}
+
+type Few = Int where 0 <= it <= 3
+
+test "categories that collide each get their own limit, less what they've been shown" (
+  limit: Few,
+  shown: [Few; 4],
+  picks: List<(Few, Few)>,
+) {
+  ids = colliding_in(Limiter<Int>.new(limit, Map(), 30, 0))
+  pairs = picks.first_items(30).map(pick => (Int(pick.0), ids[pick.1]))
+  seen = Map.of(List.filled_by(4, at => at), at => (ids[at], Size(shown[at])))
+  var limiter = Limiter<Int>.new(limit, seen, 30, 0), expected = List<Int>()
+  for at, (score, category) in pairs {
+    ahead = pairs[..at].count(other => other.1 == category and other.0 >= score)
+      + pairs[at..].count(other => other.1 == category and other.0 > score)
+    if seen[category] + ahead >= limit { expected.push(at) }
+  }
+
+  expect excess_of(edit limiter, pairs) == expected
+}
+
+test "a limit can be more than a bucket counts up to" {
+  (limit, shown) = (each(252..258), each(0, 1, 252))
+  size = limit - shown + each(0, 1, 40)
+  var limiter = Limiter<Int>.new(limit, Map.of_pairs([(7, shown)]), size, 0)
+  excess = excess_of(edit limiter, List.filled_by(size, at => (at, 7)))
+  expect excess == List.filled_by(size + shown - limit, at => at)
 }
