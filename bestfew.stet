@@ -12,7 +12,7 @@ import ./buffer { Buffer }
 import ./categories { Limiter }
 import ./rank { Rank }
 import ./rows
-import ./scanning
+import ./scanning { Hits }
 import ./splitting { Split }
 
 pub type Arrival = rank.Arrival
@@ -78,7 +78,7 @@ pub type Collector<Score: Number, Item: Owned> {
   scratch: List<Score>,
   limiter: Limiter<Score>?,
 }
-  claim @buffer.size + @buffer.room() == 2 * @count
+  claim @buffer.size + @buffer.room() <= 2 * @count
 
   // The cutoff never gets looser.
   claim every method {
@@ -120,6 +120,8 @@ fn Collector.empty(
   last_shown: Rank<Score>?,
   take limiter: Limiter<Score>?,
 ) -> Collector<Score, Item> {
+  // With no room in the buffer, nothing is admitted.
+  capacity = if limiter?.limit == 0 { 0 } else { 2 * count }
   Collector {
     count,
     first_arrival,
@@ -127,8 +129,8 @@ fn Collector.empty(
     threshold: 0,
     has_cutoff: false,
     last_shown,
-    buffer: Buffer<Score, Item>.new(2 * count),
-    scratch: List.filled(rows.padded(2 * count), 0),
+    buffer: Buffer<Score, Item>.new(capacity),
+    scratch: List.filled(rows.padded(capacity), 0),
     limiter,
   }
 }
@@ -176,23 +178,59 @@ pub fn Collector.offer_all(
 ) fails NotANumber {
   claim never allocates
 
-  start = @next_arrival
-  var at: Size = 0
-  while at < scores.size {
-    // Testing one score first saves a scan for each item of a stream that keeps improving.
-    if @has_cutoff and scores[at] <= @threshold {
-      at += scanning.first_above(scores[at..], @threshold)
-      if at == scores.size { break }
+  first = @next_arrival
+  @next_arrival += scores.size
+  var hits = Hits {}
+  while hits.end < scores.size {
+    hits.scan(scores, @cutoff(), @buffer.room())
+    var done: Size = 0
+    while done < hits.count {
+      done = @take_hits(scores, first, hits, done, item_at, category_at)
+    }
+  }
+}
+
+// Offers the hits from `from` on, until the buffer fills, and returns the first that it didn't
+// reach. `first` is the position of the batch in the stream.
+inline fn Collector.take_hits(
+  edit self,
+  scores: [Score],
+  first: Arrival,
+  hits: Hits,
+  from: Size,
+  item_at: fn(Size) -> Item,
+  category_at: fn(Size) -> Category,
+) -> Size fails NotANumber {
+  room = @buffer.room()
+  var staged = 0, done = from, not_a_number: Arrival? = none
+  for offset in hits.offsets[from..hits.count] {
+    at = hits.start + offset
+    score = scores[at]
+    done += 1
+    if score != score {
+      not_a_number = first + at
+      break
     }
 
-    @next_arrival = start + at + 1
-    rank = checked_rank(scores[at], start + at)
+    if room == 0 or (@has_cutoff and score <= @threshold) or @was_shown(score, first + at) {
+      continue
+    }
+
+    // A category's cutoff is hard to predict, so it only decides whether this is overwritten.
     category = category_at(at)
-    if @admits(rank, category) { @append(rank, item_at(at), category) }
-    at += 1
+    @buffer.stage(staged, score, category, first + at)
+    staged += Int(@limiter?.admits(category, score) else true)
+    if staged == room { break }
   }
 
-  @next_arrival = start + scores.size
+  @buffer.add_staged(staged, arrival => item_at(arrival - first))
+  if @buffer.room() == 0 { @drop_losers() }
+  if not_a_number is some(arrival) {
+    @next_arrival = arrival + 1
+    fail NotANumber { arrival }
+  }
+
+  done
 }
 
 // Takes in another collector's stream, as though it had been offered after this one's. Its items
@@ -274,13 +312,13 @@ fn checked_rank<Score: Number>(score: Score, arrival: Arrival) -> Rank<Score> fa
 
 // Whether an item that has passed the cutoff could be a winner.
 fn Collector.admits(self, rank: Rank<Score>, category: Category) -> Bool {
-  if @count == 0 { return false }
-  if @last_shown is some(last) and not last.beats(rank) { return false }
-  if @limiter is some(limiter) {
-    limiter.limit > 0 and limiter.admits(category, rank.score)
-  } else {
-    true
-  }
+  if @buffer.room() == 0 or @was_shown(rank.score, rank.arrival) { return false }
+  @limiter?.admits(category, rank.score) else true
+}
+
+// Whether an item ranks with those of earlier pages.
+inline fn Collector.was_shown(self, score: Score, arrival: Arrival) -> Bool {
+  @last_shown is some(last) and score >= last.score and not last.beats(Rank { score, arrival })
 }
 
 // Adds a candidate to the buffer, and makes room for the next if that fills it.

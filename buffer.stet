@@ -16,6 +16,9 @@ pub type Buffer<Score: Number, Item: Owned> {
   // A bit for each candidate that has been struck out since the latest partition.
   struck: List<u64>,
 }
+  where size <= items.size <= scores.size,
+    arrivals.size == scores.size,
+    categories.size == scores.size
 
 pub fn Buffer.new(capacity: Size) -> Buffer<Score, Item> {
   padded = rows.padded(capacity)
@@ -48,6 +51,30 @@ pub inline fn Buffer.push(
   @categories[at] = category
   @items[at] = item
   @size = at + 1
+}
+
+// Writes a candidate, apart from its item, in the room that's `offset` past the last one.
+pub inline fn Buffer.stage(
+  edit self,
+  offset: Size,
+  score: Score,
+  category: Category,
+  arrival: Int,
+) {
+  require offset < @room()
+
+  at = @size + offset
+  @scores[at] = score
+  @arrivals[at] = arrival
+  @categories[at] = category
+}
+
+// Adds the first `count` candidates that were staged. `item_for` is given each one's arrival.
+pub inline fn Buffer.add_staged(edit self, count: Size, item_for: fn(Int) -> Item) {
+  require count <= @room()
+
+  for at in @size..@size + count { @items[at] = item_for(@arrivals[at]) }
+  @size += count
 }
 
 // Marks candidates for the next partition to drop. Until then they have the score `lowest`, which

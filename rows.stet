@@ -9,7 +9,7 @@ pub const row_size = 8
 pub const block_size = 64
 
 pub type Lane = Int where 0 <= it < row_size
-type LaneByte = u8 where it < row_size
+pub type LaneByte = u8 where it < row_size
 
 pub fn padded(size: Size) -> Int { size.round_up(block_size) }
 
@@ -35,6 +35,8 @@ const set_lanes: [[LaneByte; row_size]; 256] = arrays.filled_by(bits => {
 
   lanes
 })
+
+pub inline fn lanes_of(bits: u8) -> [LaneByte; row_size] { set_lanes[bits] }
 
 pub inline fn load<T: Number>(numbers: [T], at: Int) -> [T; row_size] {
   source = numbers[at..at + row_size]

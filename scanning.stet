@@ -1,23 +1,79 @@
 // Skips the scores that a cutoff turns away, many at a time.
 
-import masks
+import ./rows { block_size, row_size }
 
-const block_size = 32
+// A scan stops soon after it has found this many.
+const max_wanted = 256
 
-// Returns the position of the first score that's above the cutoff or is NaN, or `scores.size` if
-// there's none.
-pub simd fn first_above<Score: Number>(scores: [Score], cutoff: Score) -> Size {
-  claim result <= scores.size
-  claim every skipped in 0..result { scores[skipped] <= cutoff }
-  claim result == scores.size or not (scores[result] <= cutoff)
+// A scan stops once it has gone this far for each hit, since skipping is quicker from then on.
+const sparse_gap = 512
 
-  var at: Size = 0
-  while at + block_size <= scores.size {
-    above = masks.bitmask_x32(lane => not (scores[at + lane] <= cutoff))
-    if above != 0 { return at + above.trailing_zeros() }
+// A scan goes no further than this from `start`, so that an offset fits in a u16.
+const max_reach = 1 << 15
+
+// The scores at `start..end` that might win. The first `count` offsets count from `start`.
+pub data Hits {
+  start: Size = 0,
+  end: Size = 0,
+  count: Size = 0,
+  offsets: [u16; max_wanted + block_size] = [0; max_wanted + block_size],
+}
+
+// Goes on from `end`, and lists the scores that are above the cutoff or are NaN, or all of them if
+// there's no cutoff. It stops soon after it has `wanted`, and always gets further.
+pub simd fn Hits.scan<Score: Number>(edit self, scores: [Score], cutoff: Score?, wanted: Int) {
+  require @end < scores.size
+
+  bar = cutoff else 0
+  all_pass = if cutoff is none { u8(0xff) } else { 0 }
+  @start = @end + if cutoff is none { 0 } else { skip_blocks(scores[@end..], bar) }
+  rest = scores[@start..].first_items(max_reach)
+
+  var count = 0, at = 0
+  while at + block_size <= rest.size {
+    block = rest[at..at + block_size]
+    for offset in 0..block_size by row_size {
+      passed = rows.mask(lane => not (block[offset + lane] <= bar)) | all_pass
+      lanes = rows.lanes_of(passed)
+      edit target = @offsets[count..count + row_size]
+      for lane in 0..row_size { target[lane] = u16(at + offset) + lanes[lane] }
+      count += passed.count_ones()
+    }
+
     at += block_size
+    if count >= min(wanted, max_wanted) or at > count * sparse_gap {
+      (@count, @end) = (count, @start + at)
+      return
+    }
   }
 
-  while at < scores.size and scores[at] <= cutoff { at += 1 }
+  for offset in at..rest.size {
+    @offsets[count] = u16(offset)
+    count += Int((not (rest[offset] <= bar)) | (cutoff is none))
+  }
+
+  (@count, @end) = (count, @start + rest.size)
+}
+
+// Returns a position that every score before is at or below the cutoff. Either the half block from
+// there has a score that isn't, or it's too short to be one.
+inline fn skip_blocks<Score: Number>(scores: [Score], cutoff: Score) -> Size {
+  claim result <= scores.size
+  claim every skipped in 0..result { scores[skipped] <= cutoff }
+
+  var at: Size = 0
+  while at + 32 <= scores.size {
+    part = scores[at..at + 32]
+    passed = rows.mask(lane => {
+      not ((part[lane] <= cutoff)
+        & (part[lane + 8] <= cutoff)
+        & (part[lane + 16] <= cutoff)
+        & (part[lane + 24] <= cutoff))
+    })
+
+    if passed != 0 { break }
+    at += 32
+  }
+
   at
 }
