@@ -7,9 +7,9 @@
 pub module
 
 import hint
-import sorted
 import ./buffer { Buffer }
 import ./categories { Limiter }
+import ./ordering
 import ./rank { Rank }
 import ./rows
 import ./scanning { Hits }
@@ -271,18 +271,16 @@ pub fn Collector.winners<Score: Number, Item: Owned + Copy>(
   edit self,
 ) -> List<Winner<Score, Item>> {
   @drop_losers()
-  var winners = List.filled_by(@buffer.size, at => Winner<Score, Item> {
-    score: @buffer.scores[at],
-    item: @buffer.item(at),
-    category: @buffer.categories[at],
-    arrival: @buffer.arrivals[at],
+  ordering.best_first(@buffer.scores[..@buffer.size]).map(position => {
+    at = Int(position)
+    Winner<Score, Item> {
+      score: @buffer.scores[at],
+      item: @buffer.item(at),
+      category: @buffer.categories[at],
+      arrival: @buffer.arrivals[at],
+    }
   })
-
-  sorted.sort_unstable(edit winners, (a, b) => a.rank().beats(b.rank()))
-  winners
 }
-
-fn Winner.rank(self) -> Rank<Score> { Rank { score: @score, arrival: @arrival } }
 
 // Returns the winners so far, with a cursor for `Collector.after` to continue from.
 pub fn Collector.page<Score: Number, Item: Owned + Copy>(edit self) -> Page<Score, Item> {
