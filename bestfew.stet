@@ -9,6 +9,7 @@ pub module
 import hint
 import ./buffer { Buffer }
 import ./categories { Limiter }
+import ./lookahead
 import ./ordering
 import ./rank { Rank }
 import ./rows
@@ -76,6 +77,8 @@ pub type Collector<Score: Number, Item: Owned> {
   last_shown: Rank<Score>?,
   buffer: Buffer<Score, Item>,
   scratch: List<Score>,
+  // How many of a batch's best it takes to be sure of `count` winners, as far as is known.
+  reach: Int,
   limiter: Limiter<Score>?,
 }
   claim @buffer.size + @buffer.room() <= 2 * @count
@@ -131,6 +134,7 @@ fn Collector.empty(
     last_shown,
     buffer: Buffer<Score, Item>.new(capacity),
     scratch: List.filled(rows.padded(capacity), 0),
+    reach: if limiter is none { count + count / 16 } else { count + count / 4 },
     limiter,
   }
 }
@@ -167,9 +171,10 @@ fn Collector.consider(
   if @admits(rank, category) { @append(rank, item, category) }
 }
 
-// Offers a run of items, as `offer` would one by one, but compares many scores at a time.
-// `item_at` and `category_at` are given a position in `scores`, and are only called for items that
-// might win. It stops at a NaN, with the items before it offered and those after it not.
+// Offers a run of items, with the winners that `offer` would give one by one, but compares many
+// scores at a time. `item_at` and `category_at` are given a position in `scores`, and are only
+// called for items that might win. Items are made in order and at most once, but a category may be
+// asked for again. It stops at a NaN, with the items before it offered and those after it not.
 pub fn Collector.offer_all(
   edit self,
   scores: [Score],
@@ -180,14 +185,66 @@ pub fn Collector.offer_all(
 
   first = @next_arrival
   @next_arrival += scores.size
-  var hits = Hits {}
+  var hits = Hits {}, looked_to: Size = 0
   while hits.end < scores.size {
     hits.scan(scores, @cutoff(), @buffer.room())
+    if hits.count > 0 and hits.start >= looked_to {
+      start = hits.start
+      ahead = lookahead.window(scores[start..], @count)
+      looked_to = start + ahead.size
+      if @look_ahead(ahead, at => category_at(start + at)) {
+        hits.end = start
+        continue
+      }
+    }
+
     var done: Size = 0
     while done < hits.count {
       done = @take_hits(scores, first, hits, done, item_at, category_at)
     }
   }
+}
+
+// Raises the cutoff, and returns true, if it finds one that `count` winners among these scores are
+// above. The caller has to offer all of them next.
+fn Collector.look_ahead(edit self, scores: [Score], category_at: fn(Size) -> Category) -> Bool {
+  while @reach < @scratch.size and lookahead.has_many_above(scores, @cutoff(), 2 * @reach) {
+    floor =
+      lookahead.find_floor(scores, @last_shown?.score, @reach, edit @scratch) else return false
+    if floor.above < @count or (@has_cutoff and floor.score <= @threshold) { return false }
+    if @has_winners_above(floor.score, scores, category_at) {
+      @buffer.partition(Split { score: floor.score, ties: 0 })
+      (@threshold, @has_cutoff) = (floor.score, true)
+      return true
+    }
+
+    // If the limit keeps leaving too few, this outgrows the scratch, and it never looks again.
+    @reach += @count / 4 + 1
+  }
+
+  false
+}
+
+// Whether the category limit is sure to leave `count` of the scores that are above the floor.
+fn Collector.has_winners_above(
+  edit self,
+  floor: Score,
+  scores: [Score],
+  category_at: fn(Size) -> Category,
+) -> Bool {
+  edit limiter = @limiter else return true
+  limiter.start_count()
+  var hits = Hits {}, sure = 0
+  while hits.end < scores.size and sure < @count {
+    hits.scan(scores, floor, @count)
+    for offset in hits.offsets[..hits.count] {
+      at = hits.start + offset
+      if @last_shown is some(last) and scores[at] >= last.score { continue }
+      sure += Int(limiter.count(category_at(at)))
+    }
+  }
+
+  sure >= @count
 }
 
 // Offers the hits from `from` on, until the buffer fills, and returns the first that it didn't

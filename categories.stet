@@ -131,11 +131,24 @@ pub simd fn Limiter.find_excess(
 
 pub fn Limiter.excess(self, count: Size) -> [Int] { @positions[..count] }
 
-// Chains the candidates of each bucket in order, lists the crowded buckets, and returns how many.
-inline fn Limiter.fill_buckets(edit self, categories: [Category]) -> Size {
+// Starts a count of how many items are sure to be within their limits. See `Limiter.count`.
+pub simd fn Limiter.start_count(edit self) {
   edit buckets = @buckets[..@head_starts.size]
   for at, head_start in @head_starts { buckets[at] = head_start }
+}
 
+// Counts one more item, and returns whether it's sure that the limit has room for it. Categories
+// that share a bucket are counted as one, which can only make that less likely.
+pub inline fn Limiter.count(edit self, category: Category) -> Bool {
+  edit tally = @buckets[hash(category, @multiplier, @bucket_shift)]
+  tally += 1
+  tally < crowded_at(@limit)
+}
+
+// Chains the candidates of each bucket in order, lists the crowded buckets, and returns how many.
+inline fn Limiter.fill_buckets(edit self, categories: [Category]) -> Size {
+  @start_count()
+  edit buckets = @buckets[..]
   edit links = @links[..categories.size]
   last_roomy = crowded_at(@limit) - 1
   var count = 0

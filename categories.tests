@@ -70,3 +70,10 @@ test "a limit can be more than a bucket counts up to" {
   excess = excess_of(edit limiter, List.filled_by(size, at => (at, 7)))
   expect excess == List.filled_by(size + shown - limit, at => at)
 }
+
+test "a count is only sure of as many as the limit allows, less those that have been shown" {
+  var limiter = Limiter<Int>.new(3, Map.of_pairs([(7, 1), (8, 9)]), 100, 0)
+  limiter.start_count()
+  expect [7, 8, 9, 7, 9, 7, 9, 9].map(category => limiter.count(category))
+    == [true, false, true, true, true, false, true, false]
+}

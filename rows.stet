@@ -9,7 +9,7 @@ pub const row_size = 8
 pub const block_size = 64
 
 pub type Lane = Int where 0 <= it < row_size
-pub type LaneByte = u8 where it < row_size
+pub type ShortLane = u16 where it < row_size
 
 pub fn padded(size: Size) -> Int { size.round_up(block_size) }
 
@@ -24,11 +24,11 @@ pub inline fn mask(test: fn(Lane) -> Bool) -> u8 {
 }
 
 // For each mask, the lanes whose bits are set, in order.
-const set_lanes: [[LaneByte; row_size]; 256] = arrays.filled_by(bits => {
-  var lanes: [LaneByte; row_size] = [0; row_size], count = 0
+const set_lanes: [[ShortLane; row_size]; 256] = arrays.filled_by(bits => {
+  var lanes: [ShortLane; row_size] = [0; row_size], count = 0
   for lane in 0..row_size {
     if ((bits >> lane) & 1) == 1 {
-      lanes[count] = u8(lane)
+      lanes[count] = u16(lane)
       count += 1
     }
   }
@@ -36,7 +36,7 @@ const set_lanes: [[LaneByte; row_size]; 256] = arrays.filled_by(bits => {
   lanes
 })
 
-pub inline fn lanes_of(bits: u8) -> [LaneByte; row_size] { set_lanes[bits] }
+pub inline fn lanes_of(bits: u8) -> [ShortLane; row_size] { set_lanes[bits] }
 
 pub inline fn load<T: Number>(numbers: [T], at: Int) -> [T; row_size] {
   source = numbers[at..at + row_size]

@@ -24,19 +24,19 @@ pub data Hits {
 pub simd fn Hits.scan<Score: Number>(edit self, scores: [Score], cutoff: Score?, wanted: Int) {
   require @end < scores.size
 
-  bar = cutoff else 0
-  all_pass = if cutoff is none { u8(0xff) } else { 0 }
-  @start = @end + if cutoff is none { 0 } else { skip_blocks(scores[@end..], bar) }
+  bar = cutoff else return @take_all(min(scores.size - @end, max_wanted))
+  @start = @end + skip_blocks(scores[@end..], bar)
   rest = scores[@start..].first_items(max_reach)
 
   var count = 0, at = 0
   while at + block_size <= rest.size {
     block = rest[at..at + block_size]
-    for offset in 0..block_size by row_size {
-      passed = rows.mask(lane => not (block[offset + lane] <= bar)) | all_pass
+    for row in 0..block_size / row_size {
+      part = rows.load(block, row * row_size)
+      passed = rows.mask(lane => not (part[lane] <= bar))
       lanes = rows.lanes_of(passed)
       edit target = @offsets[count..count + row_size]
-      for lane in 0..row_size { target[lane] = u16(at + offset) + lanes[lane] }
+      for lane in 0..row_size { target[lane] = (lanes[lane] | u16(row * row_size)) + u16(at) }
       count += passed.count_ones()
     }
 
@@ -49,10 +49,15 @@ pub simd fn Hits.scan<Score: Number>(edit self, scores: [Score], cutoff: Score?,
 
   for offset in at..rest.size {
     @offsets[count] = u16(offset)
-    count += Int((not (rest[offset] <= bar)) | (cutoff is none))
+    count += Int(not (rest[offset] <= bar))
   }
 
   (@count, @end) = (count, @start + rest.size)
+}
+
+inline fn Hits.take_all(edit self, count: Size) {
+  for offset in 0..count { @offsets[offset] = u16(offset) }
+  (@start, @end, @count) = (@end, @end + count, count)
 }
 
 // Returns a position that every score before is at or below the cutoff. Either the half block from

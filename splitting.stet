@@ -42,7 +42,17 @@ pub inline fn split<Score: Number>(
   split_many(scores, size, count, edit scratch, u64(size).bit_width())
 }
 
-// After `max_rounds` it sorts what's left, so no input can make it quadratic.
+// Does the same for scores that may be overwritten.
+pub fn split_in_place<Score: Number>(
+  edit scores: [Score],
+  size: Size,
+  count: Size,
+) -> Split<Score> {
+  require 1 <= count <= size
+
+  narrow(edit scores, size, count, Bracket<Score> { above_low: size }, u64(size).bit_width())
+}
+
 simd fn split_many<Score: Number>(
   scores: [Score],
   size: Size,
@@ -50,11 +60,25 @@ simd fn split_many<Score: Number>(
   edit scratch: [Score],
   max_rounds: Int,
 ) -> Split<Score> {
-  var bracket = find_bracket(scores, size, count), left = 0, wanted = count
+  bracket = find_bracket(scores, size, count)
+  var left = 0
   for at in 0..size by row_size {
     bracket.pack_inside(rows.load(scores, at), size - at, edit scratch, edit left)
   }
 
+  narrow(edit scratch, left, count, bracket, max_rounds)
+}
+
+// Goes on from a bracket, given the `size` scores that are inside it. After `max_rounds` it sorts
+// what's left, so no input can make it quadratic.
+simd fn narrow<Score: Number>(
+  edit scores: [Score],
+  size: Size,
+  count: Size,
+  first_bracket: Bracket<Score>,
+  max_rounds: Int,
+) -> Split<Score> {
+  var bracket = copy first_bracket, left: Int = size, wanted = count
   for round in 0..=max_rounds {
     // These are at or above the high pivot.
     ahead = bracket.above_low - left
@@ -63,19 +87,19 @@ simd fn split_many<Score: Number>(
     }
 
     wanted -= ahead
-    if left <= few { return split_few(scratch, left, wanted) }
+    if left <= few { return split_few(scores, left, wanted) }
     if round == max_rounds { break }
 
-    bracket = find_bracket(scratch, left, wanted)
+    bracket = find_bracket(scores, left, wanted)
     before = replace(edit left, 0)
     for at in 0..before by row_size {
-      bracket.pack_inside(rows.load(scratch, at), before - at, edit scratch, edit left)
+      bracket.pack_inside(rows.load(scores, at), before - at, edit scores, edit left)
     }
   }
 
-  sorted.sort_unstable(edit scratch[..left], (a, b) => a > b)
-  score = scratch[wanted - 1]
-  Split { score, ties: wanted - scratch[..left].count(each => each > score) }
+  sorted.sort_unstable(edit scores[..left], (a, b) => a > b)
+  score = scores[wanted - 1]
+  Split { score, ties: wanted - scores[..left].count(each => each > score) }
 }
 
 // Two pivots, with fewer scores above the high one than are wanted, and enough above the low one.
@@ -130,7 +154,8 @@ inline fn find_bracket<Score: Number>(scores: [Score], size: Size, count: Size) 
   bracket
 }
 
-inline fn count_above<Score: Number>(scores: [Score], size: Size, pivot: Score) -> Int {
+// Counts the first `size` scores that are above the pivot. The list is padded.
+pub inline fn count_above<Score: Number>(scores: [Score], size: Size, pivot: Score) -> Int {
   var counts = [0; 16], at: Size = 0
   while at + 16 <= size {
     invariant every lane in 0..16 { 0 <= counts[lane] <= at }

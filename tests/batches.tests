@@ -1,4 +1,4 @@
-import bestfew { Collector, NotANumber }
+import bestfew { Collector, Cursor, NotANumber }
 import ./model { TestCollector }
 import ./streams { Shape, offer_batch, stream_of }
 
@@ -31,4 +31,61 @@ test "a batch stops at a NaN, and can be resumed after it" {
   expect best.winners().map(winner => winner.arrival) == [10]
   best.offer_all(scores[51..], at => 51 + at)
   expect best.winners().map(winner => (winner.item, winner.arrival)) == [(90, 90)]
+}
+
+test "large batches, which are looked over first, give the pages of a full sort" {
+  stream = stream_of(each(Shape.all), 1500, 7, category_count: each(3, 40, 2000))
+  per_category: Size? = each(none, 2)
+  (count, batch_size) = each((1, 1500), (30, 301), (60, 700))
+  expected = model.ranking(stream, per_category)
+  var best = TestCollector.new(count, per_category), shown = 0
+  for _ in 0..3 {
+    for batch in stream.chunks(batch_size) {
+      before = best.cutoff()
+      offer_batch(edit best, batch)
+      if before is some(earlier) { expect best.cutoff() is some(now) and now >= earlier }
+    }
+
+    page = best.page()
+    expect page.winners == expected[shown..].first_items(count)
+    shown += page.winners.size
+    best = TestCollector.after(page.next else break, count)
+  }
+}
+
+test "of a large batch that keeps rising, only the last items are made, in order" {
+  var best = Collector<Int, Int>.new(20, each(none, 1)), made = List<Int>()
+  scores = List.filled_by(1000, at => at)
+  best.offer_all(
+    scores,
+    at => {
+      made.push(at)
+      at
+    },
+    at => at,
+  )
+
+  expect made.size <= 40 and made == scores.last_items(made.size)
+}
+
+test "the scores after a NaN don't set the cutoff" {
+  var best = Collector<F64, Int>.new(3, each(none, 1))
+  var scores = List.filled_by(1005, at => F64(at))
+  bad = each(3, 500, 998, 1001)
+  scores[bad] = 0.0 / 0.0
+  expect best.offer_all(scores, at => at, at => at) fails NotANumber { arrival: bad }
+  expect best.next_arrival == bad + 1
+  expect best.winners().map(winner => winner.item) == [bad - 1, bad - 2, bad - 3]
+}
+
+test "ties from earlier pages don't count toward a batch's cutoff" {
+  cursor = Cursor { score: 9, arrival: 499, per_category: each(none, 100), shown: Map() }
+  var best = TestCollector.after(cursor, 10)
+  offer_batch(edit best, streams.with_scores(List.filled_by(512, at => if at < 504 {
+    9
+  } else {
+    1
+  })))
+
+  expect best.winners().map(winner => winner.arrival) == List.filled_by(10, at => 500 + at)
 }
