@@ -73,6 +73,12 @@ pub type Collector<Score: Number, Item: Owned> {
   // so that the compiler can vectorize a caller's loop over `offer`.
   threshold: Score,
   has_cutoff: Bool,
+  // Whether `offer` branches on the cutoff. While so many items get in that the branch would be
+  // mispredicted, it writes every item to the buffer instead, until `busy_until` at the latest.
+  is_skipping: Bool,
+  busy_until: Arrival,
+  // Where the stream was when `offer` last chose between those.
+  round_start: Arrival,
   // The last winner of the page before this one.
   last_shown: Rank<Score>?,
   buffer: Buffer<Score, Item>,
@@ -131,6 +137,9 @@ fn Collector.empty(
     next_arrival: first_arrival,
     threshold: 0,
     has_cutoff: false,
+    is_skipping: false,
+    busy_until: Int.max_value(),
+    round_start: first_arrival,
     last_shown,
     buffer: Buffer<Score, Item>.new(capacity),
     scratch: List.filled(rows.padded(capacity), 0),
@@ -154,7 +163,8 @@ pub inline fn Collector.offer(edit self, score: Score, take item: Item, category
   @next_arrival += 1
 
   // A tie loses, since this item came later. A NaN passes this test, and is caught below.
-  if (score <= @threshold) & @has_cutoff { return }
+  if (score <= @threshold) & @is_skipping { return }
+  if score != score { fail NotANumber { arrival } }
   @consider(score, item, category, arrival)
 }
 
@@ -165,10 +175,28 @@ fn Collector.consider(
   take item: Item,
   category: Category,
   arrival: Arrival,
-) fails NotANumber {
+) {
   hint.no_inline()
-  rank = checked_rank(score, arrival)
-  if @admits(rank, category) { @append(rank, item, category) }
+  if @buffer.room() == 0 or @was_shown(score, arrival) { return }
+
+  var is_admitted = true
+  if @has_cutoff { is_admitted = score > @threshold }
+  if @limiter is some(limiter) { is_admitted &= limiter.admits(category, score) }
+  @buffer.push_if(is_admitted, score, item, category, arrival)
+  if @buffer.room() == 0 or arrival >= @busy_until { @end_round() }
+}
+
+// Makes room if the buffer is full, and chooses how `offer` tests the next items. A branch is the
+// quicker way when fewer than about one in three gets in.
+fn Collector.end_round(edit self) {
+  hint.no_inline()
+  is_full = @buffer.room() == 0
+  if is_full { @drop_losers() }
+
+  is_busy = is_full and @next_arrival - @round_start < 3 * @count
+  @is_skipping = @has_cutoff and not is_busy
+  @busy_until = if is_busy { @next_arrival + 4 * @count } else { Int.max_value() }
+  @round_start = @next_arrival
 }
 
 // Offers a run of items, with the winners that `offer` would give one by one, but compares many
@@ -213,8 +241,7 @@ fn Collector.look_ahead(edit self, scores: [Score], category_at: fn(Size) -> Cat
       lookahead.find_floor(scores, @last_shown?.score, @reach, edit @scratch) else return false
     if floor.above < @count or (@has_cutoff and floor.score <= @threshold) { return false }
     if @has_winners_above(floor.score, scores, category_at) {
-      @buffer.partition(Split { score: floor.score, ties: 0 })
-      (@threshold, @has_cutoff) = (floor.score, true)
+      @cut_at(Split { score: floor.score, ties: 0 })
       return true
     }
 
@@ -304,9 +331,8 @@ pub fn Collector.merge<Score: Number, Item: Owned + Copy>(edit self, later: Coll
   @next_arrival = later.next_arrival + shift
   for at, score in later.buffer.scores[..later.buffer.size] {
     if @has_cutoff and score <= @threshold { continue }
-    rank = Rank { score, arrival: later.buffer.arrivals[at] + shift }
-    category = later.buffer.categories[at]
-    if @admits(rank, category) { @append(rank, later.buffer.item(at), category) }
+    arrival = later.buffer.arrivals[at] + shift
+    @consider(score, later.buffer.item(at), later.buffer.categories[at], arrival)
   }
 }
 
@@ -360,26 +386,9 @@ fn Collector.cursor_after(self, winners: [Winner<Score, Item>]) -> Cursor<Score>
 // Puts every item of a batch in category 0, for a caller that has no categories.
 pub fn no_category(_position: Size) -> Category { 0 }
 
-fn checked_rank<Score: Number>(score: Score, arrival: Arrival) -> Rank<Score> fails NotANumber {
-  if score != score { fail NotANumber { arrival } }
-  Rank { score, arrival }
-}
-
-// Whether an item that has passed the cutoff could be a winner.
-fn Collector.admits(self, rank: Rank<Score>, category: Category) -> Bool {
-  if @buffer.room() == 0 or @was_shown(rank.score, rank.arrival) { return false }
-  @limiter?.admits(category, rank.score) else true
-}
-
 // Whether an item ranks with those of earlier pages.
 inline fn Collector.was_shown(self, score: Score, arrival: Arrival) -> Bool {
-  @last_shown is some(last) and score >= last.score and not last.beats(Rank { score, arrival })
-}
-
-// Adds a candidate to the buffer, and makes room for the next if that fills it.
-fn Collector.append(edit self, rank: Rank<Score>, take item: Item, category: Category) {
-  @buffer.push(rank.score, item, category, rank.arrival)
-  if @buffer.room() == 0 { @drop_losers() }
+  @last_shown is some(last) and not last.beats(Rank { score, arrival })
 }
 
 // Leaves only the winners so far in the buffer, and raises the cutoff if there are enough of them.
@@ -408,7 +417,11 @@ fn Collector.drop_losers(edit self) {
     return
   }
 
-  split = splitting.split(@buffer.scores, size, @count, edit @scratch)
+  @cut_at(splitting.split(@buffer.scores, size, @count, edit @scratch))
+}
+
+// Drops the candidates on the worse side of a split, and makes its score the cutoff.
+fn Collector.cut_at(edit self, split: Split<Score>) {
   @buffer.partition(split)
-  (@threshold, @has_cutoff) = (split.score, true)
+  (@threshold, @has_cutoff, @is_skipping) = (split.score, true, true)
 }

@@ -38,19 +38,22 @@ pub fn Buffer.item(self, at: Size) -> read Item {
   @items[at] else panic("each candidate has its item")
 }
 
-pub inline fn Buffer.push(
+// Appends a candidate if `is_kept`. Otherwise it's written all the same, where the next one will
+// overwrite it, so that the test needn't be predictable.
+pub inline fn Buffer.push_if(
   edit self,
+  is_kept: Bool,
   score: Score,
   take item: Item,
   category: Category,
   arrival: Arrival,
 ) {
   at = @size
+  @items[at] = item
   @scores[at] = score
   @arrivals[at] = arrival
   @categories[at] = category
-  @items[at] = item
-  @size = at + 1
+  @size = at + Int(is_kept)
 }
 
 // Writes a candidate, apart from its item, in the room that's `offset` past the last one.

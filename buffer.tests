@@ -4,7 +4,7 @@ test "a partition keeps the better candidates whole and in order, but none that'
   size = each(1, 8, 63, 64, 65, 200)
   var rng = random.new(size), buffer = Buffer<Int, Text>.new(size)
   scores = List.filled_by(size, _ => rng.below(5))
-  for at, score in scores { buffer.push(score, "item {at}", -at, 10 + at) }
+  for at, score in scores { buffer.push_if(true, score, "item {at}", -at, 10 + at) }
   struck = List.filled_by(size, at => at).filter(_ => rng.below(4) == 0)
   buffer.strike(struck, each(0, 2))
 

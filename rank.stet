@@ -14,6 +14,5 @@ pub inline fn Rank.beats(self, other: Rank<Score>) -> Bool {
   claim result
     == if @score == other.score { @arrival < other.arrival } else { @score > other.score }
 
-  // `and` and `or` would compile to branches, which can't be predicted.
-  (@score > other.score) | ((@score == other.score) & (@arrival < other.arrival))
+  @score > other.score or (@score == other.score and @arrival < other.arrival)
 }

@@ -71,3 +71,15 @@ test "a long stream has the winners of a full sort" {
   offer_each(edit best, stream)
   expect best.winners() == model.ranking(stream).first_items(count)
 }
+
+test "a stream that's busy and quiet by turns has the winners of a full sort" {
+  (count, per_category) = (each(1, 12), each(none, some(Size(2))))
+  stream = List.filled_by(900, at => Offer {
+    score: if at % 300 < 100 { at + at % 7 } else { at % 300 },
+    category: at % 31,
+  })
+
+  var best = TestCollector.new(count, per_category)
+  offer_each(edit best, stream)
+  expect best.winners() == model.ranking(stream, per_category)[..count]
+}
