@@ -213,6 +213,10 @@ pub fn Collector.offer_all(
 
   first = @next_arrival
   @next_arrival += scores.size
+
+  // A few scores that all lose aren't worth starting a scan for.
+  if scores.size < 16 and @has_cutoff and scores.all(score => score <= @threshold) { return }
+
   var hits = Hits {}, looked_to: Size = 0
   while hits.end < scores.size {
     hits.scan(scores, @cutoff(), @buffer.room())
@@ -396,7 +400,7 @@ inline fn Collector.was_shown(self, score: Score, arrival: Arrival) -> Bool {
 // An item that loses now can never win later: it's either behind `count` winners or behind a full
 // category's, and a winner only ever gives way to a better one. The limit is applied first, since
 // a candidate that's over it mustn't count toward the cutoff.
-fn Collector.drop_losers(edit self) {
+simd fn Collector.drop_losers(edit self) {
   size = @buffer.size
   if size == 0 { return }
   lowest = if @has_cutoff {

@@ -28,7 +28,7 @@ pub fn Buffer.new(capacity: Size) -> Buffer<Score, Item> {
     arrivals: List.filled(padded, 0),
     categories: List.filled(padded, 0),
     items: List.filled_by(capacity, _ => none),
-    struck: List.filled(padded / block_size, 0),
+    struck: List.filled(capacity.ceil_div(block_size), 0),
   }
 }
 
@@ -92,8 +92,8 @@ pub fn Buffer.strike(edit self, positions: [Int], lowest: Score) {
 // Keeps the candidates on the better side of a split, in order, apart from any that are struck out.
 // This is Lomuto's partition done by blocks (Aumüller and Hass, 2019): a block's comparisons only
 // set bits in a mask, and then the mask says what to move.
-pub simd fn Buffer.partition(edit self, take split: Split<Score>) {
-  var kept = 0
+pub simd fn Buffer.partition(edit self, split: Split<Score>) {
+  var rest = copy split, kept = 0
   for block in 0..@size.ceil_div(block_size) {
     start = block * block_size
     in_use = u64.max_value() >> max(start + block_size - @size, 0)
@@ -101,8 +101,9 @@ pub simd fn Buffer.partition(edit self, take split: Split<Score>) {
 
     var to = kept, moves: u64 = 0
     for offset in 0..block_size by row_size {
+      if start + offset >= @size { break }
       scores = rows.load(@scores, start + offset)
-      keep = split.take_best(scores, u8.wrap(live >> offset))
+      keep = rest.take_best(scores, u8.wrap(live >> offset))
       rows.pack(scores, keep, edit @scores, to)
       rows.pack(rows.load(@arrivals, start + offset), keep, edit @arrivals, to)
       rows.pack(rows.load(@categories, start + offset), keep, edit @categories, to)

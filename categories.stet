@@ -66,6 +66,8 @@ pub fn Limiter.new(
   var cutoffs = List.filled(1 << (64 - cutoff_shift), Cutoff<Score> { category: 0, score: 0 })
   cutoffs[0].category = Int.min_value()
 
+  // A bucket needs a head start or several candidates to be crowded.
+  max_crowded = min(capacity / crowded_at(limit) + shown.size, capacity)
   Limiter {
     limit,
     shown,
@@ -76,7 +78,7 @@ pub fn Limiter.new(
     head_starts,
     bucket_shift,
     links: List.filled(capacity, 0),
-    crowded: List.filled(capacity + 1, 0),
+    crowded: List.filled(max_crowded + 1, 0),
     positions: List.filled(capacity + row_size, 0),
     member_scores: List.filled(rows.padded(capacity), 0),
   }

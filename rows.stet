@@ -11,7 +11,7 @@ pub const block_size = 64
 pub type Lane = Int where 0 <= it < row_size
 pub type ShortLane = u16 where it < row_size
 
-pub fn padded(size: Size) -> Int { size.round_up(block_size) }
+pub fn padded(size: Size) -> Int { size.round_up(4 * row_size) }
 
 // Returns a mask in which a lane's bit is set if it passes the test.
 pub inline fn mask(test: fn(Lane) -> Bool) -> u8 {

@@ -190,16 +190,18 @@ inline fn split_few<Score: Number>(scores: [Score], size: Size, count: Size) -> 
 }
 
 // For each of up to `n` scores, how many of the others are higher.
-type Ranking<n> { beaten_by: [Int; n], size: Size }
+type Ranking<n> { beaten_by: [UpToFew; n], size: Size }
+
+type UpToFew = Int where 0 <= it <= few
 
 type Ranked { at: Int, beaten_by: Int }
 
 inline fn rank_all<Score: Number, n>(scores: [Score], size: Size) -> Ranking<n> {
   part = scores[..n]
-  var row: [Score; n] = [0; n], beaten_by = [0; n]
+  var row: [Score; n] = [0; n], beaten_by: [UpToFew; n] = [0; n]
   for lane in 0..n { row[lane] = part[lane] }
   for at, other in part[..size] {
-    invariant every lane in 0..n { 0 <= beaten_by[lane] <= at }
+    invariant every lane in 0..n { beaten_by[lane] <= at }
 
     for lane in 0..n { beaten_by[lane] += Int(other > row[lane]) }
   }
