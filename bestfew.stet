@@ -69,8 +69,8 @@ pub type Collector<Score: Number, Item: Owned> {
   // The positions in the stream of its first item, and of the next that it will be offered.
   pub readonly first_arrival: Arrival,
   pub readonly next_arrival: Arrival,
-  // The score of the last of `count` winners, as of the latest selection. This isn't an optional,
-  // so that the compiler can vectorize a caller's loop over `offer`.
+  // The cutoff, if there is one. `count` winners are at or above it. This isn't an optional, so
+  // that the compiler can vectorize a caller's loop over `offer`.
   threshold: Score,
   has_cutoff: Bool,
   // Whether `offer` branches on the cutoff. While so many items get in that the branch would be
@@ -87,7 +87,8 @@ pub type Collector<Score: Number, Item: Owned> {
   reach: Int,
   limiter: Limiter<Score>?,
 }
-  claim @buffer.size + @buffer.room() <= 2 * @count
+  claim @buffer.size + @buffer.room() == if @limiter?.limit == 0 { 0 } else { 2 * @count }
+  claim @threshold == @threshold
 
   // The cutoff never gets looser.
   claim every method {
@@ -426,6 +427,9 @@ simd fn Collector.drop_losers(edit self) {
 
 // Drops the candidates on the worse side of a split, and makes its score the cutoff.
 fn Collector.cut_at(edit self, split: Split<Score>) {
+  // That a split is never below the cutoff isn't proved, so it's checked here.
+  require split.score == split.score, not @has_cutoff or split.score >= @threshold
+
   @buffer.partition(split)
   (@threshold, @has_cutoff, @is_skipping) = (split.score, true, true)
 }

@@ -93,6 +93,8 @@ pub fn Buffer.strike(edit self, positions: [Int], lowest: Score) {
 // This is Lomuto's partition done by blocks (Aumüller and Hass, 2019): a block's comparisons only
 // set bits in a mask, and then the mask says what to move.
 pub simd fn Buffer.partition(edit self, split: Split<Score>) {
+  tested claim every at in 0..@size { @scores[at] >= split.score }
+
   var rest = copy split, kept = 0
   for block in 0..@size.ceil_div(block_size) {
     start = block * block_size

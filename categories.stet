@@ -93,7 +93,8 @@ pub inline fn Limiter.admits(self, category: Category, score: Score) -> Bool {
   (cutoff.category != category) | (score > cutoff.score)
 }
 
-// Returns the positions of the candidates that are over their category's limit.
+// Finds the candidates that are over their category's limit, and returns how many there are. They
+// have to be in the order that they arrived in.
 pub simd fn Limiter.find_excess(
   edit self,
   scores: [Score],
@@ -131,6 +132,7 @@ pub simd fn Limiter.find_excess(
   excess
 }
 
+// The positions of the `count` candidates that `find_excess` has just found.
 pub fn Limiter.excess(self, count: Size) -> [Int] { @positions[..count] }
 
 // Starts a count of how many items are sure to be within their limits. See `Limiter.count`.

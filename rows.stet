@@ -1,5 +1,5 @@
-// Vector code for a row of eight numbers. A list that's read by rows is padded to whole blocks, so
-// that its last row needs no code of its own.
+// Vector code for a row of eight numbers. A list that's read by rows is padded, so that its last
+// rows need no code of their own.
 
 import arrays
 
@@ -11,6 +11,7 @@ pub const block_size = 64
 pub type Lane = Int where 0 <= it < row_size
 pub type ShortLane = u16 where it < row_size
 
+// The most that's read at once is four rows.
 pub fn padded(size: Size) -> Int { size.round_up(4 * row_size) }
 
 // Returns a mask in which a lane's bit is set if it passes the test.
@@ -36,6 +37,7 @@ const set_lanes: [[ShortLane; row_size]; 256] = arrays.filled_by(bits => {
   lanes
 })
 
+// Returns the lanes whose bits are set, in order, and then zeros.
 pub inline fn lanes_of(bits: u8) -> [ShortLane; row_size] { set_lanes[bits] }
 
 pub inline fn load<T: Number>(numbers: [T], at: Int) -> [T; row_size] {

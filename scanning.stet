@@ -23,6 +23,9 @@ pub data Hits {
 // there's no cutoff. It stops soon after it has `wanted`, and always gets further.
 pub simd fn Hits.scan<Score: Number>(edit self, scores: [Score], cutoff: Score?, wanted: Int) {
   require @end < scores.size
+  claim old @end < @end <= scores.size
+  tested claim @count == scores[old @end..@end].count(score => passes(score, cutoff))
+  tested claim every at in 0..@count { passes(scores[@start + @offsets[at]], cutoff) }
 
   bar = cutoff else return @take_all(min(scores.size - @end, max_wanted))
   @start = @end + skip_blocks(scores[@end..], bar)
@@ -53,6 +56,10 @@ pub simd fn Hits.scan<Score: Number>(edit self, scores: [Score], cutoff: Score?,
   }
 
   (@count, @end) = (count, @start + rest.size)
+}
+
+spec fn passes<Score: Number>(score: Score, cutoff: Score?) -> Bool {
+  if cutoff is some(bar) { not (score <= bar) } else { true }
 }
 
 inline fn Hits.take_all(edit self, count: Size) {

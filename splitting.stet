@@ -36,7 +36,13 @@ pub inline fn split<Score: Number>(
   count: Size,
   edit scratch: [Score],
 ) -> Split<Score> {
-  require 1 <= count <= size
+  require 1 <= count <= size, rows.padded(size) <= min(scores.size, scratch.size)
+
+  // A collector refuses NaN before it gets here.
+  tested claim if scores[..size].all(score => score == score) {
+    scores[..size].count(score => score > result.score) + result.ties == count
+      and 1 <= result.ties <= scores[..size].count(score => score == result.score)
+  }
 
   if size <= few { return split_few(scores, size, count) }
   split_many(scores, size, count, edit scratch, u64(size).bit_width())
