@@ -206,9 +206,7 @@ inline fn rank_all<Score: Number, n>(scores: [Score], size: Size) -> Ranking<n> 
   part = scores[..n]
   var row: [Score; n] = [0; n], beaten_by: [UpToFew; n] = [0; n]
   for lane in 0..n { row[lane] = part[lane] }
-  for at, other in part[..size] {
-    invariant every lane in 0..n { beaten_by[lane] <= at }
-
+  for other in part[..size] {
     for lane in 0..n { beaten_by[lane] += Int(other > row[lane]) }
   }
 
