@@ -21,3 +21,7 @@
 ## Other rules
 - A collector for 0 items, or with a category limit of 0, is allowed. It has no winners and no next page.
 - 0.0 and -0.0 tie, and an infinite score is ranked like any other.
+- When the cutoff rises isn't fixed, and depends on how the stream is batched and merged. After
+  `winners` or `page` it's the last winner's score, if there are `count` winners.
+- `offer_all` makes its items in order, and each at most once. It may ask for a category twice, or
+  ahead of earlier items.

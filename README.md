@@ -30,7 +30,7 @@ example, which pages through two merged shards.
 |-|-|
 | `Collector<Score, Item>.new(count)` | Makes a collector for the best `count`. It can also take `per_category`, `first_arrival` and `hash_seed`. |
 | `offer(score, item, category)` | Offers the next item. The category is 0 if it's left out. It fails if the score is NaN. |
-| `offer_all(scores, item_at, category_at)` | Offers a slice of scores with a vector scan, and only asks for the items that might win. |
+| `offer_all(scores, item_at, category_at)` | Offers a slice of scores with a vector scan, and only asks for the items that might win. It may ask for a category twice. |
 | `cutoff()` | Returns the score that a new item has to exceed, once there is one. |
 | `winners()` | Returns a new list of the winners so far, best first. You can go on offering. |
 | `page()` | Returns the winners, and a cursor if the page is full. |
@@ -43,36 +43,60 @@ example, which pages through two merged shards.
   the later one mustn't keep fewer winners. After a cursor, give each part its `first_arrival`,
   which is where it starts in the whole stream. A merge that's refused says why.
 - **Memory** is fixed when the collector is made. For each winner it's 64 bytes and room for two
-  items, and 256 to 320 bytes more with a category limit. What an item owns, such as a Text's bytes,
-  is extra, and `merge` copies the items that it takes. `winners` and `page` allocate their results.
+  items, and 85 to 160 bytes more with a category limit. A count under 16 takes about as much as 16
+  does, and a limit takes at least 2 KB. What an item owns, such as a Text's bytes, is extra, and
+  `merge` copies the items that pass its cutoff. `winners` and `page` allocate their results.
 - **Untrusted categories.** If other people choose them, pass a random `hash_seed`. Categories that
   are made to collide can slow a collector down, though they can't change its winners.
 
 ## Speed
-`stet build bench/main.stet -o tmp/bench && tmp/bench 100` times the best 1,000 of 100 million F64
-scores. These are nanoseconds for each item of a billion, on one core of a Xeon with AVX-512:
+`stet build bench/ranking.stet -o tmp/ranking && tmp/ranking` times a ranking service's work, with
+F64 scores and Int items, in batches of 4,000. The limit is 3 from each of 131,000 categories, of
+which a few are far commoner than the rest. These are milliseconds on one core of a Xeon with
+AVX-512, and leave out the time to make the scores:
+
+| Load | `offer` | `offer_all` | `offer`, limited | `offer_all`, limited |
+|-|-:|-:|-:|-:|
+| The best 1,000 of a billion | 124 | 90 | 122 | 90 |
+| 5,000 searches for the best 1,000 of 100,000 | 900 | 280 | 1,330 | 590 |
+| 500 searches for three pages of 100, from 16 shards of 10,000 | 460 | 120 | 660 | 250 |
+| The best 1,000 of 100 million that drift up, so that a fifth get in | 390 | 110 | 550 | 280 |
+| The same, but so steeply that nearly all would | 630 | 130 | 1,580 | 300 |
+
+bench/main.stet compares the package with heaps. These are nanoseconds for each item:
 
 | Stream | Heaps | `offer` | `offer_all` |
 |-|-:|-:|-:|
-| Shuffled | 0.95 | 1.1 | 0.16 |
-| Rising, so that nearly every item gets in | 63 | 18 | 20 |
-| Shuffled, at most 2 from each of 5,000 categories | 1.9 | 1.3 | 0.19 |
-| Shuffled, at most 3 from each of 10, so that there's never a cutoff | 1.6 | 7.0 | 7.1 |
-| Rising, at most 2 from each of 5,000 | 9.3 | 102 | 99 |
+| Shuffled | 0.76 | 0.12 | 0.09 |
+| Rising, so that nearly every item gets in | 44 | 6.4 | 1.3 |
+| Shuffled, at most 2 from each of 5,000 categories | 1.3 | 0.12 | 0.09 |
+| Shuffled, at most 3 from each of 10, so that there's never a cutoff | 1.0 | 4.4 | 2.4 |
+| Rising, at most 2 from each of 5,000 | 6.7 | 14 | 2.6 |
 
-With a limit, the benchmark keeps a heap for every category, in a list. That's faster in the last
-two rows, but it needs the categories to be numbered in advance, and its memory grows with them.
+With a limit, that benchmark keeps a heap for every category, in a list. That can be faster, as the
+last two rows show, but it needs the categories to be numbered in advance, and its memory grows with
+them.
+
+- **Use `offer_all` if you can.** When most of a batch would get in, it finds a cutoff from the
+  batch first, and admits only the batch's best.
+- **Keep a loop over `offer` simple.** The compiler vectorizes one that reads its scores from a list.
+  A loop that it can't vectorize takes about 1 ns for each item that's turned away.
+- **Keep items small.** A selection moves the items that it keeps, so for a large one, offer its id.
 
 ## What's proved
 These are proved for Int, F32 and F64 scores, with Int items.
-- The cutoff never gets looser, whatever is offered, merged or read.
-- `offer`, `offer_all` and `merge` allocate nothing, and the buffer stays at twice the count.
-- A selection, with its block partitioning, loses no candidate, and never keeps one while dropping
-  another that has a higher score, or the same score and an earlier arrival.
-- The vector scan skips only scores that are at or below the cutoff.
+- `offer`, `offer_all` and `merge` allocate nothing, and the buffer stays at twice the count, or is
+  empty if the limit is 0.
 - `offer` fails exactly when the score is NaN, and a merge that fails changes nothing.
+- The scores that a scan skips, before it starts to list those that might win, are all at or below
+  the cutoff.
 
-That the whole collector gives the winners of a full sort is only tested, as are the category limit,
-paging and merging. The tests compare it with a plain sort (tests/model.tests), and test/billion.sh
-compares it with a heap on a billion scores. Many indexes are checked at run time, and the proofs
-don't show that those checks always pass.
+That the cutoff never gets looser is checked each time it's set, and the collector would panic
+rather than lower it. It's proved that no call can lower it without failing that check.
+
+The rest is only tested: that a selection keeps the best candidates and loses none, that a scan
+lists every score above the cutoff, and that the whole collector gives the winners of a full sort,
+with the category limit, paging and merging. The tests compare it with a plain sort
+(tests/model.tests). In the optimized build, test/billion.sh compares it with a heap on a billion
+scores, and test/ranking.sh checks the benchmark's winners. Many indexes are checked at run time,
+and the proofs don't show that those checks always pass.
