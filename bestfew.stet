@@ -6,7 +6,6 @@
 
 pub module
 
-import hint
 import ./buffer { Buffer }
 import ./categories { Limiter }
 import ./lookahead
@@ -169,15 +168,15 @@ pub inline fn Collector.offer(edit self, score: Score, take item: Item, category
   @consider(score, item, category, arrival)
 }
 
-// The rest of `offer`. Out of line, it leaves the caller's loop simple enough to vectorize.
-fn Collector.consider(
+// The rest of `offer`. It has no vector code, but `simd` keeps it from being inlined, which leaves
+// the caller's loop simple enough to vectorize. That loop is otherwise ten times slower.
+simd fn Collector.consider(
   edit self,
   score: Score,
   take item: Item,
   category: Category,
   arrival: Arrival,
 ) {
-  hint.no_inline()
   if @buffer.room() == 0 or @was_shown(score, arrival) { return }
 
   var is_admitted = true
@@ -190,7 +189,6 @@ fn Collector.consider(
 // Makes room if the buffer is full, and chooses how `offer` tests the next items. A branch is the
 // quicker way when fewer than about one in three gets in.
 fn Collector.end_round(edit self) {
-  hint.no_inline()
   is_full = @buffer.room() == 0
   if is_full { @drop_losers() }
 

@@ -1,8 +1,6 @@
 // Vector code for a row of eight numbers. A list that's read by rows is padded, so that its last
 // rows need no code of their own.
 
-import arrays
-
 pub const row_size = 8
 
 // The rows of a block have one bit for each number in a u64.
@@ -25,17 +23,22 @@ pub inline fn mask(test: fn(Lane) -> Bool) -> u8 {
 }
 
 // For each mask, the lanes whose bits are set, in order.
-const set_lanes: [[ShortLane; row_size]; 256] = arrays.filled_by(bits => {
-  var lanes: [ShortLane; row_size] = [0; row_size], count = 0
-  for lane in 0..row_size {
-    if ((bits >> lane) & 1) == 1 {
-      lanes[count] = u16(lane)
-      count += 1
+const set_lanes: [[ShortLane; row_size]; 256] = list_set_lanes()
+
+fn list_set_lanes() -> [[ShortLane; row_size]; 256] {
+  var lanes: [[ShortLane; row_size]; 256] = [[0; row_size]; 256]
+  for bits in 0..256 {
+    var count = 0
+    for lane in 0..row_size {
+      if ((bits >> lane) & 1) == 1 {
+        lanes[bits][count] = u16(lane)
+        count += 1
+      }
     }
   }
 
   lanes
-})
+}
 
 // Returns the lanes whose bits are set, in order, and then zeros.
 pub inline fn lanes_of(bits: u8) -> [ShortLane; row_size] { set_lanes[bits] }
