@@ -79,8 +79,8 @@ them.
 
 - **Use `offer_all` if you can.** When most of a batch would get in, it finds a cutoff from the
   batch first, and admits only the batch's best.
-- **Keep a loop over `offer` simple.** The compiler vectorizes one that reads its scores from a list.
-  A loop that it can't vectorize takes about 1 ns for each item that's turned away.
+- **Keep a loop over `offer` simple.** The compiler vectorizes one that reads its scores from a list,
+  in a function that isn't marked `simd`. Otherwise it takes about 1 ns to turn an item away.
 - **Keep items small.** A selection moves the items that it keeps, so for a large one, offer its id.
 
 ## What's proved
