@@ -1,5 +1,5 @@
 import bestfew { Collector, Cursor, NotANumber }
-import ./model { TestCollector }
+import ./model { Offer, TestCollector }
 import ./streams { Shape, offer_batch, stream_of }
 
 test "a stream has the same winners however it's cut into batches" {
@@ -88,4 +88,36 @@ test "ties from earlier pages don't count toward a batch's cutoff" {
   })))
 
   expect best.winners().map(winner => winner.arrival) == List.filled_by(10, at => 500 + at)
+}
+
+test "the winners of earlier pages don't count toward a batch's cutoff" {
+  stream =
+    List.filled_by(512, at => Offer { score: -at, category: if 5 <= at < 105 { 5 } else { at } })
+  var first = TestCollector.new(5, per_category: 2)
+  offer_batch(edit first, stream)
+  var second = TestCollector.after(first.page().next else panic("the page is full"), 5)
+  offer_batch(edit second, stream)
+  page = second.page()
+  expect page.winners.map(winner => winner.arrival) == [5, 6, 105, 106, 107]
+  expect page.next is not none
+}
+
+test "a NaN is refused when all the rest of its batch is below the cutoff" {
+  size = each(1, 3, 15, 16, 33, 64, 300)
+  bad = each(0, size / 2, size - 1)
+  var best = Collector<F64, Int>.new(1), scores = List.filled(size, 1.0)
+  best.offer_all([5.0, 5.0], at => at)
+  expect best.cutoff() == 5.0
+  scores[bad] = 0.0 / 0.0
+  expect best.offer_all(scores, at => at) fails NotANumber { arrival: 2 + bad }
+  expect best.next_arrival == 3 + bad
+}
+
+test "a batch can be longer than a scan reaches" {
+  var best = Collector<Int, Int>.new(1000)
+  best.offer_all(List.filled(2000, 5), _ => -1)
+  expect best.cutoff() == 5
+  best.offer_all(List.filled_by(100_000, at => if at % 300 == 0 { 6 } else { 0 }), at => at)
+  expect best.winners().map(winner => winner.item)
+    == List.filled_by(334, at => at * 300) + List.filled(666, -1)
 }
