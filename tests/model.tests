@@ -5,15 +5,20 @@ import bestfew { Collector, Winner }
 // Each item is a Text that names its position, so one that ends up in the wrong slot is noticed.
 pub type TestCollector = Collector<Int, Text>
 pub type TestWinner = Winner<Int, Text>
-pub data Offer { score: Int, category: Int = 0 }
+pub data OfferOf<Score: Number> { score: Score, category: Int = 0 }
+pub type Offer = OfferOf<Int>
 
 pub fn item_at(arrival: Int) -> Text { "item {arrival}" }
 
 // Sorts the whole stream, and then applies the category limit. The sort is stable, so ties stay in
-// the order that they arrived in.
-pub fn ranking(stream: [Offer], per_category: Size? = none) -> List<TestWinner> {
-  var all = List<TestWinner>()
+// the order that they arrived in. A NaN is left out, but takes up its position.
+pub fn ranking<Score: Number>(
+  stream: [OfferOf<Score>],
+  per_category: Size? = none,
+) -> List<Winner<Score, Text>> {
+  var all = List<Winner<Score, Text>>()
   for arrival, offer in stream {
+    if offer.score != offer.score { continue }
     all.push(Winner {
       score: offer.score,
       item: item_at(arrival),
@@ -25,7 +30,7 @@ pub fn ranking(stream: [Offer], per_category: Size? = none) -> List<TestWinner> 
   all.sort_with((a, b) => a.score > b.score)
   limit = per_category else return all
 
-  var allowed = List<TestWinner>(), seen = Map<Int, Int>()
+  var allowed = List<Winner<Score, Text>>(), seen = Map<Int, Int>()
   for winner in all {
     seen.increment(winner.category)
     if seen[winner.category] <= limit { allowed.push(winner) }
