@@ -1,6 +1,10 @@
 // Vector code for a row of eight numbers. A list that's read by rows is padded, so that its last
 // rows need no code of their own.
 
+part proofs/rows
+
+import ./marks { is_marked, marked }
+
 pub const row_size = 8
 
 // The rows of a block have one bit for each number in a u64.
@@ -14,6 +18,8 @@ pub fn padded(size: Size) -> Int { size.round_up(4 * row_size) }
 
 // Returns a mask in which a lane's bit is set if it passes the test.
 pub inline fn mask(test: fn(Lane) -> Bool) -> u8 {
+  claim every lane in 0..row_size { has_bit(result, lane) == test(lane) }
+
   var bits: u8 = 0
   for lane in 0..row_size {
     bits |= if test(lane) { u8(1) << lane } else { 0 }
@@ -44,6 +50,8 @@ fn list_set_lanes() -> [[ShortLane; row_size]; 256] {
 pub inline fn lanes_of(bits: u8) -> [ShortLane; row_size] { set_lanes[bits] }
 
 pub inline fn load<T: Number>(numbers: [T], at: Int) -> [T; row_size] {
+  claim every lane in 0..row_size { identical(result[lane], numbers[at + lane]) }
+
   source = numbers[at..at + row_size]
   var row: [T; row_size] = [0; row_size]
   for lane in 0..row_size { row[lane] = source[lane] }
@@ -52,6 +60,13 @@ pub inline fn load<T: Number>(numbers: [T], at: Int) -> [T; row_size] {
 
 // Writes the lanes that `keep` has bits for at `at`, in order. It overwrites a whole row there.
 pub inline fn pack<T: Number>(row: [T; row_size], keep: u8, edit numbers: [T], at: Int) {
+  claim every to in 0..numbers.size {
+    identical(
+      numbers[to],
+      if at <= to < at + row_size { row[lanes_of(keep)[to - at]] } else { (old numbers)[to] },
+    )
+  }
+
   lanes = set_lanes[keep]
   var packed: [T; row_size] = [0; row_size]
   for lane in 0..row_size { packed[lane] = row[lanes[lane]] }
@@ -60,4 +75,8 @@ pub inline fn pack<T: Number>(row: [T; row_size], keep: u8, edit numbers: [T], a
 }
 
 // Returns the mask of a row's first `count` lanes, or of all of them if that's more than it has.
-pub inline fn first_lanes(count: Int) -> u8 { u8((1 << min(count, row_size)) - 1) }
+pub inline fn first_lanes(count: Int) -> u8 {
+  claim every lane in 0..row_size { has_bit(result, lane) == (lane < count) }
+
+  u8((1 << min(count, row_size)) - 1)
+}

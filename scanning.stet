@@ -1,5 +1,6 @@
 // Skips the scores that a cutoff turns away, many at a time.
 
+import ./marks { is_marked, marked }
 import ./rows { block_size, row_size }
 
 // A scan stops soon after it has found this many.
@@ -24,19 +25,42 @@ pub data Hits {
 pub simd fn Hits.scan<Score: Number>(edit self, scores: [Score], cutoff: Score?, wanted: Int) {
   require @end < scores.size
   claim old @end < @end <= scores.size
-  tested claim @count == scores[old @end..@end].count(score => passes(score, cutoff))
-  tested claim every at in 0..@count { passes(scores[@start + @offsets[at]], cutoff) }
+  claim old @end <= @start <= @end, @count <= @offsets.size
+
+  // Each hit is a score that passes, and they're in order, so none is listed twice.
+  claim every nth in 0..@count {
+    @position(nth) < @end and passes(scores[@position(nth)], cutoff)
+  }
+
+  claim every later in 0..@count {
+    every earlier in 0..later { @position(earlier) < @position(later) }
+  }
+
+  // None is missed.
+  claim every at in old @end..@end {
+    if passes(scores[at], cutoff) {
+      any nth in 0..@count { @position(nth) == at }
+    }
+  }
 
   bar = cutoff else return @take_all(min(scores.size - @end, max_wanted))
   @start = @end + skip_blocks(scores[@end..], bar)
   rest = scores[@start..].first_items(max_reach)
 
+  spec passing = rest.map(score => not (score <= bar))
   var count = 0, at = 0
   while at + block_size <= rest.size {
+    invariant 0 <= at <= rest.size and count < max_wanted
+    invariant lists(@offsets, count, marked(passing, at))
+
     block = rest[at..at + block_size]
     for row in 0..block_size / row_size {
+      invariant count <= max_wanted + row * row_size
+      invariant lists(@offsets, count, marked(passing, at + row * row_size))
+
       part = rows.load(block, row * row_size)
       passed = rows.mask(lane => not (part[lane] <= bar))
+      proof rows.next_row(passing, at + row * row_size, passed)
       lanes = rows.lanes_of(passed)
       edit target = @offsets[count..count + row_size]
       for lane in 0..row_size { target[lane] = (lanes[lane] | u16(row * row_size)) + u16(at) }
@@ -45,20 +69,41 @@ pub simd fn Hits.scan<Score: Number>(edit self, scores: [Score], cutoff: Score?,
 
     at += block_size
     if count >= min(wanted, max_wanted) or at > count * sparse_gap {
+      proof {
+        marks.marked_in_order(passing, at)
+        marks.none_is_missed(passing, at)
+      }
+
       (@count, @end) = (count, @start + at)
       return
     }
   }
 
   for offset in at..rest.size {
+    invariant count < max_wanted + offset - at
+    invariant lists(@offsets, count, marked(passing, offset))
+
     @offsets[count] = u16(offset)
     count += Int(not (rest[offset] <= bar))
+  }
+
+  proof {
+    marks.marked_in_order(passing, rest.size)
+    marks.none_is_missed(passing, rest.size)
   }
 
   (@count, @end) = (count, @start + rest.size)
 }
 
-spec fn passes<Score: Number>(score: Score, cutoff: Score?) -> Bool {
+pub spec fn Hits.position(self, nth: Int) -> Int { @start + Int(@offsets.get(nth) else 0) }
+
+spec fn lists(offsets: [u16], count: Int, positions: [Int]) -> Bool {
+  count == positions.size
+    and count <= offsets.size
+    and every nth in 0..count { offsets[nth] == positions[nth] }
+}
+
+pub spec fn passes<Score: Number>(score: Score, cutoff: Score?) -> Bool {
   if cutoff is some(bar) { not (score <= bar) } else { true }
 }
 
