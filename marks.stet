@@ -45,3 +45,20 @@ pub proof fn none_past_the_end(marks: [Bool], end: Int) {
 
   if end > marks.size { none_past_the_end(marks, end - 1) }
 }
+
+// A filter keeps the items at the positions that pass its test.
+pub proof fn filter_keeps_marked<T: Exact>(
+  items: [T],
+  test: fn(T) -> Bool,
+  marks: [Bool],
+  end: Int,
+) {
+  require 0 <= end <= items.size, every at in 0..end { is_marked(marks, at) == test(items[at]) }
+  decreases end
+
+  spec kept = items[..end].filter(test)
+  claim kept.size == marked(marks, end).size
+  claim every nth in 0..kept.size { identical(kept[nth], items[marked(marks, end)[nth]]) }
+
+  if end > 0 { filter_keeps_marked(items, test, marks, end - 1) }
+}

@@ -1,7 +1,7 @@
 part of rows
 
 // How many of the lanes before this one are set.
-spec fn set_before(bits: u8, lane: Int) -> Int {
+pub spec fn set_before(bits: u64, lane: Int) -> Int {
   decreases lane
   claim 0 <= result <= max(lane, 0)
 
