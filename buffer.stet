@@ -1,8 +1,11 @@
 // The candidates, in the order that they arrived in, so that a tie is settled by position alone.
 // Each field has a column of its own, which lets a selection move a row of candidates at a time.
 
+part proofs/buffer
+
 import masks
-import ./rank { Arrival, Category }
+import ./marks { is_marked, is_packed, marked }
+import ./rank { Arrival, Category, Entry }
 import ./rows { block_size, row_size }
 import ./splitting { Split }
 
@@ -18,7 +21,41 @@ pub type Buffer<Score: Number, Item: Owned> {
 }
   where size <= items.size <= scores.size,
     arrivals.size == scores.size,
-    categories.size == scores.size
+    categories.size == scores.size,
+    scores.size % (4 * row_size) == 0,
+    items.size <= struck.size * block_size
+
+// The candidates, each with its own fields from the four columns.
+pub spec fn Buffer.entries(self) -> [Entry<Score, Item>] {
+  opaque
+
+  claim result.size == @size
+  claim every at in 0..@size { identical(result[at], @entry(at)) }
+
+  range_list(0, @size).map(at => @entry(at))
+}
+
+pub spec fn Buffer.entry(self, at: Int) -> Entry<Score, Item> {
+  require 0 <= at < @capacity()
+
+  Entry { score: @scores[at], item: @items[at], category: @categories[at], arrival: @arrivals[at] }
+}
+
+pub spec fn Buffer.capacity(self) -> Int { @items.size }
+
+pub spec fn Buffer.is_struck(self, at: Int) -> Bool {
+  0 <= at < @struck.size * block_size and has_bit(@struck[at / block_size], at % block_size)
+}
+
+// Marks the candidates that aren't struck out.
+pub spec fn Buffer.live(self) -> [Bool] {
+  opaque
+
+  claim result.size == @size
+  claim every at in 0..@size { result[at] == not @is_struck(at) }
+
+  range_list(0, @size).map(at => not @is_struck(at))
+}
 
 pub fn Buffer.new(capacity: Size) -> Buffer<Score, Item> {
   padded = rows.padded(capacity)
@@ -83,9 +120,28 @@ pub inline fn Buffer.add_staged(edit self, count: Size, item_for: fn(Int) -> Ite
 // Marks candidates for the next partition to drop. Until then they have the score `lowest`, which
 // mustn't be above any winner's, so that they don't count toward the cutoff.
 pub fn Buffer.strike(edit self, positions: [Int], lowest: Score) {
-  for at in positions {
+  claim identical(self, Buffer { ..old self, scores: @scores, struck: @struck })
+  claim every at in 0..@capacity() {
+    @is_struck(at) == ((old self).is_struck(at) or positions.has(at))
+      and identical(@scores[at], if positions.has(at) { lowest } else { (old @scores)[at] })
+  }
+
+  for done, at in positions {
+    invariant every other in 0..@capacity() {
+      @is_struck(other) == ((old self).is_struck(other) or positions[..done].has(other))
+    }
+
+    invariant every other in 0..@capacity() {
+      identical(
+        @scores[other],
+        if positions[..done].has(other) { lowest } else { (old @scores)[other] },
+      )
+    }
+
     @scores[at] = lowest
-    @struck[at / block_size] |= u64(1) << (at % block_size)
+    edit word = @struck[at / block_size]
+    proof sets_one_bit(word, at % block_size)
+    word |= u64(1) << (at % block_size)
   }
 }
 
@@ -93,32 +149,182 @@ pub fn Buffer.strike(edit self, positions: [Int], lowest: Score) {
 // This is Lomuto's partition done by blocks (Aumüller and Hass, 2019): a block's comparisons only
 // set bits in a mask, and then the mask says what to move.
 pub simd fn Buffer.partition(edit self, split: Split<Score>) {
-  tested claim every at in 0..@size { @scores[at] >= split.score }
-
-  var rest = copy split, kept = 0
-  for block in 0..@size.ceil_div(block_size) {
-    start = block * block_size
-    in_use = u64.max_value() >> max(start + block_size - @size, 0)
-    live = in_use & ~replace(edit @struck[block], 0)
-
-    var to = kept, moves: u64 = 0
-    for offset in 0..block_size by row_size {
-      if start + offset >= @size { break }
-      scores = rows.load(@scores, start + offset)
-      keep = rest.take_best(scores, u8.wrap(live >> offset))
-      rows.pack(scores, keep, edit @scores, to)
-      rows.pack(rows.load(@arrivals, start + offset), keep, edit @arrivals, to)
-      rows.pack(rows.load(@categories, start + offset), keep, edit @categories, to)
-      to += keep.count_ones()
-      moves |= u64(keep) << offset
-    }
-
-    while moves != 0 {
-      @items[kept] = @items[start + masks.first_set_bit(moves)].take()
-      moves = masks.clear_first_set_bit(moves)
-      kept += 1
-    }
+  spec was = old self
+  spec all = was.scores[..was.size]
+  spec best = split.best(all, was.live())
+  claim @size == marked(best, was.size).size, @capacity() == was.capacity()
+  claim every nth in 0..@size {
+    identical(@entry(nth), was.entry(marked(best, was.size)[nth]))
   }
 
+  claim every at in 0..@capacity() {
+    if @is_struck(at) { at >= was.size and was.is_struck(at) }
+  }
+
+  var rest = copy split, kept = 0
+  block_count = @size.ceil_div(block_size)
+  for block in 0..block_count {
+    invariant kept == marked(best, block * block_size).size
+    invariant @has_packed(was, best, block * block_size)
+    invariant is_packed(@items, was.items, best, block * block_size)
+    invariant block * block_size >= @size or split.leaves(rest, all, was.live(), block * block_size)
+    invariant @struck.size == was.struck.size and every at in 0..@struck.size {
+      @struck[at] == if at < block { 0 } else { was.struck[at] }
+    }
+
+    start = block * block_size
+    live = live_bits(replace(edit @struck[block], 0), @size - start)
+    prove every bit in 0..block_size { has_bit(live, bit) == is_marked(was.live(), start + bit) }
+    moves = @pack_block(edit rest, start, live, kept, proof_only(was), proof_only(split))
+    kept = move_items(edit @items, start, moves, kept, proof_only(was.items), proof_only(best))
+  }
+
+  proof marks.none_between(best, was.size, block_count * block_size)
   @size = kept
+}
+
+// Returns the mask of those of a block's first `size` candidates that aren't struck out.
+inline fn live_bits(struck: u64, size: Int) -> u64 {
+  require size > 0
+  claim every bit in 0..64 {
+    has_bit(result, bit) == (bit < size and not has_bit(struck, bit))
+  }
+
+  (u64.max_value() >> max(block_size - size, 0)) & ~struck
+}
+
+// Moves the numbers of a block's best candidates to `kept`, and returns the mask of those. `was`
+// and `split` are what the partition began with.
+inline fn Buffer.pack_block(
+  edit self,
+  edit rest: Split<Score>,
+  start: Size,
+  live: u64,
+  kept: Int,
+  was: ProofOnly<Buffer<Score, Item>>,
+  split: ProofOnly<Split<Score>>,
+) -> u64 {
+  spec all = was.scores[..was.size]
+  spec best = split.best(all, was.live())
+  spec is_sound = old @size == was.size
+    and kept == marked(best, start).size
+    and (old self).has_packed(was, best, start)
+    and split.leaves(old rest, all, was.live(), start)
+    and every bit in 0..block_size { has_bit(live, bit) == is_marked(was.live(), start + bit) }
+  claim if is_sound { @has_packed(was, best, start + block_size) }
+  claim if is_sound and start + block_size < @size {
+    split.leaves(rest, all, was.live(), start + block_size)
+  }
+
+  claim if is_sound {
+    every bit in 0..block_size { has_bit(result, bit) == is_marked(best, start + bit) }
+  }
+
+  var to = kept, moves: u64 = 0
+  for row in 0..block_size / row_size {
+    spec done = row * row_size
+
+    invariant if is_sound { to == marked(best, start + done).size }
+    invariant if is_sound { @has_packed(was, best, start + done) }
+    invariant if is_sound { split.leaves(rest, all, was.live(), start + done) }
+    invariant if is_sound {
+      every bit in 0..block_size {
+        has_bit(moves, bit) == (bit < done and is_marked(best, start + bit))
+      }
+    }
+
+    offset = row * row_size
+    at = start + offset
+    if at >= @size {
+      proof if is_sound { packs_no_more(self, was, best, at, start + block_size) }
+      break
+    }
+
+    spec (before, rest_before) = (self, rest)
+    scores = rows.load(@scores, at)
+    live_lanes = u8.wrap(live >> offset)
+    keep = rest.take_best(scores, live_lanes)
+    rows.pack(scores, keep, edit @scores, to)
+    rows.pack(rows.load(@arrivals, at), keep, edit @arrivals, to)
+    rows.pack(rows.load(@categories, at), keep, edit @categories, to)
+    proof if is_sound {
+      row_of_block(live, row)
+      splitting.takes_next_row(
+        split,
+        all,
+        was.live(),
+        at,
+        rest_before,
+        scores,
+        live_lanes,
+        keep,
+        rest,
+      )
+      rows.packs_next_row(@scores, before.scores, was.scores, best, at, keep)
+      rows.packs_next_row(@arrivals, before.arrivals, was.arrivals, best, at, keep)
+      rows.packs_next_row(@categories, before.categories, was.categories, best, at, keep)
+      adds_row(moves, keep, row, best, start)
+    }
+
+    to += keep.count_ones()
+    moves |= u64(keep) << offset
+  }
+
+  moves
+}
+
+// Moves the items that a block's mask has bits for to `kept`, and returns where they end.
+inline fn move_items<Item: Owned>(
+  edit items: [Item?],
+  start: Size,
+  mask: u64,
+  kept: Int,
+  was: ProofOnly<List<Item?>>,
+  best: ProofOnly<List<Bool>>,
+) -> Int {
+  spec is_sound = kept == marked(best, start).size
+    and is_packed(old items, was, best, start)
+    and every bit in 0..block_size { has_bit(mask, bit) == is_marked(best, start + bit) }
+  claim if is_sound {
+    result == marked(best, start + block_size).size
+      and is_packed(items, was, best, start + block_size)
+  }
+
+  var moves = mask, to = kept
+  spec var done = 0
+  while moves != 0 {
+    invariant 0 <= done <= block_size
+    invariant every bit in 0..block_size {
+      has_bit(moves, bit) == (bit >= done and has_bit(mask, bit))
+    }
+
+    invariant if is_sound {
+      to == marked(best, start + done).size and is_packed(items, was, best, start + done)
+    }
+
+    from = start + masks.first_set_bit(moves)
+    proof if is_sound {
+      prove every at in start + done..from {
+        not has_bit(moves, at - start) and not is_marked(best, at)
+      }
+
+      marks.packs_none(items, was, best, start + done, from)
+      prove marked(best, from + 1) == marked(best, from) + [from]
+    }
+
+    items[to] = items[from].take()
+    moves = masks.clear_first_set_bit(moves)
+    to += 1
+    spec done = from + 1 - start
+  }
+
+  proof if is_sound {
+    prove every at in start + done..start + block_size {
+      not has_bit(moves, at - start) and not is_marked(best, at)
+    }
+
+    marks.packs_none(items, was, best, start + done, start + block_size)
+  }
+
+  to
 }

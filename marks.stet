@@ -38,12 +38,12 @@ pub proof fn none_is_missed(marks: [Bool], end: Int) {
   if end > 0 { none_is_missed(marks, end - 1) }
 }
 
-pub proof fn none_past_the_end(marks: [Bool], end: Int) {
-  require end >= marks.size
-  decreases end
-  claim marked(marks, end) == marked(marks, marks.size)
+pub proof fn none_between(marks: [Bool], from: Int, to: Int) {
+  require 0 <= from <= to, every at in from..to { not is_marked(marks, at) }
+  decreases to
+  claim marked(marks, to) == marked(marks, from)
 
-  if end > marks.size { none_past_the_end(marks, end - 1) }
+  if to > from { none_between(marks, from, to - 1) }
 }
 
 // A filter keeps the items at the positions that pass its test.
@@ -61,4 +61,24 @@ pub proof fn filter_keeps_marked<T: Exact>(
   claim every nth in 0..kept.size { identical(kept[nth], items[marked(marks, end)[nth]]) }
 
   if end > 0 { filter_keeps_marked(items, test, marks, end - 1) }
+}
+
+// Whether a list's marked items before `end` have moved to its front, and those from `end` on are
+// as they were.
+pub spec fn is_packed<T: Exact>(now: [T], was: [T], marks: [Bool], end: Int) -> Bool {
+  kept = marked(marks, end)
+  end >= 0
+    and now.size == was.size
+    and marks.size <= was.size
+    and (every nth in 0..kept.size { identical(now[nth], was[kept[nth]]) })
+    and every at in end..now.size { identical(now[at], was[at]) }
+}
+
+pub proof fn packs_none<T: Exact>(now: [T], was: [T], marks: [Bool], from: Int, to: Int) {
+  require is_packed(now, was, marks, from),
+    from <= to,
+    every at in from..to { not is_marked(marks, at) }
+  claim is_packed(now, was, marks, to), marked(marks, to) == marked(marks, from)
+
+  none_between(marks, from, to)
 }

@@ -6,6 +6,14 @@ pub type Arrival = Int where it >= 0
 // Any number that the caller chooses, such as the id of an author or a site.
 pub type Category = Int
 
+// An item that was offered, as claims see it. A buffer's unused places have no item.
+pub spec data Entry<Score: Number, Item: Owned> {
+  score: Score,
+  item: Item?,
+  category: Int,
+  arrival: Int,
+}
+
 // No two items of a stream have the same Rank, so there's only one right order for them.
 pub data Rank<Score: Number> { score: Score, arrival: Arrival } where score == score
 

@@ -3,7 +3,7 @@
 
 part proofs/rows
 
-import ./marks { is_marked, marked }
+import ./marks { is_marked, is_packed, marked }
 
 pub const row_size = 8
 
@@ -79,4 +79,26 @@ pub inline fn first_lanes(count: Int) -> u8 {
   claim every lane in 0..row_size { has_bit(result, lane) == (lane < count) }
 
   u8((1 << min(count, row_size)) - 1)
+}
+
+// Returns up to `wanted` of a mask's lowest bits, and takes that many off `wanted`.
+pub inline fn take_lowest(bits: u8, edit wanted: Int) -> u8 {
+  claim every lane in 0..row_size {
+    has_bit(result, lane) == (has_bit(bits, lane) and set_before(bits, lane) < old wanted)
+  }
+
+  claim wanted == old wanted - min(max(old wanted, 0), bits.count_ones())
+
+  var left = bits
+  while left != 0 and wanted > 0 {
+    invariant lacks_lowest(left, bits, old wanted - wanted)
+    invariant wanted >= 0 or wanted == old wanted
+
+    proof lacks_one_more(left, bits, old wanted - wanted)
+    left &= left - 1
+    wanted -= 1
+  }
+
+  proof lowest_are_taken(left, bits, old wanted - wanted)
+  bits ^ left
 }

@@ -27,17 +27,48 @@ pub spec fn Split.picks(self, scores: [Score], count: Int) -> Bool {
     and count <= number_at_least(scores, @score)
 }
 
+// Marks the live scores that equal this one.
+pub spec fn Split.tying(self, scores: [Score], live: [Bool]) -> [Bool] {
+  opaque
+
+  claim result.size == scores.size
+  claim every at in 0..scores.size { result[at] == (is_marked(live, at) and scores[at] == @score) }
+
+  range_list(0, scores.size).map(at => is_marked(live, at) and scores[at] == @score)
+}
+
+// Marks the live scores that are above this one, and the earliest `ties` of those that equal it.
+pub spec fn Split.best(self, scores: [Score], live: [Bool]) -> [Bool] {
+  opaque
+
+  claim result.size == scores.size
+  claim every at in 0..scores.size { result[at] == @is_best(scores, live, at) }
+
+  range_list(0, scores.size).map(at => @is_best(scores, live, at))
+}
+
+pub spec fn Split.is_best(self, scores: [Score], live: [Bool], at: Int) -> Bool {
+  0 <= at < scores.size
+    and is_marked(live, at)
+    and (scores[at] > @score
+      or (scores[at] == @score and marked(@tying(scores, live), at).size < @ties))
+}
+
 // Returns the mask of a row's best scores, among the lanes in `live`. Give it the rows in order.
 pub inline fn Split.take_best(edit self, row: [Score; row_size], live: u8) -> u8 {
-  var best = rows.mask(lane => row[lane] > @score) & live
-  var tied = rows.mask(lane => row[lane] == @score) & live
-  while tied != 0 and @ties > 0 {
-    best |= tied & ~(tied - 1)
-    tied &= tied - 1
-    @ties -= 1
+  claim (old self).takes(row, live, result, self)
+
+  higher = rows.mask(lane => row[lane] > @score) & live
+  tied = @tied_lanes(row, live)
+  higher | rows.take_lowest(tied, edit @ties)
+}
+
+inline fn Split.tied_lanes(self, row: [Score; row_size], live: u8) -> u8 {
+  claim every lane in 0..row_size {
+    has_bit(result, lane) == (has_bit(live, lane) and row[lane] == @score)
   }
 
-  best
+  rows.mask(lane => row[lane] == @score) & live
 }
 
 // Splits off the best `count` of the first `size` scores. Both lists are padded.

@@ -16,11 +16,7 @@ proof fn lane_is_listed(bits: u8, lane: Lane) {
   require has_bit(bits, lane)
   claim lanes_of(bits)[set_before(bits, lane)] == lane
 
-  prove set_before(bits, lane) == (bits & u8((1 << lane) - 1)).count_ones() by {
-    cases lane
-    unfold set_before(bits, lane) 9
-  }
-
+  ones_are_set_before(bits, lane)
   table_is_right(bits, lane)
 }
 
@@ -64,5 +60,75 @@ proof fn next_lanes(flags: [Bool], at: Int, bits: u8, count: Int) {
   if count > 0 {
     next_lanes(flags, at, bits, count - 1)
     if has_bit(bits, count - 1) { lane_is_listed(bits, count - 1) }
+  }
+}
+
+// In a mask of a row's marks, the bits before a lane count the marks before it.
+pub proof fn counts_in_row(flags: [Bool], at: Int, bits: u8) {
+  require at >= 0, every lane in 0..row_size { has_bit(bits, lane) == is_marked(flags, at + lane) }
+  claim every lane in 0..row_size {
+    marked(flags, at + lane).size == marked(flags, at).size + set_before(bits, lane)
+  } by {
+    next_lanes(flags, at, bits, lane)
+  }
+}
+
+// What `pack` does to a list when it's given that list's own next row.
+pub proof fn packs_next_row<T: Exact>(
+  now: [T],
+  before: [T],
+  was: [T],
+  flags: [Bool],
+  at: Int,
+  keep: u8,
+) {
+  spec to = marked(flags, at).size
+
+  require is_packed(before, was, flags, at), now.size == before.size, at + row_size <= now.size
+  require every lane in 0..row_size { has_bit(keep, lane) == is_marked(flags, at + lane) }
+  require every index in 0..now.size {
+    identical(
+      now[index],
+      if to <= index < to + row_size {
+        before[at + lanes_of(keep)[index - to]]
+      } else {
+        before[index]
+      },
+    )
+  }
+
+  claim is_packed(now, was, flags, at + row_size)
+  claim marked(flags, at + row_size).size == to + keep.count_ones()
+
+  next_row(flags, at, keep)
+}
+
+spec fn ones_before(bits: u8, lane: Lane) -> Int { (bits & u8((1 << lane) - 1)).count_ones() }
+
+// Whether `left` is `bits` without its lowest `count` ones.
+spec fn lacks_lowest(left: u8, bits: u8, count: Int) -> Bool {
+  0 <= count <= row_size and count + left.count_ones() == bits.count_ones() and every lane in 0..8 {
+    has_bit(left, lane) == (has_bit(bits, lane) and ones_before(bits, lane) >= count)
+  }
+}
+
+proof fn lacks_one_more(left: u8, bits: u8, count: Int) {
+  require left != 0, lacks_lowest(left, bits, count)
+  claim lacks_lowest(left & (left - 1), bits, count + 1) by bits
+}
+
+proof fn lowest_are_taken(left: u8, bits: u8, count: Int) {
+  require lacks_lowest(left, bits, count)
+  claim every lane in 0..row_size {
+    has_bit(bits ^ left, lane) == (has_bit(bits, lane) and set_before(bits, lane) < count)
+  } by {
+    ones_are_set_before(bits, lane)
+  }
+}
+
+proof fn ones_are_set_before(bits: u8, lane: Lane) {
+  claim ones_before(bits, lane) == set_before(bits, lane) by {
+    cases lane
+    unfold set_before(bits, lane) 9
   }
 }

@@ -116,7 +116,7 @@ proof fn packs_the_inside<Score: Number>(
 
   flags = row[..width].map(score => bracket.has(score))
   rows.next_row(flags, 0, keep)
-  marks.none_past_the_end(flags, row_size)
+  marks.none_between(flags, width, row_size)
   marks.filter_keeps_marked(row, score => bracket.has(score), flags, width)
 }
 
@@ -136,4 +136,55 @@ proof fn mask_counts<Score: Number>(bits: u16, scores: [Score], bar: Score) {
 
 proof fn ones_of_16(bits: u16) {
   claim bits.count_ones() == rows.set_before(bits, 16) by { unfold rows.set_before(bits, 16) 17 }
+}
+
+// Whether `best` has a row's best scores, and `rest` is the split that's left for the later rows.
+pub spec fn Split.takes(
+  self,
+  row: [Score; row_size],
+  live: u8,
+  best: u8,
+  rest: Split<Score>,
+) -> Bool {
+  tied = @tied_lanes(row, live)
+  identical(rest.score, @score)
+    and rest.ties == @ties - min(max(@ties, 0), tied.count_ones())
+    and every lane in 0..row_size {
+      has_bit(best, lane)
+        == ((has_bit(live, lane) and row[lane] > @score)
+          or (has_bit(tied, lane) and rows.set_before(tied, lane) < @ties))
+    }
+}
+
+// Whether `rest` is what's left of this split after the scores before `at`.
+pub spec fn Split.leaves(self, rest: Split<Score>, scores: [Score], live: [Bool], at: Int) -> Bool {
+  identical(rest.score, @score)
+    and max(rest.ties, 0) == max(@ties - marked(@tying(scores, live), at).size, 0)
+}
+
+pub proof fn takes_next_row<Score: Number>(
+  whole: Split<Score>,
+  scores: [Score],
+  live: [Bool],
+  at: Int,
+  before: Split<Score>,
+  row: [Score; row_size],
+  live_lanes: u8,
+  best: u8,
+  rest: Split<Score>,
+) {
+  require at >= 0, whole.leaves(before, scores, live, at), before.takes(row, live_lanes, best, rest)
+  require live.size == scores.size
+  require every lane in 0..row_size { has_bit(live_lanes, lane) == is_marked(live, at + lane) }
+  require every lane in 0..row_size {
+    at + lane >= scores.size or identical(row[lane], scores[at + lane])
+  }
+
+  claim whole.leaves(rest, scores, live, at + row_size)
+  claim every lane in 0..row_size {
+    has_bit(best, lane) == is_marked(whole.best(scores, live), at + lane)
+  }
+
+  rows.next_row(whole.tying(scores, live), at, before.tied_lanes(row, live_lanes))
+  rows.counts_in_row(whole.tying(scores, live), at, before.tied_lanes(row, live_lanes))
 }
