@@ -3,13 +3,27 @@
 // Most categories are nowhere near their limit, so the candidates are only counted by their hashes,
 // and categories are told apart just in the few buckets that are crowded.
 
+part proofs/categories
+
 import splitmix
+import ./counting { has_no_nan }
+import ./marks { is_marked, is_packed, marked }
 import ./rank { Category }
 import ./rows { row_size }
-import ./splitting
+import ./splitting { Split }
 
 // A bucket's low byte counts its candidates, and stops at this. The rest is a link to the first.
 const max_tally = 255
+
+inline fn tally_of(bucket: Int) -> Int { bucket & max_tally }
+inline fn link_of(bucket: Int) -> Int { bucket >> 8 }
+
+inline fn bucket_with(link: Int, tally: Int) -> Int {
+  require 0 <= link < 1 << 55, 0 <= tally <= max_tally
+  claim tally_of(result) == tally, link_of(result) == link
+
+  (link << 8) | tally
+}
 
 // A later item of the category has to exceed the score.
 type Cutoff<Score: Number> { category: Category, score: Score }
@@ -35,6 +49,99 @@ pub type Limiter<Score: Number> {
   positions: List<Int>,
   member_scores: List<Score>,
 }
+  where cutoffs.size == 1 << (64 - cutoff_shift),
+    buckets.size == 1 << (64 - bucket_shift),
+    head_starts.size == buckets.size
+  claim @head_starts.all(head_start => head_start < crowded_at(@limit))
+  claim every category, count in @shown {
+    @head_starts[hash(category, @multiplier, @bucket_shift)] >= min(count, crowded_at(@limit) - 1)
+  }
+
+// How many more winners a category may have.
+pub spec fn Limiter.quota(self, category: Int) -> Int { @limit - (@shown.get(category) else 0) }
+
+// Whether a candidate's category has its quota of better ones: with a higher score, or the same
+// score and an earlier position.
+pub spec fn Limiter.is_over(self, scores: [Score], categories: [Int], at: Int) -> Bool {
+  0 <= at < categories.size and number_ahead(scores, categories, at) >= @quota(categories[at])
+}
+
+pub spec fn number_ahead<Score: Number>(scores: [Score], categories: [Int], at: Int) -> Int {
+  opaque
+  range_list(0, scores.size).count(other => is_ahead(scores, categories, other, at))
+}
+
+pub spec fn is_ahead<Score: Number>(
+  scores: [Score],
+  categories: [Int],
+  other: Int,
+  at: Int,
+) -> Bool {
+  scores.size == categories.size
+    and 0 <= at < scores.size
+    and 0 <= other < scores.size
+    and categories[other] == categories[at]
+    and (scores[other] > scores[at] or (scores[other] == scores[at] and other < at))
+}
+
+// How many of a category's candidates have at least this score.
+pub spec fn number_reaching<Score: Number>(
+  scores: [Score],
+  categories: [Int],
+  category: Int,
+  bar: Score,
+) -> Int {
+  opaque
+
+  claim result >= 0
+
+  range_list(0, scores.size).count(at => reaches(scores, categories, at, category, bar))
+}
+
+pub spec fn reaches<Score: Number>(
+  scores: [Score],
+  categories: [Int],
+  at: Int,
+  category: Int,
+  bar: Score,
+) -> Bool {
+  scores.size == categories.size
+    and 0 <= at < scores.size
+    and categories[at] == category
+    and scores[at] >= bar
+}
+
+// Whether these are the positions of just the candidates that are over the limit, each once.
+pub spec fn Limiter.is_excess(self, positions: [Int], scores: [Score], categories: [Int]) -> Bool {
+  marks.has_no_repeats(positions)
+    and (every at in positions { @is_over(scores, categories, at) })
+    and every at in 0..scores.size {
+      if @is_over(scores, categories, at) { positions.has(at) }
+    }
+}
+
+// Whether each cutoff is one that it already had, or one that its category's quota of candidates
+// reach.
+pub spec fn Limiter.has_fair_cutoffs(
+  self,
+  was: Limiter<Score>,
+  scores: [Score],
+  categories: [Int],
+) -> Bool {
+  every category: Category {
+    every bar: Score {
+      if @has_cutoff(category, bar) and not was.has_cutoff(category, bar) {
+        bar == bar and number_reaching(scores, categories, category, bar) >= was.quota(category)
+      }
+    }
+  }
+}
+
+// Whether a later item of the category has to exceed just this score.
+pub spec fn Limiter.has_cutoff(self, category: Category, score: Score) -> Bool {
+  cutoff = @cutoffs[hash(category, @multiplier, @cutoff_shift)]
+  cutoff.category == category and identical(cutoff.score, score)
+}
 
 type Shift = Int where 1 <= it < 64
 
@@ -42,6 +149,8 @@ type Shift = Int where 1 <= it < 64
 fn shift_for(size: Int) -> Shift { 64 - u64(max(size, 63)).bit_width() }
 
 inline fn hash(category: Category, multiplier: u64, shift: Shift) -> Int {
+  claim 0 <= result < 1 << (64 - shift)
+
   Int((u64.wrap(category) *% multiplier) >> shift)
 }
 
@@ -52,10 +161,21 @@ pub fn Limiter.new(
   capacity: Size,
   hash_seed: u64,
 ) -> Limiter<Score> {
+  claim result.limit == limit, identical(result.shown, shown)
+  claim every category: Category {
+    every score: Score { not result.has_cutoff(category, score) }
+  }
+
   multiplier = splitmix.increment ^ (splitmix.mix(hash_seed) <<% 1)
   bucket_shift = shift_for(2 * capacity)
   var head_starts = List.filled(1 << (64 - bucket_shift), u8(0))
   for category, count in shown {
+    invariant head_starts.all(each => each < crowded_at(limit))
+    invariant every done, times in shown {
+      _rest.has(done)
+        or head_starts[hash(done, multiplier, bucket_shift)] >= min(times, crowded_at(limit) - 1)
+    }
+
     edit head_start = head_starts[hash(category, multiplier, bucket_shift)]
     head_start = max(head_start, u8(min(count, crowded_at(limit) - 1)))
   }
@@ -65,6 +185,7 @@ pub fn Limiter.new(
   cutoff_shift = shift_for(capacity / (limit + 1))
   var cutoffs = List.filled(1 << (64 - cutoff_shift), Cutoff<Score> { category: 0, score: 0 })
   cutoffs[0].category = Int.min_value()
+  proof unused_hashes(multiplier, cutoff_shift)
 
   // A bucket needs a head start or several candidates to be crowded.
   max_crowded = min(capacity / crowded_at(limit) + shown.size, capacity)
@@ -89,7 +210,10 @@ fn crowded_at(limit: Size) -> Int { min(limit + 1, max_tally - 1) }
 
 // False if the category is known to have all the winners that it may, none of them with less.
 pub inline fn Limiter.admits(self, category: Category, score: Score) -> Bool {
+  claim result or any bar: Score { @has_cutoff(category, bar) and not (score > bar) }
+
   cutoff = @cutoffs[hash(category, @multiplier, @cutoff_shift)]
+  prove cutoff.category != category or @has_cutoff(category, cutoff.score)
   (cutoff.category != category) | (score > cutoff.score)
 }
 
@@ -101,35 +225,193 @@ pub simd fn Limiter.find_excess(
   categories: [Category],
   edit scratch: [Score],
 ) -> Size {
+  require scores.size == categories.size
+  spec was = old self
+  spec is_sound = has_no_nan(scores)
+  claim result <= @positions.size
+
+  // It lists exactly those that are over the limit, and none twice.
+  claim if is_sound { was.is_excess(@excess(result), scores, categories) }
+
+  // A category only gets a cutoff that its quota of candidates reach.
+  claim if is_sound { @has_fair_cutoffs(was, scores, categories) }
+
   var excess = 0
-  for number in 0..@fill_buckets(categories) {
+  crowded_count = @fill_buckets(categories)
+  spec filled = self
+  spec var keys = @buckets_of(categories)
+  for number in 0..crowded_count {
+    invariant 0 <= excess <= @positions.size
+    invariant filled.are_keys(keys, categories) and is_chained(@links, keys)
+    invariant every later in number..crowded_count {
+      is_next(keys, @crowded[later], 0, filled.first_link(@crowded[later]))
+    }
+
+    invariant if is_sound {
+      was.lists_excess(@positions[..excess], keys, scores, categories)
+    }
+
+    invariant if is_sound { @has_fair_cutoffs(was, scores, categories) }
+    invariant every bucket in 0..@buckets.size {
+      if filled.is_crowded(keys, bucket) {
+        any later in number..crowded_count { @crowded[later] == bucket }
+      }
+    }
+
     bucket = @crowded[number]
-    var link = @buckets[bucket] >> 8
+    var link = link_of(@buckets[bucket])
+    spec first_keys = keys
     while link != 0 {
-      // Takes the first category's members off the chain, and leaves any others on it.
-      category = categories[link - 1]
-      var size = 0, first_other = 0, last_other = 0, other_count = 0
-      while link != 0 {
-        at = link - 1
-        link = @links[at]
-        if categories[at] == category {
-          @member_scores[size] = scores[at]
-          @positions[excess + size] = at
-          size += 1
-        } else {
-          if last_other == 0 { first_other = at + 1 } else { @links[last_other - 1] = at + 1 }
-          last_other = at + 1
-          @links[at] = 0
-          other_count += 1
-        }
+      invariant 0 <= excess <= @positions.size
+      invariant filled.are_keys(keys, categories) and is_chained(@links, keys)
+      invariant only_takes_from(bucket, keys, first_keys)
+      invariant if link == 0 {
+        not filled.is_crowded(keys, bucket)
+      } else {
+        is_next(keys, bucket, 0, link)
       }
 
-      excess = @trim_members(category, size, excess, edit scratch)
-      if other_count + Int(@head_starts[bucket]) >= crowded_at(@limit) { link = first_other }
+      invariant if is_sound {
+        was.lists_excess(@positions[..excess], keys, scores, categories)
+      }
+
+      invariant if is_sound { @has_fair_cutoffs(was, scores, categories) }
+      decreases if link == 0 { 0 } else { categories.size + 1 - link }
+
+      category = categories[link - 1]
+      spec (before, listed) = (self, @positions[..excess])
+      chain = @take_members(scores, categories, link, excess, proof_only(keys), proof_only(bucket))
+      prove @positions[..excess] == listed
+      excess = @trim_members(
+        category,
+        chain.member_count,
+        excess,
+        edit scratch,
+        proof_only(scores),
+        proof_only(categories),
+      )
+      proof if is_sound {
+        lists_more_excess(
+          was,
+          listed,
+          @positions[listed.size..excess],
+          @positions[..excess],
+          keys,
+          scores,
+          categories,
+          category,
+        )
+      }
+
+      proof keys_stay_right(filled, keys, first_keys, categories, link - 1)
+      spec keys = keys_without(keys, categories, category)
+      is_still_crowded = chain.other_count + Int(@head_starts[bucket]) >= crowded_at(@limit)
+      link = if is_still_crowded { chain.first_other } else { 0 }
     }
+
+    proof other_buckets_stay(bucket, keys, first_keys)
+  }
+
+  proof if is_sound {
+    none_is_left_over(was, filled, @positions[..excess], keys, scores, categories)
   }
 
   excess
+}
+
+// What was taken off a bucket's chain, and what's left on it.
+type Chain { member_count: Int, first_other: Int, other_count: Int }
+
+// Takes the members of a chain's first category off it, and leaves any others on it. Their scores
+// go in `member_scores`, and their positions in `positions` from `start` on.
+inline fn Limiter.take_members(
+  edit self,
+  scores: [Score],
+  categories: [Category],
+  first: Int,
+  start: Size,
+  keys: ProofOnly<List<Int>>,
+  bucket: ProofOnly<Int>,
+) -> Chain {
+  require scores.size == categories.size, 1 <= first <= categories.size, start <= @positions.size
+  spec members = members_of(categories, categories[first - 1])
+  spec rest = keys_without(keys, categories, categories[first - 1])
+  spec is_sound = bucket >= 0
+    and keys.size == categories.size
+    and is_chained(old @links, keys)
+    and is_next(keys, bucket, 0, first)
+    and every at in 0..keys.size {
+      if categories[at] == categories[first - 1] { keys[at] == bucket }
+    }
+
+  claim every at in 0..start { @positions[at] == (old @positions)[at] }
+  claim result.member_count >= 0,
+    start + result.member_count <= @positions.size,
+    result.member_count <= @member_scores.size
+  claim if is_sound {
+    is_chained(@links, rest) and is_next(rest, bucket, 0, result.first_other)
+  }
+
+  claim if is_sound { result.other_count == rest.count_of(bucket) }
+  claim if is_sound {
+    has_members(
+      @member_scores,
+      @positions,
+      start,
+      result.member_count,
+      scores,
+      marked(members, scores.size),
+    )
+  }
+
+  category = categories[first - 1]
+  var link = first, size = 0, first_other = 0, last_other = 0, other_count = 0
+  spec var done = 0
+  while link != 0 {
+    invariant 0 <= done <= scores.size
+      and size >= 0
+      and start + size <= @positions.size
+      and size <= @member_scores.size
+    invariant every at in 0..start { @positions[at] == (old @positions)[at] }
+    invariant if is_sound { is_next(keys, bucket, done, link) }
+    invariant if is_sound {
+      has_members(@member_scores, @positions, start, size, scores, marked(members, done))
+    }
+
+    invariant if is_sound { other_count == rest[..done].count_of(bucket) }
+    invariant if is_sound {
+      is_relinked(@links, old @links, rest, bucket, done, first_other, last_other)
+    }
+
+    at = link - 1
+    link = @links[at]
+    proof if is_sound {
+      marks.none_between(members, done, at)
+      prove rest[..at].count_of(bucket) == other_count by { counts_none(rest, bucket, done, at) }
+      prove is_next(keys, bucket, at + 1, link)
+    }
+
+    if categories[at] == category {
+      @member_scores[size] = scores[at]
+      @positions[start + size] = at
+      size += 1
+    } else {
+      if last_other == 0 { first_other = at + 1 } else { @links[last_other - 1] = at + 1 }
+      last_other = at + 1
+      @links[at] = 0
+      other_count += 1
+    }
+
+    spec done = at + 1
+  }
+
+  proof if is_sound {
+    marks.none_between(members, done, scores.size)
+    counts_none(rest, bucket, done, scores.size)
+    relinked_is_chained(@links, old @links, rest, keys, bucket, done, first_other, last_other)
+  }
+
+  Chain { member_count: size, first_other, other_count }
 }
 
 // The positions of the `count` candidates that `find_excess` has just found.
@@ -137,6 +419,8 @@ pub fn Limiter.excess(self, count: Size) -> [Int] { @positions[..count] }
 
 // Starts a count of how many items are sure to be within their limits. See `Limiter.count`.
 pub simd fn Limiter.start_count(edit self) {
+  claim every bucket in 0..@buckets.size { @buckets[bucket] == @head_starts[bucket] }
+
   edit buckets = @buckets[..@head_starts.size]
   for at, head_start in @head_starts { buckets[at] = head_start }
 }
@@ -151,16 +435,55 @@ pub inline fn Limiter.count(edit self, category: Category) -> Bool {
 
 // Chains the candidates of each bucket in order, lists the crowded buckets, and returns how many.
 inline fn Limiter.fill_buckets(edit self, categories: [Category]) -> Size {
+  spec was = old self
+  spec keys = was.buckets_of(categories)
+  claim result <= @crowded.size, is_chained(@links, keys)
+  claim every bucket in 0..@buckets.size { is_next(keys, bucket, 0, @first_link(bucket)) }
+  claim every nth in 0..result { 0 <= @crowded[nth] < @buckets.size }
+  claim every later in 0..result {
+    every earlier in 0..later { @crowded[earlier] != @crowded[later] }
+  }
+
+  claim every bucket in 0..@buckets.size {
+    if was.is_crowded(keys, bucket) {
+      any nth in 0..result { @crowded[nth] == bucket }
+    }
+  }
+
   @start_count()
   edit buckets = @buckets[..]
   edit links = @links[..categories.size]
   last_roomy = crowded_at(@limit) - 1
   var count = 0
   for at, category in reverse categories {
+    invariant 0 <= count <= @crowded.size
+    invariant every each in 0..buckets.size {
+      tally_of(buckets[each])
+        == min(Int(was.head_starts[each]) + keys[at..].count_of(each), max_tally)
+    }
+
+    invariant every each in 0..buckets.size { is_next(keys, each, at, link_of(buckets[each])) }
+    invariant every done in at..keys.size { is_next(keys, keys[done], done + 1, links[done]) }
+    invariant every nth in 0..count {
+      0 <= @crowded[nth] < buckets.size and tally_of(buckets[@crowded[nth]]) > last_roomy
+    }
+
+    invariant every later in 0..count {
+      every earlier in 0..later { @crowded[earlier] != @crowded[later] }
+    }
+
+    invariant every each in 0..buckets.size {
+      if tally_of(buckets[each]) > last_roomy {
+        any nth in 0..count { @crowded[nth] == each }
+      }
+    }
+
     bucket = hash(category, @multiplier, @bucket_shift)
-    tally = buckets[bucket] & max_tally
-    links[at] = buckets[bucket] >> 8
-    buckets[bucket] = ((at + 1) << 8) | min(tally + 1, max_tally)
+    prove bucket == keys[at]
+    proof one_more_key(keys, at, buckets.size)
+    tally = tally_of(buckets[bucket])
+    links[at] = link_of(buckets[bucket])
+    buckets[bucket] = bucket_with(at + 1, min(tally + 1, max_tally))
     @crowded[count] = bucket
     count += Int(tally == last_roomy)
   }
@@ -176,21 +499,101 @@ inline fn Limiter.trim_members(
   size: Size,
   start: Size,
   edit scratch: [Score],
+  scores: ProofOnly<List<Score>>,
+  categories: ProofOnly<List<Category>>,
 ) -> Size {
-  quota = if @shown.is_empty() { @limit } else { @limit - (@shown.get(category) else 0) }
-  if size <= quota { return start }
-
-  var split = splitting.split(@member_scores, size, max(quota, 1), edit scratch)
-  @cutoffs[hash(category, @multiplier, @cutoff_shift)] = Cutoff { category, score: split.score }
-  if quota <= 0 { return start + size }
-
-  var end = start
-  for at in 0..size by row_size {
-    members = rows.first_lanes(size - at)
-    over = members & ~split.take_best(rows.load(@member_scores, at), members)
-    rows.pack(rows.load(@positions, start + at), over, edit @positions, end)
-    end += over.count_ones()
+  require start + size <= @positions.size, size <= @member_scores.size
+  spec was = old self
+  spec members = marked(members_of(categories, category), scores.size)
+  spec is_sound = has_no_nan(scores)
+    and scores.size == categories.size
+    and has_members(was.member_scores, was.positions, start, size, scores, members)
+  claim start <= result <= @positions.size
+  claim every at in 0..start { @positions[at] == was.positions[at] }
+  claim if is_sound {
+    was.is_excess_in(category, @positions[start..result], scores, categories)
   }
 
+  claim if is_sound { @has_fair_cutoffs(was, scores, categories) }
+
+  spec ours = @member_scores[..size]
+  proof if is_sound { members_in_order(ours, scores, categories, category) }
+  quota = if @shown.is_empty() { @limit } else { @limit - (@shown.get(category) else 0) }
+  prove quota == was.quota(category)
+  if size <= quota { return start }
+
+  split = splitting.split(@member_scores, size, max(quota, 1), edit scratch)
+  proof if is_sound {
+    splitting.picks_a_score(split, ours, max(quota, 1))
+    members_reaching(ours, scores, categories, category, split.score)
+  }
+
+  @cutoffs[hash(category, @multiplier, @cutoff_shift)] = Cutoff { category, score: split.score }
+  prove if is_sound { @has_fair_cutoffs(was, scores, categories) }
+  prove if is_sound { @positions[start..start + size] == members }
+  if quota <= 0 { return start + size }
+
+  end = keep_losers(edit @positions, start, @member_scores, size, split)
+  proof if is_sound {
+    losers_are_excess(was, @positions[start..end], ours, split, scores, categories, category)
+  }
+
+  end
+}
+
+// Of the `size` positions from `start` on, keeps those whose scores a split leaves out. Returns
+// where they end.
+inline fn keep_losers<Score: Number>(
+  edit positions: [Int],
+  start: Size,
+  scores: [Score],
+  size: Size,
+  split: Split<Score>,
+) -> Size {
+  require start + size <= positions.size, size <= scores.size
+  spec losing = losers(split, scores[..size])
+  claim result == start + marked(losing, size).size
+  claim every at in 0..start { positions[at] == (old positions)[at] }
+  claim every nth in 0..result - start {
+    positions[start + nth] == (old positions)[start + marked(losing, size)[nth]]
+  }
+
+  var rest = copy split, end = start, at = 0
+  while at < size {
+    invariant at >= 0 and end == start + marked(losing, at).size
+    invariant every earlier in 0..start { positions[earlier] == (old positions)[earlier] }
+    invariant is_packed(positions[start..], (old positions)[start..], losing, at)
+    invariant split.leaves(rest, scores[..size], marks.all_of(size), at)
+
+    spec (before, rest_before) = (positions[start..], rest)
+    members = rows.first_lanes(size - at)
+    row = rows.load(scores, at)
+    best = rest.take_best(row, members)
+    over = members & ~best
+    rows.pack(rows.load(positions, start + at), over, edit positions, end)
+    proof {
+      splitting.takes_next_row(
+        split,
+        scores[..size],
+        marks.all_of(size),
+        at,
+        rest_before,
+        row,
+        members,
+        best,
+        rest,
+      )
+      prove every lane in 0..row_size {
+        has_bit(over, lane) == (has_bit(members, lane) and not has_bit(best, lane))
+      }
+
+      rows.packs_next_row(positions[start..], before, (old positions)[start..], losing, at, over)
+    }
+
+    end += over.count_ones()
+    at += row_size
+  }
+
+  proof marks.none_between(losing, size, at)
   end
 }

@@ -12,6 +12,14 @@ pub spec fn number_at_least<Score: Number>(scores: [Score], bar: Score) -> Int {
   scores.count(score => score >= bar)
 }
 
+// Where a stable sort, best first, would put the score at `at`.
+pub spec fn place<Score: Number>(scores: [Score], at: Int) -> Int {
+  require 0 <= at < scores.size
+  claim 0 <= result < scores.size
+
+  number_at_least(scores[..at], scores[at]) + number_above(scores[at..], scores[at])
+}
+
 // Some score has none above it, and unless all reach the bar, one has just those above it.
 pub proof fn next_below<Score: Number>(scores: [Score], bar: Score) {
   claim if has_no_nan(scores) and scores.size > 0 {

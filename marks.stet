@@ -82,3 +82,43 @@ pub proof fn packs_none<T: Exact>(now: [T], was: [T], marks: [Bool], from: Int, 
 
   none_between(marks, from, to)
 }
+
+pub spec fn all_of(size: Int) -> [Bool] {
+  opaque
+
+  claim result.size == max(size, 0), every at in 0..size { result[at] }
+
+  range_list(0, size).map(_ => true)
+}
+
+pub spec fn has_no_repeats(positions: [Int]) -> Bool {
+  every later in 0..positions.size {
+    every earlier in 0..later { positions[earlier] != positions[later] }
+  }
+}
+
+// To count the marked positions that pass a test, it's enough to look at those.
+pub proof fn counts_marked(marks: [Bool], end: Int, test: fn(Int) -> Bool) {
+  require every at in 0..end {
+    if test(at) { is_marked(marks, at) }
+  }
+
+  decreases end
+  claim range_list(0, end).count(test) == marked(marks, end).count(test)
+
+  if end > 0 { counts_marked(marks, end - 1, test) }
+}
+
+// Two lists have the same count if their items pass in the same places.
+pub proof fn counts_alike<A: Exact, B: Exact>(
+  a: [A],
+  in_a: fn(A) -> Bool,
+  b: [B],
+  in_b: fn(B) -> Bool,
+) {
+  require a.size == b.size, every at in 0..a.size { in_a(a[at]) == in_b(b[at]) }
+  decreases a.size
+  claim a.count(in_a) == b.count(in_b)
+
+  if a.size > 0 { counts_alike(a[..a.size - 1], in_a, b[..a.size - 1], in_b) }
+}

@@ -188,3 +188,39 @@ pub proof fn takes_next_row<Score: Number>(
   rows.next_row(whole.tying(scores, live), at, before.tied_lanes(row, live_lanes))
   rows.counts_in_row(whole.tying(scores, live), at, before.tied_lanes(row, live_lanes))
 }
+
+// The scores that a split picks are the first `count` of a stable sort.
+pub proof fn best_are_first<Score: Number>(
+  found: Split<Score>,
+  scores: [Score],
+  count: Int,
+  at: Int,
+) {
+  require has_no_nan(scores), found.picks(scores, count), 0 <= at < scores.size
+
+  spec live = marks.all_of(scores.size)
+  claim found.best(scores, live)[at] == (counting.place(scores, at) < count)
+
+  score = scores[at]
+  picks_a_score(found, scores, count)
+  prove every end in 0..at + 1 {
+    marked(found.tying(scores, live), end).size + number_above(scores[..end], found.score)
+      == number_at_least(scores[..end], found.score)
+  }
+
+  prove number_above(scores, score)
+    == number_above(scores[..at], score) + number_above(scores[at..], score)
+  prove number_at_least(scores, score)
+    == number_at_least(scores[..at], score) + number_at_least(scores[at..], score)
+  prove number_above(scores[at..], score) < number_at_least(scores[at..], score)
+  if score > found.score {
+    prove number_at_least(scores, score) <= number_above(scores, found.score)
+  } else if score < found.score {
+    prove number_above(scores[..at], score) <= number_at_least(scores[..at], score)
+    prove number_at_least(scores, found.score) <= number_above(scores, score)
+  } else {
+    prove number_above(scores, score) == number_above(scores, found.score)
+    prove number_above(scores[..at], score) == number_above(scores[..at], found.score)
+    prove number_at_least(scores[..at], score) == number_at_least(scores[..at], found.score)
+  }
+}
