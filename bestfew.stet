@@ -88,6 +88,14 @@ pub type Collector<Score: Number, Item: Owned> {
 }
   claim @buffer.size + @buffer.room() == if @limiter?.limit == 0 { 0 } else { 2 * @count }
   claim @threshold == @threshold
+  claim @has_cutoff or not @is_skipping
+  claim @buffer.has_none_struck()
+
+  // No candidate is NaN, or below the cutoff.
+  claim every at in 0..@buffer.size {
+    @buffer.scores[at] == @buffer.scores[at]
+      and (not @has_cutoff or @buffer.scores[at] >= @threshold)
+  }
 
   // The cutoff never gets looser.
   claim every method {
@@ -177,6 +185,8 @@ simd fn Collector.consider(
   category: Category,
   arrival: Arrival,
 ) {
+  require score == score
+
   if @buffer.room() == 0 or @was_shown(score, arrival) { return }
 
   var is_admitted = true
@@ -244,7 +254,8 @@ fn Collector.look_ahead(edit self, scores: [Score], category_at: fn(Size) -> Cat
       lookahead.find_floor(scores, @last_shown?.score, @reach, edit @scratch) else return false
     if floor.above < @count or (@has_cutoff and floor.score <= @threshold) { return false }
     if @has_winners_above(floor.score, scores, category_at) {
-      @cut_at(Split { score: floor.score, ties: 0 })
+      @buffer.partition(Split { score: floor.score, ties: 0 })
+      (@threshold, @has_cutoff, @is_skipping) = (floor.score, true, true)
       return true
     }
 
@@ -291,6 +302,12 @@ inline fn Collector.take_hits(
   room = @buffer.room()
   var staged = 0, done = from, not_a_number: Arrival? = none
   for offset in hits.offsets[from..hits.count] {
+    invariant 0 <= staged <= room
+    invariant every at in 0..@buffer.size + staged {
+      @buffer.scores[at] == @buffer.scores[at]
+        and (not @has_cutoff or @buffer.scores[at] >= @threshold)
+    }
+
     at = hits.start + offset
     score = scores[at]
     done += 1
@@ -415,19 +432,14 @@ simd fn Collector.drop_losers(edit self) {
     allowed -= excess
   }
 
+  prove every at in 0..size { @buffer.scores[at] >= lowest }
   if allowed < @count {
     @buffer.partition(Split { score: lowest, ties: allowed })
     return
   }
 
-  @cut_at(splitting.split(@buffer.scores, size, @count, edit @scratch))
-}
-
-// Drops the candidates on the worse side of a split, and makes its score the cutoff.
-fn Collector.cut_at(edit self, split: Split<Score>) {
-  // That a split is never below the cutoff isn't proved, so it's checked here.
-  require split.score == split.score, not @has_cutoff or split.score >= @threshold
-
+  split = splitting.split(@buffer.scores, size, @count, edit @scratch)
+  proof splitting.picks_a_score(split, @buffer.scores[..size], @count)
   @buffer.partition(split)
   (@threshold, @has_cutoff, @is_skipping) = (split.score, true, true)
 }

@@ -47,6 +47,10 @@ pub spec fn Buffer.is_struck(self, at: Int) -> Bool {
   0 <= at < @struck.size * block_size and has_bit(@struck[at / block_size], at % block_size)
 }
 
+pub spec fn Buffer.has_none_struck(self) -> Bool {
+  every at in 0..@capacity() { not @is_struck(at) }
+}
+
 // Marks the candidates that aren't struck out.
 pub spec fn Buffer.live(self) -> [Bool] {
   opaque

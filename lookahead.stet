@@ -2,6 +2,9 @@
 // in, as at the start of a stream or in one that keeps rising, that saves admitting the candidates
 // that better ones in the same batch would only push out again.
 
+part proofs/lookahead
+
+import ./counting { has_no_nan, number_above }
 import ./rows { row_size }
 import ./splitting
 
@@ -37,27 +40,97 @@ pub simd fn find_floor<Score: Number>(
   require count < scratch.size, scores.size >= probe_size
   require scores.size % row_size == 0, scratch.size % row_size == 0
 
+  claim if result is some(floor) {
+    has_no_nan(scores)
+      and floor.score == floor.score
+      and number_between(scores, floor.score, ceiling) >= floor.above
+  }
+
   // What a pile starts with is never above the floor, so it needn't be a score that counts.
-  scratch.fill(scores[..32].min() else return none)
+  least = try scores[..32].min()
+  scratch.fill(least)
+  var dealt: Size = 0
+  while dealt < scores.size {
+    invariant dealt <= scores.size and dealt % row_size == 0 and has_no_nan(scores[..dealt])
+    invariant if least == least { are_piles_of(scores[..dealt], scratch, least, ceiling) }
+
+    spec before = scratch
+    end = min(dealt + scratch.size, scores.size)
+    if not deal(scores[dealt..end], ceiling, edit scratch) { return none }
+    proof if least == least {
+      deals_one_hand(scores, dealt, end, before, scratch, least, ceiling)
+    }
+
+    dealt = end
+  }
+
+  prove least == least and has_no_nan(scratch)
+  spec piles = scratch
+  split = splitting.split_in_place(edit scratch, scratch.size, count + 1)
+  proof splitting.picks_a_score(split, piles, count + 1)
+  Floor { score: split.score, above: count + 1 - split.ties }
+}
+
+// Gives each pile a score, which it keeps if that's its best below the ceiling. Returns false if
+// there's a NaN.
+inline fn deal<Score: Number>(hand: [Score], ceiling: Score?, edit piles: [Score]) -> Bool {
+  require hand.size <= piles.size, hand.size % row_size == 0
+  claim if result { has_no_nan(hand) }
+  claim is_dealt(hand, old piles, piles, ceiling)
+
   top = ceiling else 0
   has_no_top = ceiling is none
   var not_numbers: u8 = 0
-  for hand in scores.chunks(scratch.size) {
-    for at in 0..hand.size by row_size {
-      row = rows.load(hand, at)
-      edit piles = scratch[at..at + row_size]
-      var best = rows.load(piles, 0)
-      for lane in 0..row_size {
-        is_better = (row[lane] > best[lane]) & ((row[lane] < top) | has_no_top)
-        best[lane] = if is_better { row[lane] } else { best[lane] }
-      }
+  for number in 0..hand.size / row_size {
+    invariant if not_numbers == 0 { has_no_nan(hand[..number * row_size]) }
+    invariant is_dealt(hand[..number * row_size], old piles, piles, ceiling)
 
-      for lane in 0..row_size { piles[lane] = best[lane] }
-      not_numbers |= rows.mask(lane => row[lane] != row[lane])
+    at = number * row_size
+    row = rows.load(hand, at)
+    rows.store(best_below(row, rows.load(piles, at), top, has_no_top), edit piles, at)
+    in_row = rows.mask(lane => row[lane] != row[lane])
+    prove if in_row == 0 {
+      every index in at..at + row_size {
+        row[index - at] == row[index - at] and hand[index] == hand[index]
+      }
     }
+
+    not_numbers |= in_row
   }
 
-  if not_numbers != 0 { return none }
-  split = splitting.split_in_place(edit scratch, scratch.size, count + 1)
-  Floor { score: split.score, above: count + 1 - split.ties }
+  not_numbers == 0
+}
+
+inline fn best_below<Score: Number>(
+  row: [Score; row_size],
+  piles: [Score; row_size],
+  top: Score,
+  has_no_top: Bool,
+) -> [Score; row_size] {
+  claim every lane in 0..row_size {
+    identical(
+      result[lane],
+      if row[lane] > piles[lane] and (row[lane] < top or has_no_top) {
+        row[lane]
+      } else {
+        piles[lane]
+      },
+    )
+  }
+
+  var best = copy piles
+  for lane in 0..row_size {
+    is_better = (row[lane] > piles[lane]) & ((row[lane] < top) | has_no_top)
+    best[lane] = if is_better { row[lane] } else { piles[lane] }
+  }
+
+  best
+}
+
+pub spec fn is_between<Score: Number>(score: Score, floor: Score, ceiling: Score?) -> Bool {
+  score > floor and if ceiling is some(top) { score < top } else { true }
+}
+
+pub spec fn number_between<Score: Number>(scores: [Score], floor: Score, ceiling: Score?) -> Int {
+  scores.count(score => is_between(score, floor, ceiling))
 }

@@ -58,6 +58,15 @@ pub inline fn load<T: Number>(numbers: [T], at: Int) -> [T; row_size] {
   row
 }
 
+pub inline fn store<T: Number>(row: [T; row_size], edit numbers: [T], at: Int) {
+  claim every to in 0..numbers.size {
+    identical(numbers[to], if at <= to < at + row_size { row[to - at] } else { (old numbers)[to] })
+  }
+
+  edit target = numbers[at..at + row_size]
+  for lane in 0..row_size { target[lane] = row[lane] }
+}
+
 // Writes the lanes that `keep` has bits for at `at`, in order. It overwrites a whole row there.
 pub inline fn pack<T: Number>(row: [T; row_size], keep: u8, edit numbers: [T], at: Int) {
   claim every to in 0..numbers.size {
@@ -70,8 +79,7 @@ pub inline fn pack<T: Number>(row: [T; row_size], keep: u8, edit numbers: [T], a
   lanes = set_lanes[keep]
   var packed: [T; row_size] = [0; row_size]
   for lane in 0..row_size { packed[lane] = row[lanes[lane]] }
-  edit target = numbers[at..at + row_size]
-  for lane in 0..row_size { target[lane] = packed[lane] }
+  store(packed, edit numbers, at)
 }
 
 // Returns the mask of a row's first `count` lanes, or of all of them if that's more than it has.
