@@ -122,3 +122,48 @@ pub proof fn counts_alike<A: Exact, B: Exact>(
 
   if a.size > 0 { counts_alike(a[..a.size - 1], in_a, b[..a.size - 1], in_b) }
 }
+
+// A list of all the positions up to its size, in any order, has `count` that are below `count`.
+pub proof fn fills_its_range(positions: [Int], count: Int) {
+  require has_no_repeats(positions), 0 <= count <= positions.size
+  require every at in positions { 0 <= at < positions.size }
+  claim positions.count(at => at < count) == count
+
+  counts_each_once(positions, count)
+  counts_each_once(positions, positions.size)
+  prove every end in count..positions.size + 1 {
+    number_listed(positions, end) <= number_listed(positions, count) + end - count
+  }
+}
+
+// How many of the positions before `end` are in the list.
+pub spec fn number_listed(positions: [Int], end: Int) -> Int {
+  decreases end
+  claim 0 <= result <= max(end, 0)
+
+  if end <= 0 {
+    0
+  } else {
+    number_listed(positions, end - 1) + Int(positions.has(end - 1))
+  }
+}
+
+pub proof fn counts_each_once(positions: [Int], end: Int) {
+  require has_no_repeats(positions), end >= 0, every at in positions { at >= 0 }
+  decreases end
+  claim positions.count(at => at < end) == number_listed(positions, end)
+
+  if end > 0 {
+    counts_each_once(positions, end - 1)
+    counts_one_more(positions, end - 1, end)
+  }
+}
+
+proof fn counts_one_more(positions: [Int], last: Int, end: Int) {
+  require has_no_repeats(positions), end == last + 1
+  decreases positions.size
+  claim positions.count(at => at < end)
+    == positions.count(at => at < last) + Int(positions.has(last))
+
+  if positions.size > 0 { counts_one_more(positions[..positions.size - 1], last, end) }
+}

@@ -1,0 +1,115 @@
+// The spec's rule for who wins, as claims state it. None of this is built, and it shares nothing
+// with the code.
+//
+// Sort the stream, best first, and leave out each item whose category has already had its limit.
+// The winners are the first `count` that are left. That's said here by counting who is ahead.
+
+part proofs/winning
+
+import ./marks
+import ./rank { Category, Entry, Rank }
+
+pub spec data Limit { per_category: Int, shown: Map<Category, Size> }
+pub spec data Rules<Score: Number> { count: Int, limit: Limit?, last_shown: Rank<Score>? }
+
+pub spec fn wins<Score: Number, Item: Owned>(
+  rules: Rules<Score>,
+  stream: [Entry<Score, Item>],
+  entry: Entry<Score, Item>,
+) -> Bool {
+  is_allowed(rules, stream, entry)
+    and allowed_ahead(rules, stream, entry.score, entry.arrival) < rules.count
+}
+
+// Whether an item is left once those of earlier pages, and those over the limit, are taken out.
+pub spec fn is_allowed<Score: Number, Item: Owned>(
+  rules: Rules<Score>,
+  stream: [Entry<Score, Item>],
+  entry: Entry<Score, Item>,
+) -> Bool {
+  is_new(rules, entry)
+    and rules.has_room(
+      entry.category,
+      rivals_ahead(rules, stream, entry.category, entry.score, entry.arrival),
+    )
+}
+
+pub spec fn allowed_ahead<Score: Number, Item: Owned>(
+  rules: Rules<Score>,
+  stream: [Entry<Score, Item>],
+  score: Score,
+  arrival: Int,
+) -> Int {
+  opaque
+
+  claim result >= 0
+
+  stream.count(other => beats(other, score, arrival) and is_allowed(rules, stream, other))
+}
+
+pub spec fn rivals_ahead<Score: Number, Item: Owned>(
+  rules: Rules<Score>,
+  stream: [Entry<Score, Item>],
+  category: Int,
+  score: Score,
+  arrival: Int,
+) -> Int {
+  opaque
+
+  claim result >= 0
+
+  stream.count(other => is_rival(rules, other, category, score, arrival))
+}
+
+pub spec fn is_rival<Score: Number, Item: Owned>(
+  rules: Rules<Score>,
+  other: Entry<Score, Item>,
+  category: Int,
+  score: Score,
+  arrival: Int,
+) -> Bool {
+  other.category == category and is_new(rules, other) and beats(other, score, arrival)
+}
+
+// A higher score is better, and a tie goes to the earlier arrival.
+pub spec fn beats<Score: Number, Item: Owned>(
+  entry: Entry<Score, Item>,
+  score: Score,
+  arrival: Int,
+) -> Bool {
+  entry.score > score or (entry.score == score and entry.arrival < arrival)
+}
+
+// Whether an item ranks after the last winner of the page before.
+pub spec fn is_new<Score: Number, Item: Owned>(
+  rules: Rules<Score>,
+  entry: Entry<Score, Item>,
+) -> Bool {
+  last = rules.last_shown else return true
+  entry.score < last.score or (entry.score == last.score and entry.arrival > last.arrival)
+}
+
+// Whether a category may have another winner, when it has `taken` besides those of earlier pages.
+pub spec fn Rules.has_room(self, category: Int, taken: Int) -> Bool {
+  limit = @limit else return true
+  taken < limit.quota(category)
+}
+
+pub spec fn Limit.quota(self, category: Int) -> Int {
+  @per_category - (@shown.get(category) else 0)
+}
+
+// Whether these are in the order of their arrivals, with none twice and no NaN.
+pub spec fn is_stream<Score: Number, Item: Owned>(entries: [Entry<Score, Item>]) -> Bool {
+  (every entry in entries { entry.score == entry.score and entry.arrival >= 0 })
+    and every later in 0..entries.size {
+      every earlier in 0..later { entries[earlier].arrival < entries[later].arrival }
+    }
+}
+
+pub spec fn is_in<Score: Number, Item: Owned>(
+  entry: Entry<Score, Item>,
+  entries: [Entry<Score, Item>],
+) -> Bool {
+  any other in entries { identical(other, entry) }
+}
