@@ -6,14 +6,19 @@
 
 pub module
 
+part proofs/collector, proofs/selection
+
 import ./buffer { Buffer }
 import ./categories { Limiter }
+import ./counting { number_above, number_at_least }
 import ./lookahead
+import ./marks { is_marked, marked }
 import ./ordering
-import ./rank { Rank }
+import ./rank { Entry, Rank }
 import ./rows
 import ./scanning { Hits }
 import ./splitting { Split }
+import ./winning { Rules, is_in, is_part, is_stream, wins }
 
 pub type Arrival = rank.Arrival
 pub type Category = rank.Category
@@ -25,6 +30,10 @@ pub data Winner<Score: Number, Item: Owned> {
   arrival: Arrival,
 }
 
+internal spec fn Winner.entry(self) -> Entry<Score, Item> {
+  Entry { score: @score, item: @item, category: @category, arrival: @arrival }
+}
+
 // Where a page ended. It's plain data, so it can be saved or sent to a client.
 pub data Cursor<Score: Number> {
   // The score and the position of the page's last winner.
@@ -34,6 +43,17 @@ pub data Cursor<Score: Number> {
   // With a limit, how many winners each category has had on this page and those before it.
   shown: Map<Category, Size>,
 } where score == score, "a cursor's score can't be NaN"
+
+// The rules of the page that follows.
+internal spec fn Cursor.rules(self, count: Int) -> Rules<Score> {
+  limit = if @per_category is some(per_category) {
+    some(winning.Limit { per_category, shown: @shown })
+  } else {
+    none
+  }
+
+  Rules { count, limit, last_shown: Rank { score: @score, arrival: @arrival } }
+}
 
 // `next` is none if the page isn't full, which means that the stream has no more winners.
 pub data Page<Score: Number, Item: Owned> {
@@ -85,6 +105,10 @@ pub type Collector<Score: Number, Item: Owned> {
   // How many of a batch's best it takes to be sure of `count` winners, as far as is known.
   reach: Int,
   limiter: Limiter<Score>?,
+  // For proofs, all that it has been offered, apart from NaNs. That has all of a batch or a merge
+  // as soon as it starts, and the items before the position `settled` have been dealt with.
+  internal readonly offered: ProofOnly<List<Entry<Score, Item>>>,
+  settled: ProofOnly<Int>,
 }
   claim @buffer.size + @buffer.room() == if @limiter?.limit == 0 { 0 } else { 2 * @count }
   claim @threshold == @threshold
@@ -97,10 +121,17 @@ pub type Collector<Score: Number, Item: Owned> {
       and (not @has_cutoff or @buffer.scores[at] >= @threshold)
   }
 
+  claim every method { identical(@rules(), (old self).rules()) }
+
   // The cutoff never gets looser.
   claim every method {
     if (old self).cutoff() is some(earlier) { @cutoff() is some(now) and now >= earlier }
   }
+
+// The count, the limit and the cursor that it was made with.
+internal spec fn Collector.rules(self) -> Rules<Score> {
+  Rules { count: @count, limit: limit_of(@limiter), last_shown: @last_shown }
+}
 
 // Makes a collector for the best `count` items, with all the memory that it will ever use.
 // - `per_category` is the most winners that may share a category.
@@ -113,6 +144,9 @@ pub fn Collector.new(
   first_arrival: Size = 0,
   hash_seed: u64 = 0,
 ) -> Collector<Score, Item> {
+  claim result.is_valid(), result.offered.size == 0, result.next_arrival == first_arrival
+  claim result.rules().is_first_page(count, per_category)
+
   limiter = per_category.map(limit => Limiter<Score>.new(limit, Map(), 2 * count, hash_seed))
   Collector<Score, Item>.empty(count, first_arrival, none, limiter)
 }
@@ -125,6 +159,9 @@ pub fn Collector.after(
   first_arrival: Size = 0,
   hash_seed: u64 = 0,
 ) -> Collector<Score, Item> {
+  claim result.is_valid(), result.offered.size == 0, result.next_arrival == first_arrival
+  claim identical(result.rules(), cursor.rules(count))
+
   last_shown = Rank { score: cursor.score, arrival: cursor.arrival }
   limiter =
     cursor.per_category.map(limit => Limiter<Score>.new(limit, cursor.shown, 2 * count, hash_seed))
@@ -153,6 +190,8 @@ fn Collector.empty(
     scratch: List.filled(rows.padded(capacity), 0),
     reach: if limiter is none { count + count / 16 } else { count + count / 4 },
     limiter,
+    offered: proof_only([]),
+    settled: proof_only(first_arrival),
   }
 }
 
@@ -165,14 +204,25 @@ pub fn Collector.cutoff(self) -> Score? {
 pub inline fn Collector.offer(edit self, score: Score, take item: Item, category: Category = 0)
     fails NotANumber {
   claim never allocates
+  spec entry = Entry<Score, Item> { score, item: old item, category, arrival: old @next_arrival }
   claim fails == (score != score)
+  claim @next_arrival == old @next_arrival + 1
+  claim identical(@offered, if fails { old @offered } else { old @offered + [entry] })
+  claim if (old self).is_valid() { @is_valid() }
 
   arrival = @next_arrival
   @next_arrival += 1
+  @note_offers(proof_only(if score == score { [entry] } else { [] }))
+  proof if (old self).is_valid() { winners_get_in(self) }
 
   // A tie loses, since this item came later. A NaN passes this test, and is caught below.
-  if (score <= @threshold) & @is_skipping { return }
-  if score != score { fail NotANumber { arrival } }
+  if (score <= @threshold) & @is_skipping { return @settle(proof_only(arrival + 1)) }
+  if score != score {
+    @settle(proof_only(arrival + 1))
+    fail NotANumber { arrival }
+  }
+
+  prove is_in(entry, @offered) by { prove identical(@offered[@offered.size - 1], entry) }
   @consider(score, item, category, arrival)
 }
 
@@ -185,20 +235,37 @@ simd fn Collector.consider(
   category: Category,
   arrival: Arrival,
 ) {
-  require score == score
+  require score == score, arrival < Int.max_value()
+  spec was = old self
+  spec entry = Entry<Score, Item> { score, item: old item, category, arrival }
+  spec is_sound = was.is_ready() and is_in(entry, was.offered) and was.has_no_winner_before(arrival)
+  claim @settled == arrival + 1
+  claim if is_sound { @is_ready() }
 
-  if @buffer.room() == 0 or @was_shown(score, arrival) { return }
+  proof if is_sound {
+    winners_get_in(self)
+    winning.is_only_one(@offered, entry)
+  }
+
+  if @buffer.room() == 0 or @was_shown(score, arrival) { return @settle(proof_only(arrival + 1)) }
 
   var is_admitted = true
   if @has_cutoff { is_admitted = score > @threshold }
   if @limiter is some(limiter) { is_admitted &= limiter.admits(category, score) }
   @buffer.push_if(is_admitted, score, item, category, arrival)
+  @settled = proof_only(arrival + 1)
+  proof if is_sound {
+    admits_the_winners(self, was, if is_admitted { [entry] } else { [] })
+  }
+
   if @buffer.room() == 0 or arrival >= @busy_until { @end_round() }
 }
 
 // Makes room if the buffer is full, and chooses how `offer` tests the next items. A branch is the
 // quicker way when fewer than about one in three gets in.
 fn Collector.end_round(edit self) {
+  claim if (old self).is_on_track() { @is_ready() }
+
   is_full = @buffer.room() == 0
   if is_full { @drop_losers() }
 
@@ -373,16 +440,38 @@ fn Collector.merge_error(self, later: Collector<Score, Item>) -> MergeError? {
 pub fn Collector.winners<Score: Number, Item: Owned + Copy>(
   edit self,
 ) -> List<Winner<Score, Item>> {
+  claim if (old self).is_valid() { @is_valid() }
+  claim if (old self).is_valid() {
+    winning.are_the_winners(@rules(), @offered, result.map(winner => winner.entry()))
+  }
+
   @drop_losers()
-  ordering.best_first(@buffer.scores[..@buffer.size]).map(position => {
-    at = Int(position)
-    Winner<Score, Item> {
-      score: @buffer.scores[at],
-      item: @buffer.item(at),
-      category: @buffer.categories[at],
-      arrival: @buffer.arrivals[at],
-    }
-  })
+  order = ordering.best_first(@buffer.scores[..@buffer.size])
+  winners = order.map(position => @winner_at(Int(position)))
+  prove every nth in 0..order.size {
+    identical(winners[nth].entry(), @buffer.entries()[Int(order[nth])])
+  }
+
+  proof if (old self).is_valid() {
+    lists_the_winners(self, old self, order, winners.map(winner => winner.entry()))
+  }
+
+  winners
+}
+
+inline fn Collector.winner_at<Score: Number, Item: Owned + Copy>(
+  self,
+  at: Size,
+) -> Winner<Score, Item> {
+  require at < @buffer.size
+  claim identical(result.entry(), @buffer.entries()[at])
+
+  Winner<Score, Item> {
+    score: @buffer.scores[at],
+    item: @buffer.item(at),
+    category: @buffer.categories[at],
+    arrival: @buffer.arrivals[at],
+  }
 }
 
 // Returns the winners so far, with a cursor for `Collector.after` to continue from.
@@ -417,6 +506,14 @@ inline fn Collector.was_shown(self, score: Score, arrival: Arrival) -> Bool {
 // category's, and a winner only ever gives way to a better one. The limit is applied first, since
 // a candidate that's over it mustn't count toward the cutoff.
 simd fn Collector.drop_losers(edit self) {
+  spec was = old self
+  spec candidates = was.buffer.entries()
+  spec is_sound = was.is_on_track()
+  claim if is_sound { @is_ready() }
+
+  // It keeps just the candidates that win among them all.
+  claim if is_sound { has_just_winners(was.rules(), candidates, @buffer.entries()) }
+
   size = @buffer.size
   if size == 0 { return }
   lowest = if @has_cutoff {
@@ -425,21 +522,79 @@ simd fn Collector.drop_losers(edit self) {
     @buffer.scores[..size].min() else panic("not empty")
   }
 
-  var allowed = size
-  if edit @limiter is some(limiter) {
-    excess = limiter.find_excess(@buffer.scores[..size], @buffer.categories[..size], edit @scratch)
-    @buffer.strike(limiter.excess(excess), lowest)
-    allowed -= excess
-  }
-
   prove every at in 0..size { @buffer.scores[at] >= lowest }
+  allowed = size
+    - strike_excess(edit @buffer, edit @limiter, lowest, edit @scratch, proof_only(was.rules()))
+  spec struck = @buffer
+  spec scores = @buffer.scores[..size]
+  prove every at in 0..size { scores[at] >= lowest }
   if allowed < @count {
-    @buffer.partition(Split { score: lowest, ties: allowed })
+    everyone = Split { score: lowest, ties: allowed }
+    @buffer.partition(everyone)
+    proof if is_sound {
+      all_allowed_win(was.rules(), candidates, struck, everyone)
+      keeps_the_winners(was.rules(), candidates, struck, lowest, everyone, @buffer)
+      stays_on_track(self, was)
+    }
+
     return
   }
 
   split = splitting.split(@buffer.scores, size, @count, edit @scratch)
-  proof splitting.picks_a_score(split, @buffer.scores[..size], @count)
+  proof splitting.picks_a_score(split, scores, @count)
   @buffer.partition(split)
   (@threshold, @has_cutoff, @is_skipping) = (split.score, true, true)
+  proof if is_sound {
+    best_allowed_win(was.rules(), candidates, struck, lowest, split)
+    keeps_the_winners(was.rules(), candidates, struck, lowest, split, @buffer)
+    reaches_the_cutoff(was.rules(), candidates, struck, lowest, split, @settled)
+    stays_on_track(self, was)
+  }
+}
+
+// Strikes out the candidates that are over their category's limit, and returns how many there are.
+inline fn strike_excess<Score: Number, Item: Owned>(
+  edit candidates: Buffer<Score, Item>,
+  edit limits: Limiter<Score>?,
+  lowest: Score,
+  edit scratch: [Score],
+  rules: ProofOnly<Rules<Score>>,
+) -> Size {
+  spec was = old candidates
+  spec entries = was.entries()
+  spec is_sound = was.has_none_struck()
+    and are_candidates(rules, entries)
+    and identical(rules.limit, limit_of(old limits))
+  claim identical(limit_of(limits), limit_of(old limits))
+  claim every at in 0..was.size {
+    identical(candidates.scores[at], was.scores[at]) or identical(candidates.scores[at], lowest)
+  }
+
+  claim if counting.has_no_nan(was.scores[..was.size]) {
+    every at in was.size..was.capacity() { candidates.is_struck(at) == was.is_struck(at) }
+  }
+
+  claim if is_sound { is_struck_to_limit(rules, entries, candidates, lowest) }
+  claim if is_sound {
+    marked(candidates.live(), was.size).size == was.size - result
+  }
+
+  claim if is_sound { has_only_fair_cutoffs(limits, old limits, was) }
+
+  size = candidates.size
+  edit limiter = limits else {
+    proof if is_sound { counts_the_live(candidates.live(), []) }
+    return 0
+  }
+
+  spec before = limiter
+  excess =
+    limiter.find_excess(candidates.scores[..size], candidates.categories[..size], edit scratch)
+  candidates.strike(limiter.excess(excess), lowest)
+  proof if is_sound {
+    over_is_not_allowed(rules, before, was)
+    counts_the_live(candidates.live(), limiter.excess(excess))
+  }
+
+  excess
 }

@@ -89,6 +89,9 @@ pub inline fn Buffer.push_if(
   category: Category,
   arrival: Arrival,
 ) {
+  spec entry = Entry<Score, Item> { score, item: old item, category, arrival }
+  claim identical(@entries(), (old self).entries() + if is_kept { [entry] } else { [] })
+
   at = @size
   @items[at] = item
   @scores[at] = score

@@ -12,6 +12,21 @@ import ./rank { Category, Entry, Rank }
 pub spec data Limit { per_category: Int, shown: Map<Category, Size> }
 pub spec data Rules<Score: Number> { count: Int, limit: Limit?, last_shown: Rank<Score>? }
 
+// Whether a list has every winner of a stream and nothing else, best first.
+pub spec fn are_the_winners<Score: Number, Item: Owned>(
+  rules: Rules<Score>,
+  stream: [Entry<Score, Item>],
+  list: [Entry<Score, Item>],
+) -> Bool {
+  (every entry in list { is_in(entry, stream) and wins(rules, stream, entry) })
+    and (every entry in stream {
+      if wins(rules, stream, entry) { is_in(entry, list) }
+    })
+    and every later in 0..list.size {
+      every earlier in 0..later { beats(list[earlier], list[later].score, list[later].arrival) }
+    }
+}
+
 pub spec fn wins<Score: Number, Item: Owned>(
   rules: Rules<Score>,
   stream: [Entry<Score, Item>],
@@ -87,6 +102,16 @@ pub spec fn is_new<Score: Number, Item: Owned>(
 ) -> Bool {
   last = rules.last_shown else return true
   entry.score < last.score or (entry.score == last.score and entry.arrival > last.arrival)
+}
+
+pub spec fn Rules.is_first_page(self, count: Int, per_category: Size?) -> Bool {
+  @count == count
+    and @last_shown is none
+    and if @limit is some(limit) {
+      per_category is some(most) and limit.per_category == most and limit.shown.is_empty()
+    } else {
+      per_category is none
+    }
 }
 
 // Whether a category may have another winner, when it has `taken` besides those of earlier pages.

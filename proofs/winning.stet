@@ -453,3 +453,36 @@ proof fn counts_no_more<Score: Number, Item: Owned>(
     counts_no_more(a, in_a, b[..b.size - 1], in_b)
   }
 }
+
+pub proof fn is_only_one<Score: Number, Item: Owned>(
+  stream: [Entry<Score, Item>],
+  entry: Entry<Score, Item>,
+) {
+  require is_stream(stream), is_in(entry, stream)
+  claim every other in stream {
+    if other.arrival == entry.arrival { identical(other, entry) }
+  }
+}
+
+// There are never more than `count` winners.
+pub proof fn few_win<Score: Number, Item: Owned>(
+  rules: Rules<Score>,
+  stream: [Entry<Score, Item>],
+  winners: [Entry<Score, Item>],
+) {
+  require is_part(winners, stream), every entry in winners { wins(rules, stream, entry) }
+  claim winners.size <= max(rules.count, 0)
+
+  if winners.size == 0 { return }
+  prove every entry in winners { place(winners, entry) < rules.count } by {
+    unfold allowed_ahead(rules, stream, entry.score, entry.arrival)
+    counts_no_more(
+      winners,
+      other => beats(other, entry.score, entry.arrival),
+      stream,
+      other => beats(other, entry.score, entry.arrival) and is_allowed(rules, stream, other),
+    )
+  }
+
+  first_places(winners, winners.size - 1)
+}

@@ -1,0 +1,242 @@
+// What a collector knows about the stream that it has been offered, and why each step keeps that.
+
+part of bestfew
+
+// True of a collector between calls.
+internal spec fn Collector.is_valid(self) -> Bool {
+  @is_ready()
+    and @settled == @next_arrival
+    and @first_arrival <= @next_arrival
+    and every entry in @offered { @first_arrival <= entry.arrival < @next_arrival }
+}
+
+spec fn Collector.is_ready(self) -> Bool {
+  @is_on_track() and (@buffer.size < @buffer.capacity() or @buffer.capacity() == 0)
+}
+
+// The buffer has each winner that's been dealt with. `count` allowed items reach the cutoff, and a
+// category's quota of items reach its own.
+spec fn Collector.is_on_track(self) -> Bool {
+  has_the_winners(@rules(), @offered, @buffer.entries(), @settled)
+    and (not @has_cutoff
+      or winning.allowed_ahead(@rules(), @offered, @threshold, @settled) >= @count)
+    and are_categories_full(@rules(), @offered, @limiter, @settled)
+}
+
+spec fn has_the_winners<Score: Number, Item: Owned>(
+  rules: Rules<Score>,
+  offered: [Entry<Score, Item>],
+  kept: [Entry<Score, Item>],
+  settled: Int,
+) -> Bool {
+  is_part(kept, offered)
+    and are_candidates(rules, kept)
+    and settled >= 0
+    and (every entry in kept { entry.arrival < settled })
+    and every entry in offered {
+      if entry.arrival < settled and wins(rules, offered, entry) { is_in(entry, kept) }
+    }
+}
+
+spec fn are_candidates<Score: Number, Item: Owned>(
+  rules: Rules<Score>,
+  entries: [Entry<Score, Item>],
+) -> Bool {
+  is_stream(entries) and every entry in entries { winning.is_new(rules, entry) }
+}
+
+spec fn are_categories_full<Score: Number, Item: Owned>(
+  rules: Rules<Score>,
+  offered: [Entry<Score, Item>],
+  limits: Limiter<Score>?,
+  settled: Int,
+) -> Bool {
+  limiter = limits else return true
+  every category: Category {
+    every bar: Score {
+      if limiter.has_cutoff(category, bar) {
+        bar == bar
+          and not rules.has_room(
+            category,
+            winning.rivals_ahead(rules, offered, category, bar, settled),
+          )
+      }
+    }
+  }
+}
+
+spec fn limit_of<Score: Number>(limits: Limiter<Score>?) -> winning.Limit? {
+  limiter = limits else return none
+  winning.Limit { per_category: limiter.limit, shown: limiter.shown }
+}
+
+// Whether it can pass over the items that it hasn't dealt with, up to `end`.
+spec fn Collector.has_no_winner_before(self, end: Int) -> Bool {
+  @settled <= end and every entry in @offered {
+    if @settled <= entry.arrival < end { not wins(@rules(), @offered, entry) }
+  }
+}
+
+// This and `settle` only change what proofs see, so they compile to nothing.
+inline fn Collector.note_offers(edit self, entries: ProofOnly<List<Entry<Score, Item>>>) {
+  spec was = old self
+  spec is_sound = was.is_ready()
+    and is_stream(entries)
+    and (every entry in was.offered { entry.arrival < was.settled })
+    and every entry in entries { entry.arrival >= was.settled }
+  claim identical(@offered, was.offered + entries)
+  claim if is_sound { @is_ready() and is_part(entries, @offered) }
+
+  @offered = proof_only(@offered + entries)
+  proof if is_sound {
+    joins_streams(was.offered, entries)
+    winning.losers_stay_losers(@rules(), was.offered, @offered)
+    winning.more_ahead(@rules(), was.offered, @offered, @threshold, @settled)
+    categories_stay_full(@rules(), was.offered, @offered, @limiter, @settled, @settled)
+    prove has_the_winners(@rules(), @offered, @buffer.entries(), @settled)
+  }
+}
+
+inline fn Collector.settle(edit self, end: ProofOnly<Int>) {
+  spec is_sound = (old self).is_ready() and (old self).has_no_winner_before(end)
+  claim @settled == end
+  claim if is_sound { @is_ready() }
+
+  @settled = end
+  proof if is_sound { admits_the_winners(self, old self, []) }
+}
+
+proof fn joins_streams<Score: Number, Item: Owned>(
+  first: [Entry<Score, Item>],
+  second: [Entry<Score, Item>],
+) {
+  require is_stream(first),
+    is_stream(second),
+    every a in first {
+      every b in second { a.arrival < b.arrival }
+    }
+
+  claim is_part(first, first + second), is_part(second, first + second)
+
+  prove every at in 0..first.size { identical((first + second)[at], first[at]) }
+  prove every at in 0..second.size { identical((first + second)[first.size + at], second[at]) }
+}
+
+proof fn categories_stay_full<Score: Number, Item: Owned>(
+  rules: Rules<Score>,
+  part: [Entry<Score, Item>],
+  all: [Entry<Score, Item>],
+  limits: Limiter<Score>?,
+  settled: Int,
+  later: Int,
+) {
+  require is_part(part, all), settled <= later, are_categories_full(rules, part, limits, settled)
+  claim are_categories_full(rules, all, limits, later)
+
+  prove every category: Category {
+    every bar: Score {
+      if bar == bar {
+        winning.rivals_ahead(rules, part, category, bar, settled)
+          <= winning.rivals_ahead(rules, all, category, bar, later)
+      }
+    }
+  } by {
+    winning.more_rivals(rules, part, all, category, bar, settled)
+    winning.more_ahead_of_worse(rules, all, category, bar, settled, bar, later)
+  }
+}
+
+// No cutoff turns away a winner.
+proof fn winners_get_in<Score: Number, Item: Owned>(best: Collector<Score, Item>) {
+  require best.is_on_track()
+  claim every entry in best.offered {
+    if entry.arrival >= best.settled and wins(best.rules(), best.offered, entry) {
+      best.would_admit(entry)
+    }
+  } by {
+    if entry.score <= best.threshold {
+      winning.more_ahead_of_worse(
+        best.rules(),
+        best.offered,
+        entry.category,
+        best.threshold,
+        best.settled,
+        entry.score,
+        entry.arrival,
+      )
+    }
+
+    prove every bar: Score {
+      if entry.score <= bar {
+        best.rules().has_room(
+          entry.category,
+          winning.rivals_ahead(best.rules(), best.offered, entry.category, bar, best.settled),
+        )
+      }
+    } by {
+      winning.more_ahead_of_worse(
+        best.rules(),
+        best.offered,
+        entry.category,
+        bar,
+        best.settled,
+        entry.score,
+        entry.arrival,
+      )
+    }
+  }
+}
+
+spec fn Collector.would_admit(self, entry: Entry<Score, Item>) -> Bool {
+  @buffer.capacity() > 0
+    and winning.is_new(@rules(), entry)
+    and (not @has_cutoff or entry.score > @threshold)
+    and if @limiter is some(limiter) {
+      every category: Category {
+        every bar: Score {
+          if limiter.has_cutoff(category, bar) and category == entry.category { entry.score > bar }
+        }
+      }
+    } else {
+      true
+    }
+}
+
+// It may deal with more of the stream by adding any of those items, so long as it adds the winners.
+proof fn admits_the_winners<Score: Number, Item: Owned>(
+  now: Collector<Score, Item>,
+  was: Collector<Score, Item>,
+  added: [Entry<Score, Item>],
+) {
+  require was.is_on_track(), was.settled <= now.settled
+  require identical(now.rules(), was.rules()),
+    identical(now.offered, was.offered),
+    identical(now.limiter, was.limiter)
+  require now.has_cutoff == was.has_cutoff, identical(now.threshold, was.threshold)
+  require identical(now.buffer.entries(), was.buffer.entries() + added),
+    are_candidates(was.rules(), added)
+  require every entry in added {
+    is_in(entry, was.offered) and was.settled <= entry.arrival < now.settled
+  }
+
+  require every entry in was.offered {
+    if was.settled <= entry.arrival < now.settled and wins(was.rules(), was.offered, entry) {
+      is_in(entry, added)
+    }
+  }
+
+  claim now.is_on_track()
+
+  joins_streams(was.buffer.entries(), added)
+  prove has_the_winners(was.rules(), was.offered, was.buffer.entries() + added, now.settled)
+  winning.more_ahead_of_worse(
+    was.rules(),
+    was.offered,
+    0,
+    was.threshold,
+    was.settled,
+    was.threshold,
+    now.settled,
+  )
+  categories_stay_full(was.rules(), was.offered, was.offered, was.limiter, was.settled, now.settled)
+}
