@@ -6,7 +6,7 @@
 
 pub module
 
-part proofs/collector, proofs/selection
+part proofs/collector, proofs/merging, proofs/selection
 
 import ./buffer { Buffer }
 import ./categories { Limiter }
@@ -411,16 +411,41 @@ pub fn Collector.merge<Score: Number, Item: Owned + Copy>(edit self, later: Coll
     fails MergeError {
   claim never allocates
   claim if fails { identical(self, old self) }
+  claim fails == not (old self).can_merge(later)
+  claim if succeeds {
+    moved_by = max(old @next_arrival - later.first_arrival, 0)
+    identical(@offered, old @offered + winning.moved(later.offered, moved_by))
+      and @next_arrival == later.next_arrival + moved_by
+  }
+
+  claim if (old self).is_valid() and later.is_valid() { @is_valid() }
 
   if @merge_error(later) is some(error) { fail error }
 
+  spec is_sound = @is_valid() and later.is_valid()
   shift = max(@next_arrival - later.first_arrival, 0)
   @next_arrival = later.next_arrival + shift
+  @note_offers(proof_only(winning.moved(later.offered, shift)))
+  spec coming = winning.moved(later.buffer.entries(), shift)
+  proof if is_sound { later_has_its_winners(@rules(), @offered, later, shift) }
   for at, score in later.buffer.scores[..later.buffer.size] {
+    invariant identical(@rules(), (old self).rules())
+    invariant if is_sound { @is_ready() and @settled <= @next_arrival }
+    invariant if is_sound { @only_needs(coming, at) }
+
+    proof if is_sound { takes_the_next(self, coming, at) }
     if @has_cutoff and score <= @threshold { continue }
     arrival = later.buffer.arrivals[at] + shift
     @consider(score, later.buffer.item(at), later.buffer.categories[at], arrival)
   }
+
+  @settle(proof_only(@next_arrival))
+}
+
+// Whether the two have the same limit and cursor, the later keeps no fewer winners, and after a
+// cursor its positions all come later.
+internal spec fn Collector.can_merge(self, later: Collector<Score, Item>) -> Bool {
+  later.rules().covers(@rules()) and (@last_shown is none or later.first_arrival >= @next_arrival)
 }
 
 fn Collector.merge_error(self, later: Collector<Score, Item>) -> MergeError? {

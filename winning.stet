@@ -114,6 +114,11 @@ pub spec fn Rules.is_first_page(self, count: Int, per_category: Size?) -> Bool {
     }
 }
 
+// Whether these are the same as the other rules, except that they may have more winners.
+pub spec fn Rules.covers(self, other: Rules<Score>) -> Bool {
+  @count >= other.count and @limit == other.limit and @last_shown == other.last_shown
+}
+
 // Whether a category may have another winner, when it has `taken` besides those of earlier pages.
 pub spec fn Rules.has_room(self, category: Int, taken: Int) -> Bool {
   limit = @limit else return true
@@ -137,4 +142,19 @@ pub spec fn is_in<Score: Number, Item: Owned>(
   entries: [Entry<Score, Item>],
 ) -> Bool {
   any other in entries { identical(other, entry) }
+}
+
+// The same items, later in the stream.
+pub spec fn moved<Score: Number, Item: Owned>(
+  entries: [Entry<Score, Item>],
+  shift: Int,
+) -> [Entry<Score, Item>] {
+  opaque
+
+  claim result.size == entries.size
+  claim every at in 0..entries.size {
+    identical(result[at], Entry { ..entries[at], arrival: entries[at].arrival + shift })
+  }
+
+  entries.map(entry => Entry { ..entry, arrival: entry.arrival + shift })
 }

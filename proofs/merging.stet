@@ -1,0 +1,118 @@
+// Why a merge only needs the other collector's candidates, and not all that it was offered.
+
+part of bestfew
+
+// Whether the items from `from` on include every winner that hasn't been dealt with.
+spec fn Collector.only_needs(self, coming: [Entry<Score, Item>], from: Int) -> Bool {
+  from >= 0
+    and is_part(coming, @offered)
+    and (every at in from..coming.size { coming[at].arrival >= @settled })
+    and every entry in @offered {
+      if entry.arrival >= @settled and wins(@rules(), @offered, entry) {
+        any at in from..coming.size { identical(coming[at], entry) }
+      }
+    }
+}
+
+proof fn takes_the_next<Score: Number, Item: Owned>(
+  best: Collector<Score, Item>,
+  coming: [Entry<Score, Item>],
+  at: Int,
+) {
+  require best.is_ready(), best.only_needs(coming, at), at < coming.size
+  claim is_in(coming[at], best.offered), best.has_no_winner_before(coming[at].arrival)
+  claim if best.has_cutoff and coming[at].score <= best.threshold {
+    best.only_needs(coming, at + 1)
+  }
+
+  winners_get_in(best)
+}
+
+proof fn later_has_its_winners<Score: Number, Item: Owned>(
+  rules: Rules<Score>,
+  all: [Entry<Score, Item>],
+  later: Collector<Score, Item>,
+  shift: Int,
+) {
+  spec theirs = winning.moved(later.offered, shift)
+  spec coming = winning.moved(later.buffer.entries(), shift)
+
+  require later.is_valid(), later.rules().covers(rules), is_part(theirs, all)
+  require shift == 0 or (shift > 0 and rules.last_shown is none)
+
+  claim is_part(coming, theirs), is_part(coming, all)
+  claim every entry in theirs {
+    if wins(rules, all, entry) { is_in(entry, coming) }
+  }
+
+  winning.losers_stay_losers(rules, theirs, all)
+  prove every at in 0..coming.size {
+    is_in(later.buffer.entries()[at], later.offered) and is_in(coming[at], theirs)
+  }
+
+  prove every at in 0..theirs.size {
+    if wins(rules, theirs, theirs[at]) { is_in(theirs[at], coming) }
+  } by {
+    wins_unmoved(rules, later.rules(), later.offered, shift, at)
+    prove is_in(later.offered[at], later.buffer.entries())
+  }
+}
+
+proof fn wins_unmoved<Score: Number, Item: Owned>(
+  rules: Rules<Score>,
+  wider: Rules<Score>,
+  stream: [Entry<Score, Item>],
+  shift: Int,
+  at: Int,
+) {
+  require wider.covers(rules), shift == 0 or rules.last_shown is none, 0 <= at < stream.size
+  require wins(rules, winning.moved(stream, shift), winning.moved(stream, shift)[at])
+  claim wins(wider, stream, stream[at])
+
+  moved = winning.moved(stream, shift)
+  prove every each in 0..stream.size {
+    winning.is_allowed(rules, moved, moved[each]) == winning.is_allowed(wider, stream, stream[each])
+  } by {
+    same_rivals(rules, wider, stream, shift, stream[each], stream[each].arrival + shift)
+  }
+
+  (score, arrival, moved_arrival) = (stream[at].score, stream[at].arrival, moved[at].arrival)
+  unfold winning.allowed_ahead(rules, moved, score, moved_arrival)
+  unfold winning.allowed_ahead(wider, stream, score, arrival)
+  marks.counts_alike(
+    moved,
+    other => winning.beats(other, score, moved_arrival) and winning.is_allowed(rules, moved, other),
+    stream,
+    other => winning.beats(other, score, arrival) and winning.is_allowed(wider, stream, other),
+  )
+}
+
+proof fn same_rivals<Score: Number, Item: Owned>(
+  rules: Rules<Score>,
+  wider: Rules<Score>,
+  stream: [Entry<Score, Item>],
+  shift: Int,
+  own: Entry<Score, Item>,
+  moved_arrival: Int,
+) {
+  require wider.covers(rules),
+    shift == 0 or rules.last_shown is none,
+    moved_arrival == own.arrival + shift
+  claim winning.rivals_ahead(
+    rules,
+    winning.moved(stream, shift),
+    own.category,
+    own.score,
+    moved_arrival,
+  ) == winning.rivals_ahead(wider, stream, own.category, own.score, own.arrival)
+
+  moved = winning.moved(stream, shift)
+  unfold winning.rivals_ahead(rules, moved, own.category, own.score, moved_arrival)
+  unfold winning.rivals_ahead(wider, stream, own.category, own.score, own.arrival)
+  marks.counts_alike(
+    moved,
+    other => winning.is_rival(rules, other, own.category, own.score, moved_arrival),
+    stream,
+    other => winning.is_rival(wider, other, own.category, own.score, own.arrival),
+  )
+}
