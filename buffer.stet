@@ -119,6 +119,8 @@ pub inline fn Buffer.stage(
 // Adds the first `count` candidates that were staged. `item_for` is given each one's arrival.
 pub inline fn Buffer.add_staged(edit self, count: Size, item_for: fn(Int) -> Item) {
   require count <= @room()
+  claim every at in 0..old @size { identical(@items[at], (old @items)[at]) }
+  claim every at in old @size..@size { identical(@items[at], some(item_for(@arrivals[at]))) }
 
   for at in @size..@size + count { @items[at] = item_for(@arrivals[at]) }
   @size += count

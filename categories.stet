@@ -425,6 +425,15 @@ pub simd fn Limiter.start_count(edit self) {
   for at, head_start in @head_starts { buckets[at] = head_start }
 }
 
+// Whether it has counted at least these since `start_count`, and they're all within the limit.
+pub spec fn Limiter.has_counted(self, counted: [Int]) -> Bool {
+  every category: Category {
+    bucket = hash(category, @multiplier, @bucket_shift)
+    counted.count_of(category)
+      <= min(@buckets[bucket] - Int(@head_starts[bucket]), max(@quota(category), 0))
+  }
+}
+
 // Counts one more item, and returns whether it's sure that the limit has room for it. Categories
 // that share a bucket are counted as one, which can only make that less likely.
 pub inline fn Limiter.count(edit self, category: Category) -> Bool {

@@ -158,3 +158,40 @@ pub spec fn moved<Score: Number, Item: Owned>(
 
   entries.map(entry => Entry { ..entry, arrival: entry.arrival + shift })
 }
+
+// The items of a batch that starts at the position `first`, up to any NaN.
+pub spec fn batch_of<Score: Number, Item: Owned>(
+  scores: [Score],
+  items: [Item],
+  categories: [Int],
+  first: Int,
+) -> [Entry<Score, Item>] {
+  opaque
+
+  claim result.size == first_nan(scores)
+  claim every at in 0..result.size {
+    identical(result[at], entry_at(scores, items, categories, first, at))
+  }
+
+  range_list(0, first_nan(scores)).map(at => entry_at(scores, items, categories, first, at))
+}
+
+pub spec fn entry_at<Score: Number, Item: Owned>(
+  scores: [Score],
+  items: [Item],
+  categories: [Int],
+  first: Int,
+  at: Int,
+) -> Entry<Score, Item> {
+  Entry {
+    score: scores.get(at) else 0,
+    item: items.get(at),
+    category: categories.get(at) else 0,
+    arrival: first + at,
+  }
+}
+
+// This is the size of the list if it has no NaN.
+pub spec fn first_nan<Score: Number>(scores: [Score]) -> Int {
+  scores.find_where(score => score != score) else scores.size
+}

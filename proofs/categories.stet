@@ -432,3 +432,9 @@ proof fn losers_are_excess<Score: Number>(
     if is_marked(losers(split, ours), nth) { losing.has(nth) and positions.has(members[nth]) }
   }
 }
+
+pub spec fn Limiter.has_cutoffs_of(self, other: Limiter<Score>) -> Bool {
+  identical(@cutoffs, other.cutoffs)
+    and @multiplier == other.multiplier
+    and @cutoff_shift == other.cutoff_shift
+}
