@@ -34,6 +34,17 @@ internal spec fn Winner.entry(self) -> Entry<Score, Item> {
   Entry { score: @score, item: @item, category: @category, arrival: @arrival }
 }
 
+internal spec fn entries_of<Score: Number, Item: Owned>(
+  winners: [Winner<Score, Item>],
+) -> [Entry<Score, Item>] {
+  opaque
+
+  claim result.size == winners.size,
+    every at in 0..winners.size { identical(result[at], winners[at].entry()) }
+
+  winners.map(winner => winner.entry())
+}
+
 // Where a page ended. It's plain data, so it can be saved or sent to a client.
 pub data Cursor<Score: Number> {
   // The score and the position of the page's last winner.
@@ -150,7 +161,7 @@ pub fn Collector.new(
   hash_seed: u64 = 0,
 ) -> Collector<Score, Item> {
   claim result.is_valid(), result.offered.size == 0, result.next_arrival == first_arrival
-  claim result.rules().is_first_page(count, per_category)
+  claim identical(result.rules(), Rules<Score>.first_page(count, per_category))
 
   limiter = per_category.map(limit => Limiter<Score>.new(limit, Map(), 2 * count, hash_seed))
   Collector<Score, Item>.empty(count, first_arrival, none, limiter)
@@ -699,8 +710,11 @@ pub fn Collector.winners<Score: Number, Item: Owned + Copy>(
 ) -> List<Winner<Score, Item>> {
   claim if (old self).is_valid() { @is_valid() }
   claim if (old self).is_valid() {
-    winning.are_the_winners(@rules(), @offered, result.map(winner => winner.entry()))
+    winning.are_the_winners(@rules(), @offered, entries_of(result))
   }
+
+  // There are never too many, in all or from one category.
+  claim if (old self).is_valid() { winning.is_within_limits(@rules(), entries_of(result)) }
 
   @drop_losers()
   order = ordering.best_first(@buffer.scores[..@buffer.size])
@@ -710,7 +724,8 @@ pub fn Collector.winners<Score: Number, Item: Owned + Copy>(
   }
 
   proof if (old self).is_valid() {
-    lists_the_winners(self, old self, order, winners.map(winner => winner.entry()))
+    lists_the_winners(self, old self, order, entries_of(winners))
+    winning.winners_keep_to_limits(@rules(), @offered, entries_of(winners))
   }
 
   winners
@@ -733,17 +748,58 @@ inline fn Collector.winner_at<Score: Number, Item: Owned + Copy>(
 
 // Returns the winners so far, with a cursor for `Collector.after` to continue from.
 pub fn Collector.page<Score: Number, Item: Owned + Copy>(edit self) -> Page<Score, Item> {
+  spec is_sound = (old self).is_valid()
+  claim if is_sound {
+    @is_valid() and winning.are_the_winners(@rules(), @offered, entries_of(result.winners))
+  }
+
+  claim (result.next is not none) == (result.winners.size == @count and @count > 0)
+
+  // The later pages have just what this one leaves, so no winner is shown twice and none is missed.
+  claim if is_sound and result.next is some(cursor) {
+    every count: Size {
+      winning.has_the_rest(cursor.rules(count), @rules(), @offered)
+    }
+  }
+
+  claim if is_sound and result.winners.size < @count { winning.leaves_none(@rules(), @offered) }
+
   winners = @winners()
   next = if winners.size == @count { @cursor_after(winners) } else { none }
+  proof if is_sound {
+    if next is some(cursor) {
+      prove every count: Size {
+        winning.has_the_rest(cursor.rules(count), @rules(), @offered)
+      } by {
+        winning.next_page_has_the_rest(cursor.rules(count), @rules(), @offered, entries_of(winners))
+      }
+    }
+
+    winning.short_page_is_last(@rules(), @offered, entries_of(winners))
+  }
+
   Page { winners, next }
 }
 
 fn Collector.cursor_after(self, winners: [Winner<Score, Item>]) -> Cursor<Score>? {
+  claim (result is none) == winners.is_empty()
+  claim if result is some(cursor) {
+    winning.follows(cursor.rules(0), @rules(), entries_of(winners))
+  }
+
   last = try winners.last()
   var shown = Map<Category, Size>()
   if @limiter is some(limiter) {
     shown = limiter.shown
-    for winner in winners { shown.get_or_insert(winner.category, 0) += 1 }
+    for done, winner in winners {
+      invariant every category: Category {
+        (shown.get(category) else 0)
+          == (limiter.shown.get(category) else 0)
+            + winning.number_in(category, entries_of(winners)[..done])
+      }
+
+      shown.get_or_insert(winner.category, 0) += 1
+    }
   }
 
   Cursor { score: last.score, arrival: last.arrival, per_category: @limiter?.limit, shown }

@@ -4,7 +4,7 @@
 // Sort the stream, best first, and leave out each item whose category has already had its limit.
 // The winners are the first `count` that are left. That's said here by counting who is ahead.
 
-part proofs/winning
+part proofs/pages, proofs/winning
 
 import ./marks
 import ./rank { Category, Entry, Rank }
@@ -104,14 +104,9 @@ pub spec fn is_new<Score: Number, Item: Owned>(
   entry.score < last.score or (entry.score == last.score and entry.arrival > last.arrival)
 }
 
-pub spec fn Rules.is_first_page(self, count: Int, per_category: Size?) -> Bool {
-  @count == count
-    and @last_shown is none
-    and if @limit is some(limit) {
-      per_category is some(most) and limit.per_category == most and limit.shown.is_empty()
-    } else {
-      per_category is none
-    }
+pub spec fn Rules.first_page(count: Int, per_category: Size?) -> Rules<Score> {
+  most = per_category else return Rules { count, limit: none, last_shown: none }
+  Rules { count, limit: Limit { per_category: most, shown: Map() }, last_shown: none }
 }
 
 // Whether these are the same as the other rules, except that they may have more winners.
@@ -131,7 +126,11 @@ pub spec fn Limit.quota(self, category: Int) -> Int {
 
 // Whether these are in the order of their arrivals, with none twice and no NaN.
 pub spec fn is_stream<Score: Number, Item: Owned>(entries: [Entry<Score, Item>]) -> Bool {
-  (every entry in entries { entry.score == entry.score and entry.arrival >= 0 })
+  (every entry in entries {
+    entry.score == entry.score
+      and entry.arrival >= 0
+      and Int.min_value() <= entry.category <= Int.max_value()
+  })
     and every later in 0..entries.size {
       every earlier in 0..later { entries[earlier].arrival < entries[later].arrival }
     }
@@ -142,6 +141,44 @@ pub spec fn is_in<Score: Number, Item: Owned>(
   entries: [Entry<Score, Item>],
 ) -> Bool {
   any other in entries { identical(other, entry) }
+}
+
+pub spec fn is_within_limits<Score: Number, Item: Owned>(
+  rules: Rules<Score>,
+  list: [Entry<Score, Item>],
+) -> Bool {
+  list.size <= max(rules.count, 0)
+    and if rules.limit is some(limit) {
+      every category: Category { number_in(category, list) <= max(limit.quota(category), 0) }
+    }
+}
+
+pub spec fn number_in<Score: Number, Item: Owned>(
+  category: Int,
+  list: [Entry<Score, Item>],
+) -> Int {
+  list.count(entry => entry.category == category)
+}
+
+// Whether the next page's rules allow just the items that these allow but that don't win.
+pub spec fn has_the_rest<Score: Number, Item: Owned>(
+  next: Rules<Score>,
+  rules: Rules<Score>,
+  stream: [Entry<Score, Item>],
+) -> Bool {
+  every entry in stream {
+    is_allowed(next, stream, entry)
+      == (is_allowed(rules, stream, entry) and not wins(rules, stream, entry))
+  }
+}
+
+pub spec fn leaves_none<Score: Number, Item: Owned>(
+  rules: Rules<Score>,
+  stream: [Entry<Score, Item>],
+) -> Bool {
+  every entry in stream {
+    if is_allowed(rules, stream, entry) { wins(rules, stream, entry) }
+  }
 }
 
 // The same items, later in the stream.
