@@ -114,7 +114,7 @@ pub type Collector<Score: Number, Item: Owned> {
   buffer: Buffer<Score, Item>,
   scratch: List<Score>,
   // How many of a batch's best it takes to be sure of `count` winners, as far as is known.
-  reach: Int,
+  reach: Size,
   limiter: Limiter<Score>?,
   // For proofs, all that it has been offered, apart from NaNs. That has all of a batch or a merge
   // as soon as it starts, and the items before the position `settled` have been dealt with.
@@ -122,6 +122,8 @@ pub type Collector<Score: Number, Item: Owned> {
   settled: ProofOnly<Int>,
 }
   claim @buffer.size + @buffer.room() == if @limiter?.limit == 0 { 0 } else { 2 * @count }
+  claim @scratch.size == rows.padded(@buffer.capacity())
+  claim if @limiter is some(limiter) { limiter.capacity() >= @buffer.capacity() }
   claim @threshold == @threshold
   claim @has_cutoff or not @is_skipping
   claim @buffer.has_none_struck()
@@ -190,6 +192,8 @@ fn Collector.empty(
   last_shown: Rank<Score>?,
   take limiter: Limiter<Score>?,
 ) -> Collector<Score, Item> {
+  require limiter is none or limiter?.capacity() == 2 * count
+
   // With no room in the buffer, nothing is admitted.
   capacity = if limiter?.limit == 0 { 0 } else { 2 * count }
   Collector {
@@ -221,6 +225,7 @@ pub inline fn Collector.offer(edit self, score: Score, take item: Item, category
     fails NotANumber {
   claim never allocates
   spec entry = Entry<Score, Item> { score, item: old item, category, arrival: old @next_arrival }
+  claim terminates
   claim fails == (score != score)
   claim @next_arrival == old @next_arrival + 1
   claim identical(@offered, if fails { old @offered } else { old @offered + [entry] })
@@ -303,6 +308,7 @@ pub fn Collector.offer_all(
 ) fails NotANumber {
   spec offered_count = winning.first_nan(scores)
   claim never allocates
+  claim terminates
   claim fails == (offered_count < scores.size)
   claim @next_arrival == old @next_arrival + offered_count + Int(fails)
 
@@ -355,6 +361,8 @@ internal fn Collector.offer_batch(
     invariant identical(@rules(), (old self).rules())
     invariant @is_as_strict_as(old self)
     invariant if is_sound { @is_ready() and @settled == first + hits.end }
+    invariant looked_to <= scores.size
+    decreases (scores.size - looked_to, scores.size - hits.end)
 
     hits.scan(scores, @cutoff(), @buffer.room())
     prove if has_the_scores {
@@ -413,6 +421,7 @@ fn Collector.look_ahead(
     and are_coming(coming, old @offered, scores)
     and every at in 0..coming.size { coming[at].category == category_at(at) }
   claim if is_sound { @is_ready() }
+  claim if result { scores.size > 0 }
 
   while @reach < @scratch.size and lookahead.has_many_above(scores, @cutoff(), 2 * @reach) {
     invariant identical(@rules(), (old self).rules())
@@ -653,6 +662,7 @@ inline fn Collector.stage_hits(
 pub fn Collector.merge<Score: Number, Item: Owned + Copy>(edit self, later: Collector<Score, Item>)
     fails MergeError {
   claim never allocates
+  claim terminates
   claim if fails { identical(self, old self) }
   claim fails == not (old self).can_merge(later)
   claim if succeeds {
@@ -753,6 +763,7 @@ pub fn Collector.page<Score: Number, Item: Owned + Copy>(edit self) -> Page<Scor
     @is_valid() and winning.are_the_winners(@rules(), @offered, entries_of(result.winners))
   }
 
+  claim terminates
   claim (result.next is not none) == (result.winners.size == @count and @count > 0)
 
   // The later pages have just what this one leaves, so no winner is shown twice and none is missed.
@@ -822,6 +833,7 @@ simd fn Collector.drop_losers(edit self) {
   spec was = old self
   spec candidates = was.buffer.entries()
   spec is_sound = was.is_on_track()
+  claim never panics
   claim if is_sound { @is_ready() }
 
   // It keeps just the candidates that win among them all.
@@ -873,12 +885,16 @@ inline fn strike_excess<Score: Number, Item: Owned>(
   edit scratch: [Score],
   rules: ProofOnly<Rules<Score>>,
 ) -> Size {
+  require (limits?.capacity() else candidates.size) >= candidates.size,
+    rows.padded(candidates.size) <= scratch.size
   spec was = old candidates
+  claim never panics
   spec entries = was.entries()
   spec is_sound = was.has_none_struck()
     and are_candidates(rules, entries)
     and identical(rules.limit, limit_of(old limits))
-  claim identical(limit_of(limits), limit_of(old limits))
+  claim identical(limit_of(limits), limit_of(old limits)),
+    limits?.capacity() == (old limits)?.capacity()
   claim every at in 0..was.size {
     identical(candidates.scores[at], was.scores[at]) or identical(candidates.scores[at], lowest)
   }
@@ -903,6 +919,7 @@ inline fn strike_excess<Score: Number, Item: Owned>(
   spec before = limiter
   excess =
     limiter.find_excess(candidates.scores[..size], candidates.categories[..size], edit scratch)
+  prove every at in limiter.excess(excess) { 0 <= at < size }
   candidates.strike(limiter.excess(excess), lowest)
   proof if is_sound {
     over_is_not_allowed(rules, before, was)

@@ -76,6 +76,8 @@ pub fn Buffer.new(capacity: Size) -> Buffer<Score, Item> {
 pub inline fn Buffer.room(self) -> Int { @items.size - @size }
 
 pub fn Buffer.item(self, at: Size) -> read Item {
+  require at < @size
+
   @items[at] else panic("each candidate has its item")
 }
 
@@ -128,7 +130,7 @@ pub inline fn Buffer.add_staged(edit self, count: Size, item_for: fn(Int) -> Ite
 
 // Marks candidates for the next partition to drop. Until then they have the score `lowest`, which
 // mustn't be above any winner's, so that they don't count toward the cutoff.
-pub fn Buffer.strike(edit self, positions: [Int], lowest: Score) {
+pub inline fn Buffer.strike(edit self, positions: [Int], lowest: Score) {
   claim identical(self, Buffer { ..old self, scores: @scores, struck: @struck })
   claim every at in 0..@capacity() {
     @is_struck(at) == ((old self).is_struck(at) or positions.has(at))
@@ -161,6 +163,7 @@ pub simd fn Buffer.partition(edit self, split: Split<Score>) {
   spec was = old self
   spec all = was.scores[..was.size]
   spec best = split.best(all, was.live())
+  claim never panics
   claim @size == marked(best, was.size).size, @capacity() == was.capacity()
   claim every nth in 0..@size {
     identical(@entry(nth), was.entry(marked(best, was.size)[nth]))

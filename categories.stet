@@ -51,11 +51,18 @@ pub type Limiter<Score: Number> {
 }
   where cutoffs.size == 1 << (64 - cutoff_shift),
     buckets.size == 1 << (64 - bucket_shift),
-    head_starts.size == buckets.size
+    head_starts.size == buckets.size,
+    positions.size == links.size + row_size,
+    member_scores.size == rows.padded(links.size)
+  claim links_lead_on(@links)
+  claim @crowded.size > min(@links.size / crowded_at(@limit) + @shown.size, @links.size)
+  claim only_shown_start_ahead(@head_starts, @shown, @multiplier, @bucket_shift)
   claim @head_starts.all(head_start => head_start < crowded_at(@limit))
   claim every category, count in @shown {
     @head_starts[hash(category, @multiplier, @bucket_shift)] >= min(count, crowded_at(@limit) - 1)
   }
+
+pub fn Limiter.capacity(self) -> Size { @links.size }
 
 // How many more winners a category may have.
 pub spec fn Limiter.quota(self, category: Int) -> Int { @limit - (@shown.get(category) else 0) }
@@ -161,7 +168,7 @@ pub fn Limiter.new(
   capacity: Size,
   hash_seed: u64,
 ) -> Limiter<Score> {
-  claim result.limit == limit, identical(result.shown, shown)
+  claim result.limit == limit, identical(result.shown, shown), result.capacity() == capacity
   claim every category: Category {
     every score: Score { not result.has_cutoff(category, score) }
   }
@@ -170,6 +177,7 @@ pub fn Limiter.new(
   bucket_shift = shift_for(2 * capacity)
   var head_starts = List.filled(1 << (64 - bucket_shift), u8(0))
   for category, count in shown {
+    invariant only_shown_start_ahead(head_starts, shown, multiplier, bucket_shift)
     invariant head_starts.all(each => each < crowded_at(limit))
     invariant every done, times in shown {
       _rest.has(done)
@@ -225,10 +233,14 @@ pub simd fn Limiter.find_excess(
   categories: [Category],
   edit scratch: [Score],
 ) -> Size {
-  require scores.size == categories.size
+  require scores.size == categories.size,
+    scores.size <= @capacity(),
+    rows.padded(scores.size) <= scratch.size
   spec was = old self
   spec is_sound = has_no_nan(scores)
-  claim result <= @positions.size
+  claim never panics
+  claim terminates
+  claim result <= scores.size, every nth in 0..result { 0 <= @positions[nth] < scores.size }
 
   // It lists exactly those that are over the limit, and none twice.
   claim if is_sound { was.is_excess(@excess(result), scores, categories) }
@@ -241,7 +253,10 @@ pub simd fn Limiter.find_excess(
   spec filled = self
   spec var keys = @buckets_of(categories)
   for number in 0..crowded_count {
-    invariant 0 <= excess <= @positions.size
+    invariant links_lead_on(@links)
+    invariant 0 <= excess <= keys.count_of(-1)
+    invariant excess <= scores.size
+      and every nth in 0..excess { 0 <= @positions[nth] < scores.size }
     invariant filled.are_keys(keys, categories) and is_chained(@links, keys)
     invariant every later in number..crowded_count {
       is_next(keys, @crowded[later], 0, filled.first_link(@crowded[later]))
@@ -262,8 +277,11 @@ pub simd fn Limiter.find_excess(
     var link = link_of(@buckets[bucket])
     spec first_keys = keys
     while link != 0 {
-      invariant 0 <= excess <= @positions.size
+      invariant 0 <= excess <= keys.count_of(-1)
+      invariant excess <= scores.size
+        and every nth in 0..excess { 0 <= @positions[nth] < scores.size }
       invariant filled.are_keys(keys, categories) and is_chained(@links, keys)
+      invariant links_lead_on(@links)
       invariant only_takes_from(bucket, keys, first_keys)
       invariant if link == 0 {
         not filled.is_crowded(keys, bucket)
@@ -279,6 +297,7 @@ pub simd fn Limiter.find_excess(
       decreases if link == 0 { 0 } else { categories.size + 1 - link }
 
       category = categories[link - 1]
+      proof counts_taken(keys, categories, category)
       spec (before, listed) = (self, @positions[..excess])
       chain = @take_members(scores, categories, link, excess, proof_only(keys), proof_only(bucket))
       prove @positions[..excess] == listed
@@ -352,6 +371,7 @@ inline fn Limiter.take_members(
     is_chained(@links, rest) and is_next(rest, bucket, 0, result.first_other)
   }
 
+  claim every nth in start..start + result.member_count { 0 <= @positions[nth] < scores.size }
   claim if is_sound { result.other_count == rest.count_of(bucket) }
   claim if is_sound {
     has_members(
@@ -368,11 +388,13 @@ inline fn Limiter.take_members(
   var link = first, size = 0, first_other = 0, last_other = 0, other_count = 0
   spec var done = 0
   while link != 0 {
+    invariant links_lead_on(@links) and (link == 0 or link > last_other)
     invariant 0 <= done <= scores.size
       and size >= 0
       and start + size <= @positions.size
       and size <= @member_scores.size
     invariant every at in 0..start { @positions[at] == (old @positions)[at] }
+    invariant every nth in start..start + size { 0 <= @positions[nth] < scores.size }
     invariant if is_sound { is_next(keys, bucket, done, link) }
     invariant if is_sound {
       has_members(@member_scores, @positions, start, size, scores, marked(members, done))
@@ -383,12 +405,15 @@ inline fn Limiter.take_members(
       is_relinked(@links, old @links, rest, bucket, done, first_other, last_other)
     }
 
+    decreases if link == 0 { 0 } else { scores.size + 1 - link }
+
     at = link - 1
     link = @links[at]
     proof if is_sound {
       marks.none_between(members, done, at)
       prove rest[..at].count_of(bucket) == other_count by { counts_none(rest, bucket, done, at) }
       prove is_next(keys, bucket, at + 1, link)
+      prove marked(members, at + 1).size == size + Int(categories[at] == category)
     }
 
     if categories[at] == category {
@@ -466,6 +491,7 @@ inline fn Limiter.fill_buckets(edit self, categories: [Category]) -> Size {
   var count = 0
   for at, category in reverse categories {
     invariant 0 <= count <= @crowded.size
+    invariant links_lead_on(links)
     invariant every each in 0..buckets.size {
       tally_of(buckets[each])
         == min(Int(was.head_starts[each]) + keys[at..].count_of(each), max_tally)
@@ -489,6 +515,7 @@ inline fn Limiter.fill_buckets(edit self, categories: [Category]) -> Size {
 
     bucket = hash(category, @multiplier, @bucket_shift)
     prove bucket == keys[at]
+    proof few_are_crowded(was, @crowded[..count], keys[at + 1..])
     proof one_more_key(keys, at, buckets.size)
     tally = tally_of(buckets[bucket])
     links[at] = link_of(buckets[bucket])
@@ -517,7 +544,11 @@ inline fn Limiter.trim_members(
   spec is_sound = has_no_nan(scores)
     and scores.size == categories.size
     and has_members(was.member_scores, was.positions, start, size, scores, members)
-  claim start <= result <= @positions.size
+  claim start <= result <= start + size
+  claim every nth in start..result {
+    any from in start..start + size { @positions[nth] == was.positions[from] }
+  }
+
   claim every at in 0..start { @positions[at] == was.positions[at] }
   claim if is_sound {
     was.is_excess_in(category, @positions[start..result], scores, categories)
@@ -529,7 +560,7 @@ inline fn Limiter.trim_members(
   proof if is_sound { members_in_order(ours, scores, categories, category) }
   quota = if @shown.is_empty() { @limit } else { @limit - (@shown.get(category) else 0) }
   prove quota == was.quota(category)
-  if size <= quota { return start }
+  if size <= max(quota, 0) { return start }
 
   split = splitting.split(@member_scores, size, max(quota, 1), edit scratch)
   proof if is_sound {
@@ -543,6 +574,10 @@ inline fn Limiter.trim_members(
   if quota <= 0 { return start + size }
 
   end = keep_losers(edit @positions, start, @member_scores, size, split)
+  prove every nth in start..end {
+    @positions[nth] == was.positions[start + marked(losers(split, ours), size)[nth - start]]
+  }
+
   proof if is_sound {
     losers_are_excess(was, @positions[start..end], ours, split, scores, categories, category)
   }
@@ -569,7 +604,7 @@ inline fn keep_losers<Score: Number>(
 
   var rest = copy split, end = start, at = 0
   while at < size {
-    invariant at >= 0 and end == start + marked(losing, at).size
+    invariant at >= 0 and at % row_size == 0 and end == start + marked(losing, at).size
     invariant every earlier in 0..start { positions[earlier] == (old positions)[earlier] }
     invariant is_packed(positions[start..], (old positions)[start..], losing, at)
     invariant split.leaves(rest, scores[..size], marks.all_of(size), at)

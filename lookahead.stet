@@ -19,6 +19,8 @@ pub fn window<Score: Number>(scores: [Score], count: Size) -> [Score] {
 
 // Guesses whether at least `count` of the scores are above the cutoff, from the last few.
 pub simd fn has_many_above<Score: Number>(scores: [Score], cutoff: Score?, count: Int) -> Bool {
+  claim if result { scores.size >= probe_size }
+
   if scores.size < max(count, probe_size) { return false }
   bar = cutoff else return true
   above = splitting.count_above(scores.last_items(probe_size), probe_size, bar)
@@ -38,8 +40,9 @@ pub simd fn find_floor<Score: Number>(
   edit scratch: [Score],
 ) -> Floor<Score>? {
   require count < scratch.size, scores.size >= probe_size
-  require scores.size % row_size == 0, scratch.size % row_size == 0
+  require scores.size % row_size == 0, scratch.size == rows.padded(scratch.size)
 
+  claim never panics
   claim if result is some(floor) {
     has_no_nan(scores)
       and floor.score == floor.score

@@ -8,6 +8,7 @@ import ./marks
 pub fn best_first<Score: Number>(scores: [Score]) -> List<u64> {
   claim has_each_position(result, scores.size)
   claim if has_no_nan(scores) { is_in_order(scores, result) }
+  claim never panics
 
   var order = rough_order(scores)
 
@@ -66,7 +67,9 @@ fn rough_order<Score: Number>(scores: [Score]) -> List<u64> {
   low_bits = (u64(1) << position_bits) - 1
   for at, edit key in keys {
     invariant every done in 0..at { keys[done] & low_bits == done }
+    invariant every later in at..keys.size { least <= keys[later] <= most }
 
+    proof key_fits(key - least, most - least, position_bits)
     key = with_position((key - least) >> lost_bits, u64(at), position_bits)
   }
 
@@ -82,6 +85,14 @@ fn rough_order<Score: Number>(scores: [Score]) -> List<u64> {
   for edit key in keys { key &= low_bits }
   prove keys == positions
   keys
+}
+
+proof fn key_fits(key: u64, most: u64, position_bits: Int) {
+  require key <= most, 0 <= position_bits < 64
+  claim (key >> max(most.bit_width() + position_bits - 64, 0)) << position_bits
+      <= u64.max_value() by {
+    cases position_bits
+  }
 }
 
 inline fn with_position(key: u64, at: u64, position_bits: Int) -> u64 {

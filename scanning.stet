@@ -24,6 +24,7 @@ pub data Hits {
 // there's no cutoff. It stops soon after it has `wanted`, and always gets further.
 pub simd fn Hits.scan<Score: Number>(edit self, scores: [Score], cutoff: Score?, wanted: Int) {
   require @end < scores.size
+  claim never panics
   claim old @end < @end <= scores.size
   claim old @end <= @start <= @end, @count <= @offsets.size
 

@@ -93,7 +93,8 @@ pub fn split_in_place<Score: Number>(
   size: Size,
   count: Size,
 ) -> Split<Score> {
-  require 1 <= count <= size <= scores.size
+  require 1 <= count <= size, rows.padded(size) <= scores.size
+  claim never panics
   claim if has_no_nan((old scores)[..size]) { result.picks((old scores)[..size], count) }
 
   everything = Bracket<Score> { above_low: size }
@@ -108,7 +109,8 @@ simd fn split_many<Score: Number>(
   edit scratch: [Score],
   max_rounds: Int,
 ) -> Split<Score> {
-  require 1 <= count <= size <= scores.size, size > few
+  require 1 <= count <= size, size > few, rows.padded(size) <= min(scores.size, scratch.size)
+  claim never panics
   claim if has_no_nan(scores[..size]) { result.picks(scores[..size], count) }
 
   bracket = find_bracket(scores, size, count)
@@ -117,12 +119,14 @@ simd fn split_many<Score: Number>(
     invariant 0 <= left <= at and left <= scratch.size
     invariant identical(scratch[..left], bracket.inside(scores[..at]))
 
+    prove at < size and at + row_size <= rows.padded(size)
     row = rows.load(scores, at)
     proof inside_next_row(bracket, scores, size, at, row)
     bracket.pack_inside(row, size - at, edit scratch, edit left)
   }
 
   prove left <= scratch.size and identical(scratch[..left], bracket.inside(scores[..size]))
+  prove bracket.inside(scores[..size]).size <= bracket.above_low
   narrow(edit scratch, left, count, bracket, max_rounds, proof_only(scores[..size]))
 }
 
@@ -137,16 +141,18 @@ simd fn narrow<Score: Number>(
   max_rounds: Int,
   all: ProofOnly<List<Score>>,
 ) -> Split<Score> {
-  require size <= scores.size
+  require max(rows.padded(size), few) <= scores.size, size <= first_bracket.above_low
   spec is_sound = has_no_nan(all)
     and first_bracket.surrounds(all, count)
     and identical((old scores)[..size], first_bracket.inside(all))
   claim if is_sound { result.picks(all, count) }
+  claim never panics
+  claim terminates
 
   var bracket = copy first_bracket, left: Int = size, wanted = count, round = 0
   spec var source = all[..]
   loop {
-    invariant 0 <= left <= scores.size
+    invariant 0 <= left <= bracket.above_low and 0 <= round <= size - left
     invariant if is_sound { has_no_nan(source) and bracket.surrounds(source, wanted) }
     invariant if is_sound { identical(scores[..left], bracket.inside(source)) }
     invariant if is_sound { stands_for(source, wanted, all, count) }
@@ -177,6 +183,7 @@ simd fn narrow<Score: Number>(
 
     bracket = find_bracket(scores, left, wanted)
     prove bracket.inside(source).size < left
+    prove bracket.inside(source).size <= bracket.above_low
     left = bracket.keep_inside(edit scores, left)
     round += 1
   }
@@ -190,8 +197,8 @@ type Bracket<Score: Number> {
   // A mask of every lane if that pivot is missing, and otherwise of none.
   no_high: AllOrNone = 0xff,
   no_low: AllOrNone = 0xff,
-  above_high: Int = 0,
-  above_low: Int,
+  above_high: Size = 0,
+  above_low: Size,
 }
 
 type AllOrNone = u8 where it == 0 or it == 0xff
@@ -253,7 +260,9 @@ inline fn Bracket.pack_inside(
 }
 
 inline fn find_bracket<Score: Number>(scores: [Score], size: Size, count: Size) -> Bracket<Score> {
-  require few < size <= scores.size
+  require few < size, rows.padded(size) <= scores.size
+  claim result.above_low
+    == if result.no_low == 0 { number_above(scores[..size], result.low) } else { size }
   claim if has_no_nan(scores[..size]) and 1 <= count <= size {
     result.surrounds(scores[..size], count)
   }
@@ -278,6 +287,8 @@ inline fn find_bracket<Score: Number>(scores: [Score], size: Size, count: Size) 
   var bracket = Bracket<Score> { above_low: size }, first = 0, end = sample_size
   var guess = count / (step + 1)
   while first < end {
+    invariant bracket.above_low
+      == if bracket.no_low == 0 { number_above(scores[..size], bracket.low) } else { size }
     invariant if has_no_nan(scores[..size]) and 1 <= count <= size {
       bracket.surrounds(scores[..size], count)
     }
@@ -302,7 +313,7 @@ inline fn find_bracket<Score: Number>(scores: [Score], size: Size, count: Size) 
 
 // Counts the first `size` scores that are above the pivot. The list is padded.
 pub inline fn count_above<Score: Number>(scores: [Score], size: Size, pivot: Score) -> Int {
-  require size <= scores.size
+  require size.round_up(16) <= scores.size
   claim 0 <= result <= size
   claim result == number_above(scores[..size], pivot)
 
@@ -341,7 +352,7 @@ pub inline fn count_above<Score: Number>(scores: [Score], size: Size, pivot: Sco
 }
 
 inline fn split_few<Score: Number>(scores: [Score], size: Size, count: Size) -> Split<Score> {
-  require size <= few, size <= scores.size
+  require size <= few <= scores.size
   claim if has_no_nan(scores[..size]) and 1 <= count <= size { result.picks(scores[..size], count) }
 
   last = if size <= 8 {

@@ -438,3 +438,78 @@ pub spec fn Limiter.has_cutoffs_of(self, other: Limiter<Score>) -> Bool {
     and @multiplier == other.multiplier
     and @cutoff_shift == other.cutoff_shift
 }
+
+// Every chain ends, since each link leads to a later candidate.
+spec fn links_lead_on(links: [Int]) -> Bool {
+  every at in 0..links.size { links[at] == 0 or links[at] > at + 1 }
+}
+
+spec fn only_shown_start_ahead(
+  head_starts: [u8],
+  shown: Map<Category, Size>,
+  multiplier: u64,
+  shift: Shift,
+) -> Bool {
+  every bucket in 0..head_starts.size {
+    head_starts[bucket] == 0
+      or any entry in shown.entry_list() { hash(entry.key, multiplier, shift) == bucket }
+  }
+}
+
+proof fn counts_taken(keys: [Int], categories: [Int], category: Int) {
+  require keys.size == categories.size,
+    every at in 0..keys.size {
+      if categories[at] == category { keys[at] >= 0 }
+    }
+
+  spec rest = keys_without(keys, categories, category)
+  claim rest.count_of(-1)
+    == keys.count_of(-1) + marked(members_of(categories, category), keys.size).size
+  claim every end in 0..keys.size + 1 {
+    keys.count_of(-1) + marked(members_of(categories, category), end).size <= keys.size
+  }
+
+  prove every end in 0..keys.size + 1 {
+    rest[..end].count_of(-1)
+      == keys[..end].count_of(-1) + marked(members_of(categories, category), end).size
+  }
+}
+
+// A bucket needs a head start or several candidates to be crowded, so their list has room for one
+// more.
+proof fn few_are_crowded<Score: Number>(limiter: Limiter<Score>, crowded: [Int], keys: [Int]) {
+  require marks.has_no_repeats(crowded), keys.size <= limiter.links.size
+  require every bucket in crowded { limiter.is_crowded(keys, bucket) }
+  claim crowded.size < limiter.crowded.size
+
+  (multiplier, shift) = (limiter.multiplier, limiter.bucket_shift)
+  ahead = with_head_starts(limiter.head_starts, crowded)
+  crowds_add_up(limiter, crowded, keys)
+  theirs = hashes(limiter.shown.entry_list().map(entry => entry.key), multiplier, shift)
+  pigeonhole(ahead, bucket => bucket, theirs)
+  prove crowded.size - ahead.size <= limiter.links.size / crowded_at(limiter.limit)
+}
+
+spec fn with_head_starts(head_starts: [u8], buckets: [Int]) -> [Int] {
+  buckets.filter(bucket => (head_starts.get(bucket) else 0) > 0)
+}
+
+proof fn crowds_add_up<Score: Number>(limiter: Limiter<Score>, crowded: [Int], keys: [Int]) {
+  require marks.has_no_repeats(crowded),
+    every bucket in crowded { limiter.is_crowded(keys, bucket) }
+  decreases crowded.size
+
+  spec ahead = with_head_starts(limiter.head_starts, crowded)
+  claim marks.has_no_repeats(ahead), crowded.size <= number_among(keys, crowded)
+  claim (crowded.size - ahead.size) * crowded_at(limiter.limit) <= number_among(keys, crowded)
+
+  last = crowded.size - 1
+  if last < 0 { return }
+  crowds_add_up(limiter, crowded[..last], keys)
+  prove every end in 0..keys.size + 1 {
+    number_among(keys[..end], crowded)
+      == number_among(keys[..end], crowded[..last]) + keys[..end].count_of(crowded[last])
+  }
+}
+
+spec fn number_among(keys: [Int], buckets: [Int]) -> Int { keys.count(key => buckets.has(key)) }
