@@ -243,7 +243,6 @@ pub inline fn Collector.offer(edit self, score: Score, take item: Item, category
     fail NotANumber { arrival }
   }
 
-  prove is_in(entry, @offered) by { prove identical(@offered[@offered.size - 1], entry) }
   @consider(score, item, category, arrival)
 }
 
@@ -623,7 +622,6 @@ inline fn Collector.stage_hits(
     invariant done == from + nth and count >= 0 and (count < room or (count == 0 and room == 0))
     invariant nth == 0 or (end == hits.position(done - 1) + 1 and end <= scores.size)
     invariant every at in 0..@buffer.size + count { reaches(@buffer.scores[at], was.cutoff()) }
-    invariant every at in 0..@buffer.size { identical(@buffer.entry(at), was.buffer.entry(at)) }
     invariant if is_before_nan { stops_at_nan(hits, done, batch.size) }
     invariant if is_sound { has_the_needed(hits, done, needed, end) }
     invariant if is_sound {
@@ -729,9 +727,6 @@ pub fn Collector.winners<Score: Number, Item: Owned + Copy>(
   @drop_losers()
   order = ordering.best_first(@buffer.scores[..@buffer.size])
   winners = order.map(position => @winner_at(Int(position)))
-  prove every nth in 0..order.size {
-    identical(winners[nth].entry(), @buffer.entries()[Int(order[nth])])
-  }
 
   proof if (old self).is_valid() {
     lists_the_winners(self, old self, order, entries_of(winners))
@@ -852,7 +847,6 @@ simd fn Collector.drop_losers(edit self) {
     - strike_excess(edit @buffer, edit @limiter, lowest, edit @scratch, proof_only(was.rules()))
   spec struck = @buffer
   spec scores = @buffer.scores[..size]
-  prove every at in 0..size { scores[at] >= lowest }
   if allowed < @count {
     everyone = Split { score: lowest, ties: allowed }
     @buffer.partition(everyone)
@@ -911,15 +905,11 @@ inline fn strike_excess<Score: Number, Item: Owned>(
   claim if is_sound { has_only_fair_cutoffs(limits, old limits, was) }
 
   size = candidates.size
-  edit limiter = limits else {
-    proof if is_sound { counts_the_live(candidates.live(), []) }
-    return 0
-  }
+  edit limiter = limits else return 0
 
   spec before = limiter
   excess =
     limiter.find_excess(candidates.scores[..size], candidates.categories[..size], edit scratch)
-  prove every at in limiter.excess(excess) { 0 <= at < size }
   candidates.strike(limiter.excess(excess), lowest)
   proof if is_sound {
     over_is_not_allowed(rules, before, was)

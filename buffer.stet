@@ -137,22 +137,9 @@ pub inline fn Buffer.strike(edit self, positions: [Int], lowest: Score) {
       and identical(@scores[at], if positions.has(at) { lowest } else { (old @scores)[at] })
   }
 
-  for done, at in positions {
-    invariant every other in 0..@capacity() {
-      @is_struck(other) == ((old self).is_struck(other) or positions[..done].has(other))
-    }
-
-    invariant every other in 0..@capacity() {
-      identical(
-        @scores[other],
-        if positions[..done].has(other) { lowest } else { (old @scores)[other] },
-      )
-    }
-
+  for at in positions {
     @scores[at] = lowest
-    edit word = @struck[at / block_size]
-    proof sets_one_bit(word, at % block_size)
-    word |= u64(1) << (at % block_size)
+    @struck[at / block_size] |= u64(1) << (at % block_size)
   }
 }
 

@@ -177,13 +177,6 @@ pub fn Limiter.new(
   bucket_shift = shift_for(2 * capacity)
   var head_starts = List.filled(1 << (64 - bucket_shift), u8(0))
   for category, count in shown {
-    invariant only_shown_start_ahead(head_starts, shown, multiplier, bucket_shift)
-    invariant head_starts.all(each => each < crowded_at(limit))
-    invariant every done, times in shown {
-      _rest.has(done)
-        or head_starts[hash(done, multiplier, bucket_shift)] >= min(times, crowded_at(limit) - 1)
-    }
-
     edit head_start = head_starts[hash(category, multiplier, bucket_shift)]
     head_start = max(head_start, u8(min(count, crowded_at(limit) - 1)))
   }

@@ -36,11 +36,9 @@ pub proof fn next_below<Score: Number>(scores: [Score], bar: Score) {
   prove number_above(scores, scores[highest_at(scores)]) == 0
   if bar == bar and number_at_least(scores, bar) < scores.size {
     lower = scores.filter(score => not (score >= bar))
-    prove lower.size > 0
     next = lower[highest_at(lower)]
     prove any at in 0..scores.size { identical(scores[at], next) }
     prove every score in scores { (score > next) == (score >= bar) }
-    prove number_above(scores, next) == number_at_least(scores, bar)
   }
 }
 

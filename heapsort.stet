@@ -19,8 +19,6 @@ fn sort<Score: Number>(edit scores: [Score]) {
   }
 
   for end in reverse 0..scores.size {
-    invariant is_permutation(scores, old scores)
-
     scores.swap(0, end)
     sift_down(edit scores, 0, end)
   }
@@ -32,8 +30,6 @@ fn sift_down<Score: Number>(edit heap: [Score], root: Size, size: Size) {
 
   var parent = root
   while 2 * parent + 1 < size {
-    invariant is_permutation(heap, old heap)
-
     var child = 2 * parent + 1
     if child + 1 < size and heap[child + 1] > heap[child] { child += 1 }
     if heap[parent] >= heap[child] { return }

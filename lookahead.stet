@@ -67,10 +67,7 @@ pub simd fn find_floor<Score: Number>(
     dealt = end
   }
 
-  prove least == least and has_no_nan(scratch)
-  spec piles = scratch
   split = splitting.split_in_place(edit scratch, scratch.size, count + 1)
-  proof splitting.picks_a_score(split, piles, count + 1)
   Floor { score: split.score, above: count + 1 - split.ties }
 }
 
@@ -92,11 +89,6 @@ inline fn deal<Score: Number>(hand: [Score], ceiling: Score?, edit piles: [Score
     row = rows.load(hand, at)
     rows.store(best_below(row, rows.load(piles, at), top, has_no_top), edit piles, at)
     in_row = rows.mask(lane => row[lane] != row[lane])
-    prove if in_row == 0 {
-      every index in at..at + row_size {
-        row[index - at] == row[index - at] and hand[index] == hand[index]
-      }
-    }
 
     not_numbers |= in_row
   }

@@ -79,8 +79,6 @@ pub proof fn packs_none<T: Exact>(now: [T], was: [T], marks: [Bool], from: Int, 
     from <= to,
     every at in from..to { not is_marked(marks, at) }
   claim is_packed(now, was, marks, to), marked(marks, to) == marked(marks, from)
-
-  none_between(marks, from, to)
 }
 
 pub spec fn all_of(size: Int) -> [Bool] {
@@ -129,7 +127,6 @@ pub proof fn fills_its_range(positions: [Int], count: Int) {
   require every at in positions { 0 <= at < positions.size }
   claim positions.count(at => at < count) == count
 
-  counts_each_once(positions, count)
   counts_each_once(positions, positions.size)
   prove every end in count..positions.size + 1 {
     number_listed(positions, end) <= number_listed(positions, count) + end - count
@@ -153,17 +150,5 @@ pub proof fn counts_each_once(positions: [Int], end: Int) {
   decreases end
   claim positions.count(at => at < end) == number_listed(positions, end)
 
-  if end > 0 {
-    counts_each_once(positions, end - 1)
-    counts_one_more(positions, end - 1, end)
-  }
-}
-
-proof fn counts_one_more(positions: [Int], last: Int, end: Int) {
-  require has_no_repeats(positions), end == last + 1
-  decreases positions.size
-  claim positions.count(at => at < end)
-    == positions.count(at => at < last) + Int(positions.has(last))
-
-  if positions.size > 0 { counts_one_more(positions[..positions.size - 1], last, end) }
+  if end > 0 { counts_each_once(positions, end - 1) }
 }

@@ -13,11 +13,7 @@ pub fn best_first<Score: Number>(scores: [Score]) -> List<u64> {
   var order = rough_order(scores)
 
   // Scores that differ may have had the same key. That's rare, and leaves little for this to do.
-  if not is_best_first(scores, order) {
-    spec rough = order
-    order.sort_with((a, b) => goes_before(scores, a, b))
-    proof still_each_position(order, rough, scores.size)
-  }
+  if not is_best_first(scores, order) { order.sort_with((a, b) => goes_before(scores, a, b)) }
 
   order
 }
@@ -48,9 +44,6 @@ pub spec fn is_in_order<Score: Number>(scores: [Score], order: [u64]) -> Bool {
 proof fn still_each_position(order: [u64], before: [u64], size: Int) {
   require is_permutation(order, before), has_each_position(before, size)
   claim has_each_position(order, size)
-
-  permutation_has_same_items(order, before)
-  permutation_distinct(order, before, at => at)
 }
 
 // Returns the positions in the order of their scores' keys.
@@ -66,9 +59,6 @@ fn rough_order<Score: Number>(scores: [Score]) -> List<u64> {
   lost_bits = max((most - least).bit_width() + position_bits - 64, 0)
   low_bits = (u64(1) << position_bits) - 1
   for at, edit key in keys {
-    invariant every done in 0..at { keys[done] & low_bits == done }
-    invariant every later in at..keys.size { least <= keys[later] <= most }
-
     proof key_fits(key - least, most - least, position_bits)
     key = with_position((key - least) >> lost_bits, u64(at), position_bits)
   }
@@ -114,8 +104,6 @@ fn is_best_first<Score: Number>(scores: [Score], order: [u64]) -> Bool {
   claim if result { is_in_order(scores, order) }
 
   for at in 1..order.size {
-    invariant is_in_order(scores, order[..min(at, order.size)])
-
     if not goes_before(scores, order[at - 1], order[at]) { return false }
   }
 

@@ -107,6 +107,5 @@ pub inline fn take_lowest(bits: u8, edit wanted: Int) -> u8 {
     wanted -= 1
   }
 
-  proof lowest_are_taken(left, bits, old wanted - wanted)
   bits ^ left
 }

@@ -51,12 +51,11 @@ pub simd fn Hits.scan<Score: Number>(edit self, scores: [Score], cutoff: Score?,
   spec passing = rest.map(score => not (score <= bar))
   var count = 0, at = 0
   while at + block_size <= rest.size {
-    invariant 0 <= at <= rest.size and count < max_wanted
+    // The offsets so far are those of just the scores before `at` that pass.
     invariant lists(@offsets, count, marked(passing, at))
 
     block = rest[at..at + block_size]
     for row in 0..block_size / row_size {
-      invariant count <= max_wanted + row * row_size
       invariant lists(@offsets, count, marked(passing, at + row * row_size))
 
       part = rows.load(block, row * row_size)
@@ -88,10 +87,7 @@ pub simd fn Hits.scan<Score: Number>(edit self, scores: [Score], cutoff: Score?,
     count += Int(not (rest[offset] <= bar))
   }
 
-  proof {
-    marks.marked_in_order(passing, rest.size)
-    marks.none_is_missed(passing, rest.size)
-  }
+  proof { marks.none_is_missed(passing, rest.size) }
 
   (@count, @end) = (count, @start + rest.size)
 }

@@ -98,7 +98,6 @@ pub fn split_in_place<Score: Number>(
   claim if has_no_nan((old scores)[..size]) { result.picks((old scores)[..size], count) }
 
   everything = Bracket<Score> { above_low: size }
-  prove identical(everything.inside(scores[..size]), scores[..size])
   narrow(edit scores, size, count, everything, u64(size).bit_width(), proof_only(scores[..size]))
 }
 
@@ -277,7 +276,6 @@ inline fn find_bracket<Score: Number>(scores: [Score], size: Size, count: Size) 
       any from in 0..size { identical(sample[taken], scores[from]) }
     }
 
-    prove at * step + step / 2 < size by { cases at }
     sample[at] = scores[at * step + step / 2]
   }
 
@@ -287,14 +285,10 @@ inline fn find_bracket<Score: Number>(scores: [Score], size: Size, count: Size) 
   var bracket = Bracket<Score> { above_low: size }, first = 0, end = sample_size
   var guess = count / (step + 1)
   while first < end {
-    invariant bracket.above_low
-      == if bracket.no_low == 0 { number_above(scores[..size], bracket.low) } else { size }
+    // Each pivot replaces the side that it's on, so the answer stays between the two.
     invariant if has_no_nan(scores[..size]) and 1 <= count <= size {
       bracket.surrounds(scores[..size], count)
     }
-
-    invariant (first == 0 and end == sample_size)
-      or any at in 0..size { not bracket.has(scores[at]) }
 
     rank = guess.clamp(first, end - 1)
     pivot = sample[ranking.find(rank).at]
@@ -323,11 +317,7 @@ pub inline fn count_above<Score: Number>(scores: [Score], size: Size, pivot: Sco
     invariant counts.sum() == number_above(scores[..at], pivot)
 
     part = scores[at..at + 16]
-    for lane in 0..16 {
-      invariant counts.sum() == number_above(scores[..at + lane], pivot)
-
-      counts[lane] += Int(part[lane] > pivot)
-    }
+    for lane in 0..16 { counts[lane] += Int(part[lane] > pivot) }
 
     at += 16
   }
@@ -335,7 +325,6 @@ pub inline fn count_above<Score: Number>(scores: [Score], size: Size, pivot: Sco
   var total = 0
   for lane in 0..16 {
     invariant 0 <= total <= lane * at
-    invariant total == counts[..lane].sum()
 
     total += counts[lane]
   }
@@ -343,9 +332,6 @@ pub inline fn count_above<Score: Number>(scores: [Score], size: Size, pivot: Sco
   if at == size { return total }
   last = scores[at..at + 16]
   higher = masks.bitmask_x16(lane => last[lane] > pivot) & u16((1 << (size - at)) - 1)
-  prove every lane in 0..16 {
-    has_bit(higher, lane) == (lane < size - at and last[lane] > pivot)
-  }
 
   proof mask_counts(higher, scores[at..size], pivot)
   total + higher.count_ones()

@@ -99,11 +99,6 @@ proof fn scan_finds_the_needed<Score: Number, Item: Owned>(
   claim has_the_needed(hits, 0, needed_in(best.rules(), best.offered, batch), start)
 
   winners_get_in(best)
-  prove every at in start..batch.size {
-    if wins(best.rules(), best.offered, batch[at]) {
-      is_in(batch[at], best.offered) and scanning.passes(scores[at], best.cutoff())
-    }
-  }
 }
 
 proof fn none_is_needed<Score: Number, Item: Owned>(
@@ -196,16 +191,6 @@ proof fn admits_the_staged<Score: Number, Item: Owned>(
     identical(added[nth], batch[staged.arrivals[size + nth] - first])
   }
 
-  prove every place in size..now.buffer.size {
-    identical(added[place - size], batch[staged.arrivals[place] - first])
-  }
-
-  prove every entry in was.offered {
-    if was.settled <= entry.arrival < now.settled and wins(was.rules(), was.offered, entry) {
-      is_marked(needed, entry.arrival - first) and is_in(entry, added)
-    }
-  }
-
   admits_the_winners(now, was, added)
 }
 
@@ -236,10 +221,6 @@ proof fn rest_of_batch<Score: Number, Item: Owned>(
     scores.size <= 1 << 48
   require start + ahead.size <= scores.size, identical(ahead, scores[start..start + ahead.size])
   claim are_coming(batch[start..], offered, ahead)
-
-  prove if start + ahead.size > batch.size {
-    ahead[batch.size - start] != ahead[batch.size - start]
-  }
 }
 
 proof fn all_between_are_allowed<Score: Number, Item: Owned>(
@@ -254,7 +235,6 @@ proof fn all_between_are_allowed<Score: Number, Item: Owned>(
     >= lookahead.number_between(scores, floor, rules.last_shown?.score)
 
   winning.more_ahead(rules, coming, offered, floor, 0)
-  unfold winning.allowed_ahead(rules, coming, floor, 0)
   prove every end in 0..scores.size + 1 {
     coming[..end].count(
       other => winning.beats(other, floor, 0) and winning.is_allowed(rules, coming, other)
@@ -296,10 +276,6 @@ proof fn one_more_above<Score: Number, Item: Owned>(
     winning.rivals_ahead(rules, coming[..end], category, floor, 0)
         + Int(category == coming[at].category)
       <= winning.rivals_ahead(rules, coming[..at + 1], category, floor, 0)
-  } by {
-    unfold winning.rivals_ahead(rules, coming[..end], category, floor, 0)
-    unfold winning.rivals_ahead(rules, coming[..at], category, floor, 0)
-    unfold winning.rivals_ahead(rules, coming[..at + 1], category, floor, 0)
   }
 }
 
@@ -349,24 +325,7 @@ proof fn cuts_at_a_floor<Score: Number, Item: Owned>(
   prove every nth in 0..kept.size { identical(kept[nth], candidates[from[nth]]) }
   prove every at in 0..candidates.size {
     if wins(rules, was.offered, candidates[at]) { from.has(at) and is_in(candidates[at], kept) }
-  } by {
-    if candidates[at].score <= split.score {
-      winning.more_ahead_of_worse(
-        rules,
-        was.offered,
-        0,
-        split.score,
-        0,
-        candidates[at].score,
-        candidates[at].arrival,
-      )
-    }
-
-    prove is_marked(best, at)
   }
-
-  prove has_the_winners(rules, was.offered, kept, was.settled)
-  winning.more_ahead_of_worse(rules, was.offered, 0, split.score, 0, split.score, was.settled)
 }
 
 spec fn Collector.is_as_strict_as(self, was: Collector<Score, Item>) -> Bool {
@@ -383,13 +342,5 @@ proof fn same_cutoffs<Score: Number, Item: Owned>(
   require was is some(before) and now.has_cutoffs_of(before)
   claim if are_categories_full(rules, offered, was, settled) {
     are_categories_full(rules, offered, some(now), settled)
-  }
-
-  if was is some(before) {
-    prove every category: Category {
-      every bar: Score {
-        now.has_cutoff(category, bar) == before.has_cutoff(category, bar)
-      }
-    }
   }
 }

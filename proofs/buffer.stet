@@ -15,15 +15,6 @@ proof fn packs_no_more<Score: Number, Item: Owned>(
 ) {
   require now.has_packed(was, best, from), best.size <= from <= to
   claim now.has_packed(was, best, to)
-
-  marks.none_between(best, from, to)
-}
-
-proof fn sets_one_bit(word: u64, set: Int) {
-  require 0 <= set < 64
-  claim every bit in 0..64 {
-    has_bit(word | (u64(1) << set), bit) == (has_bit(word, bit) or bit == set)
-  }
 }
 
 proof fn row_of_block(block: u64, row: Int) {
@@ -46,18 +37,5 @@ proof fn adds_row(moves: u64, keep: u8, row: Int, best: [Bool], start: Int) {
   claim every bit in 0..64 {
     has_bit(moves | (u64(keep) << done), bit)
       == (bit < done + row_size and is_marked(best, start + bit))
-  } by {
-    bit_of_row(moves, keep, row, bit)
-  }
-}
-
-proof fn bit_of_row(moves: u64, keep: u8, row: Int, bit: Int) {
-  spec done = row * row_size
-
-  require 0 <= row < 8, 0 <= bit < 64
-
-  claim has_bit(moves | (u64(keep) << done), bit)
-      == (has_bit(moves, bit) or (done <= bit < done + row_size and has_bit(keep, bit - done))) by {
-    cases row
   }
 }

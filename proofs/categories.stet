@@ -295,9 +295,6 @@ proof fn none_is_left_over<Score: Number>(
     if keys[at] >= 0 { not was.is_over(scores, categories, at) }
   } by {
     fewer_ahead_than_in_bucket(keys, scores, categories, at)
-    prove not filled.is_crowded(keys, keys[at])
-    prove filled.head_starts[keys[at]]
-      >= min(filled.shown.get(categories[at]) else 0, crowded_at(filled.limit) - 1)
   }
 }
 
@@ -314,7 +311,6 @@ proof fn fewer_ahead_than_in_bucket<Score: Number>(
 
   claim number_ahead(scores, categories, at) < keys.count_of(keys[at])
 
-  unfold number_ahead(scores, categories, at)
   prove every end in 0..keys.size + 1 {
     range_list(0, end).count(other => is_ahead(scores, categories, other, at)) + Int(at < end)
       <= keys[..end].count_of(keys[at])
@@ -336,7 +332,6 @@ proof fn place_of_member<Score: Number>(
   claim number_ahead(scores, categories, members[nth]) == counting.place(ours, nth)
 
   (at, own) = (members[nth], ours[nth])
-  unfold number_ahead(scores, categories, at)
   marks.marked_in_order(flags, scores.size)
   marks.counts_marked(flags, scores.size, other => is_ahead(scores, categories, other, at))
   marks.counts_alike(
@@ -389,7 +384,6 @@ proof fn members_reaching<Score: Number>(
   claim number_reaching(scores, categories, category, bar) == counting.number_at_least(ours, bar)
 
   flags = members_of(categories, category)
-  unfold number_reaching(scores, categories, category, bar)
   marks.counts_marked(flags, scores.size, at => reaches(scores, categories, at, category, bar))
   marks.counts_alike(
     marked(flags, scores.size),
@@ -487,7 +481,6 @@ proof fn few_are_crowded<Score: Number>(limiter: Limiter<Score>, crowded: [Int],
   crowds_add_up(limiter, crowded, keys)
   theirs = hashes(limiter.shown.entry_list().map(entry => entry.key), multiplier, shift)
   pigeonhole(ahead, bucket => bucket, theirs)
-  prove crowded.size - ahead.size <= limiter.links.size / crowded_at(limiter.limit)
 }
 
 spec fn with_head_starts(head_starts: [u8], buckets: [Int]) -> [Int] {

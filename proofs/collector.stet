@@ -89,11 +89,9 @@ inline fn Collector.note_offers(edit self, entries: ProofOnly<List<Entry<Score, 
 
   @offered = proof_only(@offered + entries)
   proof if is_sound {
-    joins_streams(was.offered, entries)
     winning.losers_stay_losers(@rules(), was.offered, @offered)
     winning.more_ahead(@rules(), was.offered, @offered, @threshold, @settled)
     categories_stay_full(@rules(), was.offered, @offered, @limiter, @settled, @settled)
-    prove has_the_winners(@rules(), @offered, @buffer.entries(), @settled)
   }
 }
 
@@ -104,22 +102,6 @@ inline fn Collector.settle(edit self, end: ProofOnly<Int>) {
 
   @settled = end
   proof if is_sound { admits_the_winners(self, old self, []) }
-}
-
-proof fn joins_streams<Score: Number, Item: Owned>(
-  first: [Entry<Score, Item>],
-  second: [Entry<Score, Item>],
-) {
-  require is_stream(first),
-    is_stream(second),
-    every a in first {
-      every b in second { a.arrival < b.arrival }
-    }
-
-  claim is_part(first, first + second), is_part(second, first + second)
-
-  prove every at in 0..first.size { identical((first + second)[at], first[at]) }
-  prove every at in 0..second.size { identical((first + second)[first.size + at], second[at]) }
 }
 
 proof fn categories_stay_full<Score: Number, Item: Owned>(
@@ -142,7 +124,6 @@ proof fn categories_stay_full<Score: Number, Item: Owned>(
     }
   } by {
     winning.more_rivals(rules, part, all, category, bar, settled)
-    winning.more_ahead_of_worse(rules, all, category, bar, settled, bar, later)
   }
 }
 
@@ -173,16 +154,6 @@ proof fn winners_get_in<Score: Number, Item: Owned>(best: Collector<Score, Item>
           winning.rivals_ahead(best.rules(), best.offered, entry.category, bar, best.settled),
         )
       }
-    } by {
-      winning.more_ahead_of_worse(
-        best.rules(),
-        best.offered,
-        entry.category,
-        bar,
-        best.settled,
-        entry.score,
-        entry.arrival,
-      )
     }
   }
 }
@@ -227,16 +198,5 @@ proof fn admits_the_winners<Score: Number, Item: Owned>(
 
   claim now.is_on_track()
 
-  joins_streams(was.buffer.entries(), added)
-  prove has_the_winners(was.rules(), was.offered, was.buffer.entries() + added, now.settled)
-  winning.more_ahead_of_worse(
-    was.rules(),
-    was.offered,
-    0,
-    was.threshold,
-    was.settled,
-    was.threshold,
-    now.settled,
-  )
   categories_stay_full(was.rules(), was.offered, was.offered, was.limiter, was.settled, now.settled)
 }

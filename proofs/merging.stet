@@ -25,6 +25,7 @@ proof fn takes_the_next<Score: Number, Item: Owned>(
     best.only_needs(coming, at + 1)
   }
 
+  // An item at or below the cutoff is no winner.
   winners_get_in(best)
 }
 
@@ -46,9 +47,6 @@ proof fn later_has_its_winners<Score: Number, Item: Owned>(
   }
 
   winning.losers_stay_losers(rules, theirs, all)
-  prove every at in 0..coming.size {
-    is_in(later.buffer.entries()[at], later.offered) and is_in(coming[at], theirs)
-  }
 
   prove every at in 0..theirs.size {
     if wins(rules, theirs, theirs[at]) { is_in(theirs[at], coming) }
@@ -72,47 +70,5 @@ proof fn wins_unmoved<Score: Number, Item: Owned>(
   moved = winning.moved(stream, shift)
   prove every each in 0..stream.size {
     winning.is_allowed(rules, moved, moved[each]) == winning.is_allowed(wider, stream, stream[each])
-  } by {
-    same_rivals(rules, wider, stream, shift, stream[each], stream[each].arrival + shift)
   }
-
-  (score, arrival, moved_arrival) = (stream[at].score, stream[at].arrival, moved[at].arrival)
-  unfold winning.allowed_ahead(rules, moved, score, moved_arrival)
-  unfold winning.allowed_ahead(wider, stream, score, arrival)
-  marks.counts_alike(
-    moved,
-    other => winning.beats(other, score, moved_arrival) and winning.is_allowed(rules, moved, other),
-    stream,
-    other => winning.beats(other, score, arrival) and winning.is_allowed(wider, stream, other),
-  )
-}
-
-proof fn same_rivals<Score: Number, Item: Owned>(
-  rules: Rules<Score>,
-  wider: Rules<Score>,
-  stream: [Entry<Score, Item>],
-  shift: Int,
-  own: Entry<Score, Item>,
-  moved_arrival: Int,
-) {
-  require wider.covers(rules),
-    shift == 0 or rules.last_shown is none,
-    moved_arrival == own.arrival + shift
-  claim winning.rivals_ahead(
-    rules,
-    winning.moved(stream, shift),
-    own.category,
-    own.score,
-    moved_arrival,
-  ) == winning.rivals_ahead(wider, stream, own.category, own.score, own.arrival)
-
-  moved = winning.moved(stream, shift)
-  unfold winning.rivals_ahead(rules, moved, own.category, own.score, moved_arrival)
-  unfold winning.rivals_ahead(wider, stream, own.category, own.score, own.arrival)
-  marks.counts_alike(
-    moved,
-    other => winning.is_rival(rules, other, own.category, own.score, moved_arrival),
-    stream,
-    other => winning.is_rival(wider, other, own.category, own.score, own.arrival),
-  )
 }

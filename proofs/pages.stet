@@ -31,7 +31,6 @@ pub proof fn next_page_has_the_rest<Score: Number, Item: Owned>(
   claim has_the_rest(next, rules, stream)
 
   last = page[page.size - 1]
-  wins_up_to_the_last(rules, stream, page)
   prove every entry in stream {
     is_allowed(next, stream, entry)
       == (is_allowed(rules, stream, entry) and not wins(rules, stream, entry))
@@ -54,10 +53,6 @@ proof fn wins_up_to_the_last<Score: Number, Item: Owned>(
   claim every entry in stream {
     wins(rules, stream, entry)
       == (is_allowed(rules, stream, entry) and beats(entry, last.score, last.arrival + 1))
-  } by {
-    if beats(entry, last.score, last.arrival + 1) {
-      more_ahead_of_worse(rules, stream, 0, entry.score, entry.arrival, last.score, last.arrival)
-    }
   }
 }
 
@@ -84,7 +79,6 @@ proof fn page_has_its_share<Score: Number, Item: Owned>(
     other => is_rival(rules, other, category, score, end) and is_allowed(rules, stream, other),
   )
   page_has_no_repeats(rules, stream, page)
-  filter_has_no_repeats(page, entry => entry.category == category)
   has_no_more(page.filter(entry => entry.category == category), ours)
   has_no_more(ours, page.filter(entry => entry.category == category))
 }
@@ -107,28 +101,7 @@ proof fn rivals_on_both_sides<Score: Number, Item: Owned>(
 
   if stream.size > 0 {
     rivals_on_both_sides(next, rules, stream[..stream.size - 1], last, entry)
-    one_more_rival(rules, stream, entry.category, entry.score, entry.arrival)
-    one_more_rival(rules, stream, entry.category, last.score, last.arrival + 1)
-    one_more_rival(next, stream, entry.category, entry.score, entry.arrival)
   }
-}
-
-proof fn one_more_rival<Score: Number, Item: Owned>(
-  rules: Rules<Score>,
-  stream: [Entry<Score, Item>],
-  category: Int,
-  score: Score,
-  arrival: Int,
-) {
-  require stream.size > 0
-
-  spec last = stream.size - 1
-  claim rivals_ahead(rules, stream, category, score, arrival)
-    == rivals_ahead(rules, stream[..last], category, score, arrival)
-      + Int(is_rival(rules, stream[last], category, score, arrival))
-
-  unfold rivals_ahead(rules, stream, category, score, arrival)
-  unfold rivals_ahead(rules, stream[..last], category, score, arrival)
 }
 
 pub proof fn winners_keep_to_limits<Score: Number, Item: Owned>(
@@ -141,9 +114,7 @@ pub proof fn winners_keep_to_limits<Score: Number, Item: Owned>(
 
   if page.size == 0 { return }
   winners = stream.filter(entry => wins(rules, stream, entry))
-  filter_is_stream(stream, entry => wins(rules, stream, entry))
   few_win(rules, stream, winners)
-  page_has_no_repeats(rules, stream, page)
   has_no_more(page, winners)
   if rules.limit is some(limit) {
     prove every category: Category {
@@ -168,7 +139,6 @@ pub proof fn short_page_is_last<Score: Number, Item: Owned>(
   } by {
     (score, arrival) = (entry.score, entry.arrival)
     winners_ahead(rules, stream, score, arrival)
-    filter_is_stream(stream, other => beats(other, score, arrival) and wins(rules, stream, other))
     has_no_more(
       stream.filter(other => beats(other, score, arrival) and wins(rules, stream, other)),
       page,
@@ -189,23 +159,6 @@ proof fn page_has_no_repeats<Score: Number, Item: Owned>(
 ) {
   require is_stream(stream), are_the_winners(rules, stream, page)
   claim has_no_repeats(page)
-
-  prove every later in 0..page.size {
-    every earlier in 0..later { page[earlier].arrival != page[later].arrival }
-  } by {
-    is_only_one(stream, page[later])
-  }
-}
-
-proof fn filter_has_no_repeats<Score: Number, Item: Owned>(
-  list: [Entry<Score, Item>],
-  test: fn(Entry<Score, Item>) -> Bool,
-) {
-  require has_no_repeats(list)
-  decreases list.size
-  claim has_no_repeats(list.filter(test))
-
-  if list.size > 0 { filter_has_no_repeats(list[..list.size - 1], test) }
 }
 
 proof fn has_no_more<Score: Number, Item: Owned>(

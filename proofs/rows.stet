@@ -8,10 +8,6 @@ pub spec fn set_before(bits: u64, lane: Int) -> Int {
   if lane <= 0 { 0 } else { set_before(bits, lane - 1) + Int(has_bit(bits, lane - 1)) }
 }
 
-proof fn ones_are_set_lanes(bits: u8) {
-  claim bits.count_ones() == set_before(bits, row_size) by { unfold set_before(bits, row_size) 9 }
-}
-
 proof fn lane_is_listed(bits: u8, lane: Lane) {
   require has_bit(bits, lane)
   claim lanes_of(bits)[set_before(bits, lane)] == lane
@@ -23,8 +19,6 @@ proof fn lane_is_listed(bits: u8, lane: Lane) {
 proof fn table_is_right(bits: u8, lane: Lane) {
   claim if has_bit(bits, lane) {
     set_lanes[bits][(bits & u8((1 << lane) - 1)).count_ones()] == lane
-  } by {
-    cases bits
   }
 }
 
@@ -41,7 +35,6 @@ pub proof fn next_row(flags: [Bool], at: Int, bits: u8) {
   }
 
   next_lanes(flags, at, bits, row_size)
-  ones_are_set_lanes(bits)
 }
 
 proof fn next_lanes(flags: [Bool], at: Int, bits: u8, count: Int) {
@@ -68,8 +61,6 @@ pub proof fn counts_in_row(flags: [Bool], at: Int, bits: u8) {
   require at >= 0, every lane in 0..row_size { has_bit(bits, lane) == is_marked(flags, at + lane) }
   claim every lane in 0..row_size {
     marked(flags, at + lane).size == marked(flags, at).size + set_before(bits, lane)
-  } by {
-    next_lanes(flags, at, bits, lane)
   }
 }
 
@@ -117,18 +108,6 @@ proof fn lacks_one_more(left: u8, bits: u8, count: Int) {
   claim lacks_lowest(left & (left - 1), bits, count + 1) by bits
 }
 
-proof fn lowest_are_taken(left: u8, bits: u8, count: Int) {
-  require lacks_lowest(left, bits, count)
-  claim every lane in 0..row_size {
-    has_bit(bits ^ left, lane) == (has_bit(bits, lane) and set_before(bits, lane) < count)
-  } by {
-    ones_are_set_before(bits, lane)
-  }
-}
-
 proof fn ones_are_set_before(bits: u8, lane: Lane) {
-  claim ones_before(bits, lane) == set_before(bits, lane) by {
-    cases lane
-    unfold set_before(bits, lane) 9
-  }
+  claim ones_before(bits, lane) == set_before(bits, lane)
 }

@@ -85,8 +85,6 @@ proof fn over_is_not_allowed<Score: Number, Item: Owned>(
     limiter.is_over(scores, kinds, at) == not winning.is_allowed(rules, entries, entries[at])
   } by {
     (own, all_scores, all_kinds) = (entries[at], scores, kinds)
-    unfold categories.number_ahead(scores, kinds, at)
-    unfold winning.rivals_ahead(rules, entries, own.category, own.score, own.arrival)
     marks.counts_alike(
       range_list(0, full.size),
       other => categories.is_ahead(all_scores, all_kinds, other, at),
@@ -156,7 +154,6 @@ proof fn best_allowed_win<Score: Number, Item: Owned>(
     is_marked(best_in(struck, split), at) == wins(rules, candidates, candidates[at])
   } by {
     own = candidates[at]
-    unfold winning.allowed_ahead(rules, candidates, own.score, own.arrival)
     counts_struck(rules, candidates, struck, lowest, split, own.score, own.arrival, at, struck.size)
   }
 }
@@ -176,7 +173,6 @@ proof fn reaches_the_cutoff<Score: Number, Item: Owned>(
   require every entry in candidates { entry.arrival < settled }
   claim winning.allowed_ahead(rules, candidates, split.score, settled) >= rules.count
 
-  unfold winning.allowed_ahead(rules, candidates, split.score, settled)
   counts_struck(
     rules, candidates, struck, lowest, split, split.score, settled, struck.size, struck.size,
   )
@@ -203,7 +199,6 @@ proof fn all_allowed_win<Score: Number, Item: Owned>(
     is_marked(best_in(struck, everyone), at) == wins(rules, candidates, candidates[at])
   } by {
     own = candidates[at]
-    unfold winning.allowed_ahead(rules, candidates, own.score, own.arrival)
     prove every end in 0..struck.size + 1 {
       candidates[..end].count(
         other => winning.beats(other, own.score, own.arrival)
@@ -238,11 +233,6 @@ proof fn keeps_the_winners<Score: Number, Item: Owned>(
   marks.marked_in_order(best, struck.size)
   marks.none_is_missed(best, struck.size)
   prove every nth in 0..kept.size { identical(kept.entries()[nth], candidates[from[nth]]) }
-  prove every at in 0..candidates.size {
-    if wins(rules, candidates, candidates[at]) {
-      from.has(at) and is_in(candidates[at], kept.entries())
-    }
-  }
 }
 
 proof fn stays_on_track<Score: Number, Item: Owned>(
@@ -264,7 +254,6 @@ proof fn stays_on_track<Score: Number, Item: Owned>(
   claim now.is_ready()
 
   winning.losers_stay_losers(rules, candidates, was.offered)
-  prove has_the_winners(rules, was.offered, now.buffer.entries(), now.settled)
   winning.few_win(rules, candidates, now.buffer.entries())
   winning.more_ahead(rules, candidates, was.offered, now.threshold, now.settled)
   new_cutoffs_are_full(rules, was.offered, now.limiter, was.limiter, was.buffer, was.settled)
@@ -290,14 +279,6 @@ proof fn new_cutoffs_are_full<Score: Number, Item: Owned>(
         <= winning.rivals_ahead(rules, offered, category, bar, settled)
     }
   } by {
-    unfold categories.number_reaching(scores, kinds, category, bar)
-    unfold winning.rivals_ahead(rules, full.entries(), category, bar, settled)
-    marks.counts_alike(
-      range_list(0, full.size),
-      at => categories.reaches(scores, kinds, at, category, bar),
-      full.entries(),
-      other => winning.is_rival(rules, other, category, bar, settled),
-    )
     winning.more_rivals(rules, full.entries(), offered, category, bar, settled)
   }
 }
@@ -328,9 +309,5 @@ proof fn lists_the_winners<Score: Number, Item: Owned>(
 
   prove every at in 0..kept.size { is_in(kept[at], list) } by {
     prove any each in order { each == at }
-  }
-
-  prove every entry in was.offered {
-    if wins(rules, was.offered, entry) { is_in(entry, kept) }
   }
 }

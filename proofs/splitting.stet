@@ -29,11 +29,9 @@ proof fn inside_stands_for<Score: Number>(
   }
 
   prove if bracket.no_high == 0 and bracket.no_low == 0 { bracket.low < bracket.high }
-  counts_inside(bracket, source, 0)
   prove every found: Split<Score> {
     if found.picks(inside, wanted - ahead) { found.picks(source, wanted) }
   } by {
-    picks_a_score(found, inside, wanted - ahead)
     counts_inside(bracket, source, found.score)
   }
 }
@@ -74,10 +72,6 @@ proof fn any_order_stands_for<Score: Number>(
     has_no_nan(source),
     stands_for(source, wanted, all, count)
   claim has_no_nan(reordered), stands_for(reordered, wanted, all, count)
-
-  prove every found: Split<Score> {
-    found.picks(reordered, wanted) == found.picks(source, wanted)
-  }
 }
 
 proof fn inside_next_row<Score: Number>(
@@ -95,8 +89,6 @@ proof fn inside_next_row<Score: Number>(
     bracket.inside(scores[..at + width]),
     bracket.inside(scores[..at]) + bracket.inside(row[..width]),
   )
-
-  prove identical(scores[..at + width], scores[..at] + row[..width])
 }
 
 proof fn packs_the_inside<Score: Number>(
@@ -116,7 +108,6 @@ proof fn packs_the_inside<Score: Number>(
 
   flags = row[..width].map(score => bracket.has(score))
   rows.next_row(flags, 0, keep)
-  marks.none_between(flags, width, row_size)
   marks.filter_keeps_marked(row, score => bracket.has(score), flags, width)
 }
 
@@ -134,9 +125,7 @@ proof fn mask_counts<Score: Number>(bits: u16, scores: [Score], bar: Score) {
   }
 }
 
-proof fn ones_of_16(bits: u16) {
-  claim bits.count_ones() == rows.set_before(bits, 16) by { unfold rows.set_before(bits, 16) 17 }
-}
+proof fn ones_of_16(bits: u16) { claim bits.count_ones() == rows.set_before(bits, 16) }
 
 // Whether `best` has a row's best scores, and `rest` is the split that's left for the later rows.
 pub spec fn Split.takes(
@@ -185,7 +174,6 @@ pub proof fn takes_next_row<Score: Number>(
     has_bit(best, lane) == is_marked(whole.best(scores, live), at + lane)
   }
 
-  rows.next_row(whole.tying(scores, live), at, before.tied_lanes(row, live_lanes))
   rows.counts_in_row(whole.tying(scores, live), at, before.tied_lanes(row, live_lanes))
 }
 
@@ -210,13 +198,12 @@ pub proof fn best_are_first<Score: Number>(
 
   prove number_above(scores, score)
     == number_above(scores[..at], score) + number_above(scores[at..], score)
-  prove number_at_least(scores, score)
-    == number_at_least(scores[..at], score) + number_at_least(scores[at..], score)
   prove number_above(scores[at..], score) < number_at_least(scores[at..], score)
+
+  // A higher score is placed before all that tie with the split, and a lower one after them.
   if score > found.score {
     prove number_at_least(scores, score) <= number_above(scores, found.score)
   } else if score < found.score {
-    prove number_above(scores[..at], score) <= number_at_least(scores[..at], score)
     prove number_at_least(scores, found.score) <= number_above(scores, score)
   } else {
     prove number_above(scores, score) == number_above(scores, found.score)

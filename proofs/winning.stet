@@ -77,7 +77,6 @@ proof fn winners_fill_the_count<Score: Number, Item: Owned>(
     part,
     other => beats(other, score, arrival) and is_allowed(rules, part, other),
   )
-  unfold allowed_ahead(rules, part, score, arrival)
 }
 
 proof fn winners_fill_the_category<Score: Number, Item: Owned>(
@@ -98,11 +97,6 @@ proof fn winners_fill_the_category<Score: Number, Item: Owned>(
     >= rules.allows(category, rivals_ahead(rules, all, category, score, arrival))
 
   allowed_rivals(rules, all, category, score, arrival)
-  prove every other in all {
-    if beats(other, score, arrival) and is_allowed(rules, all, other) { wins(rules, all, other) }
-  } by {
-    more_ahead_of_worse(rules, all, category, other.score, other.arrival, score, arrival)
-  }
 
   counts_no_more(
     all,
@@ -110,7 +104,6 @@ proof fn winners_fill_the_category<Score: Number, Item: Owned>(
     part,
     other => is_rival(rules, other, category, score, arrival),
   )
-  unfold rivals_ahead(rules, part, category, score, arrival)
 }
 
 // Whatever is ahead of one rank is ahead of a worse one.
@@ -128,11 +121,6 @@ pub proof fn more_ahead_of_worse<Score: Number, Item: Owned>(
     <= allowed_ahead(rules, stream, worse_score, worse_arrival)
   claim rivals_ahead(rules, stream, category, score, arrival)
     <= rivals_ahead(rules, stream, category, worse_score, worse_arrival)
-
-  unfold allowed_ahead(rules, stream, score, arrival)
-  unfold allowed_ahead(rules, stream, worse_score, worse_arrival)
-  unfold rivals_ahead(rules, stream, category, score, arrival)
-  unfold rivals_ahead(rules, stream, category, worse_score, worse_arrival)
 }
 
 pub proof fn more_rivals<Score: Number, Item: Owned>(
@@ -146,15 +134,6 @@ pub proof fn more_rivals<Score: Number, Item: Owned>(
   require is_part(part, all)
   claim rivals_ahead(rules, part, category, score, arrival)
     <= rivals_ahead(rules, all, category, score, arrival)
-
-  counts_no_more(
-    part,
-    other => is_rival(rules, other, category, score, arrival),
-    all,
-    other => is_rival(rules, other, category, score, arrival),
-  )
-  unfold rivals_ahead(rules, part, category, score, arrival)
-  unfold rivals_ahead(rules, all, category, score, arrival)
 }
 
 // More items may push an allowed one over the limit, but only by taking its place.
@@ -237,16 +216,6 @@ proof fn counts_category<Score: Number, Item: Owned>(
 
   allowed_rivals(rules, stream, category, score, arrival)
   unfold categories_ahead(rules, stream, score, arrival)
-  prove every end in 0..stream.size + 1 {
-    stream[..end]
-        .filter(other => beats(other, score, arrival) and is_allowed(rules, stream, other))
-        .map(other => other.category)
-        .count_of(category)
-      == stream[..end].count(
-        other => is_rival(rules, other, category, score, arrival)
-          and is_allowed(rules, stream, other)
-      )
-  }
 }
 
 proof fn fewer_of_each(fewer: [Int], more: [Int]) {
@@ -257,10 +226,6 @@ proof fn fewer_of_each(fewer: [Int], more: [Int]) {
   if fewer.size == 0 { return }
   first = fewer[0]
   (rest, more_rest) = (all_but(fewer, first), all_but(more, first))
-  prove every value in rest { rest.count_of(value) <= more_rest.count_of(value) } by {
-    others_stay(fewer, first, value)
-    others_stay(more, first, value)
-  }
 
   fewer_of_each(rest, more_rest)
 }
@@ -269,11 +234,6 @@ spec fn all_but(values: [Int], gone: Int) -> [Int] {
   claim result.size == values.size - values.count_of(gone)
 
   values.filter(value => value != gone)
-}
-
-proof fn others_stay(values: [Int], gone: Int, value: Int) {
-  claim all_but(values, gone).count_of(value)
-    == if value == gone { 0 } else { values.count_of(value) }
 }
 
 // The limit leaves as many of a category's items ahead of a rank as it allows.
@@ -290,14 +250,11 @@ proof fn allowed_rivals<Score: Number, Item: Owned>(
   ) == rules.allows(category, rivals_ahead(rules, stream, category, score, arrival))
 
   rivals = stream.filter(other => is_rival(rules, other, category, score, arrival))
-  filter_is_stream(stream, other => is_rival(rules, other, category, score, arrival))
-  unfold rivals_ahead(rules, stream, category, score, arrival)
   quota = rules.allows(category, rivals.size)
   first_places(rivals, quota)
   prove every rival in rivals {
     is_allowed(rules, stream, rival) == (place(rivals, rival) < quota)
   } by {
-    unfold rivals_ahead(rules, stream, category, rival.score, rival.arrival)
     counts_filtered(
       stream,
       other => is_rival(rules, other, category, score, arrival),
@@ -310,12 +267,6 @@ proof fn allowed_rivals<Score: Number, Item: Owned>(
     rivals,
     rival => is_allowed(rules, stream, rival),
     rival => place(rivals, rival) < quota,
-  )
-  counts_filtered(
-    stream,
-    other => is_rival(rules, other, category, score, arrival),
-    other => is_allowed(rules, stream, other),
-    other => is_rival(rules, other, category, score, arrival) and is_allowed(rules, stream, other),
   )
 }
 
@@ -332,17 +283,11 @@ proof fn winners_ahead<Score: Number, Item: Owned>(
 
   allowed =
     stream.filter(other => beats(other, score, arrival) and is_allowed(rules, stream, other))
-  filter_is_stream(
-    stream,
-    other => beats(other, score, arrival) and is_allowed(rules, stream, other),
-  )
-  unfold allowed_ahead(rules, stream, score, arrival)
   count = min(allowed.size, max(rules.count, 0))
   first_places(allowed, count)
   prove every entry in allowed {
     wins(rules, stream, entry) == (place(allowed, entry) < count)
   } by {
-    unfold allowed_ahead(rules, stream, entry.score, entry.arrival)
     counts_filtered(
       stream,
       other => beats(other, score, arrival) and is_allowed(rules, stream, other),
@@ -351,7 +296,6 @@ proof fn winners_ahead<Score: Number, Item: Owned>(
     )
   }
 
-  count_same(allowed, entry => wins(rules, stream, entry), entry => place(allowed, entry) < count)
   counts_filtered(
     stream,
     other => beats(other, score, arrival) and is_allowed(rules, stream, other),
@@ -375,32 +319,8 @@ proof fn first_places<Score: Number, Item: Owned>(stream: [Entry<Score, Item>], 
   claim stream.count(entry => place(stream, entry) < count) == count
 
   places = stream.map(entry => place(stream, entry))
-  prove every entry in stream { 0 <= place(stream, entry) < stream.size }
-  prove every later in 0..stream.size {
-    every earlier in 0..later { places[earlier] != places[later] }
-  } by {
-    better_is_placed_first(stream, earlier, later)
-    better_is_placed_first(stream, later, earlier)
-  }
 
   marks.fills_its_range(places, count)
-  marks.counts_alike(stream, entry => place(stream, entry) < count, places, each => each < count)
-}
-
-proof fn better_is_placed_first<Score: Number, Item: Owned>(
-  stream: [Entry<Score, Item>],
-  better: Int,
-  worse: Int,
-) {
-  require 0 <= better < stream.size, 0 <= worse < stream.size
-  claim if beats(stream[better], stream[worse].score, stream[worse].arrival) {
-    place(stream, stream[better]) < place(stream, stream[worse])
-  } by {
-    prove every end in 0..stream.size + 1 {
-      place(stream[..end], stream[better]) + Int(better < end)
-        <= place(stream[..end], stream[worse])
-    }
-  }
 }
 
 proof fn filter_is_stream<Score: Number, Item: Owned>(
@@ -475,7 +395,6 @@ pub proof fn few_win<Score: Number, Item: Owned>(
 
   if winners.size == 0 { return }
   prove every entry in winners { place(winners, entry) < rules.count } by {
-    unfold allowed_ahead(rules, stream, entry.score, entry.arrival)
     counts_no_more(
       winners,
       other => beats(other, entry.score, entry.arrival),
