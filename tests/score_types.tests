@@ -82,8 +82,16 @@ fn offer_somehow<Score: Number>(
 // Returns the position in the batch that was refused, if any was.
 fn offer_batch<Score: Number>(edit best: Collector<Score, Text>, batch: [OfferOf<Score>]) -> Int? {
   start = best.next_arrival
-  scores = batch.map(offer => offer.score)
-  best.offer_all(scores, at => model.item_at(start + at), at => batch[at].category) catch refusal {
+  var last_made = -1
+  best.offer_all(
+    batch.map(offer => offer.score),
+    at => {
+      // Items are made in order, and at most once.
+      expect at > replace(edit last_made, at)
+      model.item_at(start + at)
+    },
+    at => batch[at].category,
+  ) catch refusal {
     return refusal.arrival - start
   }
 
