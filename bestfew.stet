@@ -716,6 +716,8 @@ fn Collector.merge_error(self, later: Collector<Score, Item>) -> MergeError? {
 pub fn Collector.winners<Score: Number, Item: Owned + Copy>(
   edit self,
 ) -> List<Winner<Score, Item>> {
+  claim terminates
+  claim identical(@offered, old @offered), @next_arrival == old @next_arrival
   claim if (old self).is_valid() { @is_valid() }
   claim if (old self).is_valid() {
     winning.are_the_winners(@rules(), @offered, entries_of(result))
@@ -758,6 +760,7 @@ pub fn Collector.page<Score: Number, Item: Owned + Copy>(edit self) -> Page<Scor
     @is_valid() and winning.are_the_winners(@rules(), @offered, entries_of(result.winners))
   }
 
+  claim identical(@offered, old @offered), @next_arrival == old @next_arrival
   claim terminates
   claim (result.next is not none) == (result.winners.size == @count and @count > 0)
 
