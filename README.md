@@ -84,19 +84,46 @@ them.
 - **Keep items small.** A selection moves the items that it keeps, so for a large one, offer its id.
 
 ## What's proved
-These are proved for Int, F32 and F64 scores, with Int items.
-- `offer`, `offer_all` and `merge` allocate nothing, and the buffer stays at twice the count, or is
-  empty if the limit is 0.
-- `offer` fails exactly when the score is NaN, and a merge that fails changes nothing.
-- The scores that a scan skips, before it starts to list those that might win, are all at or below
-  the cutoff.
+These are proved for Int, F32 and F64 scores with Int items, of the calls that don't panic.
+winning.stet states who wins, and shares no code with the collector.
+- **The winners are those of a full sort and then the category limit,** best first, with ties to the
+  earlier arrival. Each has the score, item, category and arrival that it was offered with. That
+  holds after any mix of offers, batches, merges and reads, whatever the `hash_seed`.
+- **There are never more than `count` winners,** and no category has more than its limit, less what
+  earlier pages showed.
+- **The cutoff never gets looser.** No candidate is below it, and `count` items that the limit
+  allows are at or above it.
+- **Pages miss no winner and repeat none,** if each is offered the same stream. A cursor leads to
+  exactly what its page left, and a page that isn't full leaves nothing.
+- **A merge gives the winners of the two streams joined.** It's refused only for the reasons above,
+  and then changes nothing.
+- **A NaN is always refused, and nothing else is.** `offer_all` stops at the first.
+- **`offer`, `offer_all`, `merge`, `winners` and `page` always end.** A scan, a selection with its
+  category limit, and the final sort never panic.
+- **The buffer stays at twice the count,** or is empty if the limit is 0. The compiler checks that
+  `offer`, `offer_all` and `merge` allocate nothing.
 
-That the cutoff never gets looser is checked each time it's set, and the collector would panic
-rather than lower it. It's proved that no call can lower it without failing that check.
+The parts have claims of their own. A scan lists each score that's above the cutoff or is NaN, once
+and in order. A split picks out exactly the best scores, a partition keeps just those candidates,
+whole and in order, and the limiter finds exactly what's over the limit.
 
-The rest is only tested: that a selection keeps the best candidates and loses none, that a scan
-lists every score above the cutoff, and that the whole collector gives the winners of a full sort,
-with the category limit, paging and merging. The tests compare it with a plain sort
-(tests/model.tests). In the optimized build, test/billion.sh compares it with a heap on a billion
-scores, and test/ranking.sh checks the benchmark's winners. Many indexes are checked at run time,
-and the proofs don't show that those checks always pass.
+### Where the proofs stop
+- **Closures.** What's proved of a batch's winners takes it that `item_at` and `category_at` return,
+  change nothing, and give the same answer if they're asked again. It's proved of `offer_batch`,
+  which does all of `offer_all`'s work. That `offer_all`'s one line passes it the closures unchanged
+  is only tested.
+- **Panics.** Outside the scan, the selection and the sort, indexes and sums are checked at run time,
+  and it isn't proved that those checks pass. They can fail if a position nears 2^63, or a count in
+  a cursor nears 2^56. `stet add` reports 60 guards and 3 loops, since it doesn't use the claims that
+  cover those loops and many of those guards.
+- **Libraries.** The proofs assume the claims of std and of `sorted`, including their sorts.
+
+### What's only tested
+- Other types of score and item. tests/score_types.tests compares mixed offers, batches, merges and
+  pages with a plain sort, for F64, F32, Int, u64, i8 and Decimal scores, with Text items.
+- That `offer_all` makes its items in order and at most once, which position a `NotANumber` names,
+  which reason a refused merge gives, and that a cursor survives JSON.
+- That the cutoff rises at all, and is the last winner's score after a full page.
+- The optimized build. test/optimized.sh runs the tests on this processor's vector instructions,
+  test/billion.sh compares it with a heap on a billion scores, and test/ranking.sh checks the
+  benchmark's winners with AVX-512 and without.
