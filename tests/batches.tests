@@ -33,6 +33,18 @@ test "a batch stops at a NaN, and can be resumed after it" {
   expect best.winners().map(winner => (winner.item, winner.arrival)) == [(90, 90)]
 }
 
+// If each NaN costs work in proportion to the count, this runs out of steps.
+test "a large collector soon gets through a batch with many NaNs" {
+  var best = Collector<F64, Int>.new(100_000)
+  scores = List.filled_by(500_000, at => if at % 10 == 0 { 0.0 / 0.0 } else { F64(at) })
+  for bad in 0..scores.size by 10 {
+    start = best.next_arrival
+    expect best.offer_all(scores[start..], at => start + at) fails NotANumber { arrival: bad }
+  }
+
+  expect best.winners()[0].item == 499_989
+}
+
 test "large batches, which are looked over first, give the pages of a full sort" {
   stream = stream_of(each(Shape.all), 1500, 7, category_count: each(3, 40, 2000))
   per_category: Size? = each(none, 2)
