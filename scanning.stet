@@ -44,6 +44,9 @@ pub simd fn Hits.scan<Score: Number>(edit self, scores: [Score], cutoff: Score?,
     }
   }
 
+  // A batch ends at a NaN, so little time is spent on what follows one.
+  claim every at in old @end..@end - max_wanted { scores[at] == scores[at] }
+
   bar = cutoff else return @take_all(min(scores.size - @end, max_wanted))
   @start = @end + skip_blocks(scores[@end..], bar)
   rest = scores[@start..].first_items(max_reach)
