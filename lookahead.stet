@@ -49,21 +49,21 @@ pub simd fn find_floor<Score: Number>(
       and number_between(scores, floor.score, ceiling) >= floor.above
   }
 
+  // This comes before any work on the piles, which resuming after each NaN would repeat.
+  if rows.has_nan(scores) { return none }
+
   // What a pile starts with is never above the floor, so it needn't be a score that counts.
-  least = try scores[..32].min()
+  least = scores[..32].min() else panic("not empty")
   scratch.fill(least)
   var dealt: Size = 0
   while dealt < scores.size {
-    invariant dealt <= scores.size and dealt % row_size == 0 and has_no_nan(scores[..dealt])
-    invariant if least == least { are_piles_of(scores[..dealt], scratch, least, ceiling) }
+    invariant dealt <= scores.size and dealt % row_size == 0
+    invariant are_piles_of(scores[..dealt], scratch, least, ceiling)
 
     spec before = scratch
     end = min(dealt + scratch.size, scores.size)
-    if not deal(scores[dealt..end], ceiling, edit scratch) { return none }
-    proof if least == least {
-      deals_one_hand(scores, dealt, end, before, scratch, least, ceiling)
-    }
-
+    deal(scores[dealt..end], ceiling, edit scratch)
+    proof deals_one_hand(scores, dealt, end, before, scratch, least, ceiling)
     dealt = end
   }
 
@@ -71,29 +71,20 @@ pub simd fn find_floor<Score: Number>(
   Floor { score: split.score, above: count + 1 - split.ties }
 }
 
-// Gives each pile a score, which it keeps if that's its best below the ceiling. Returns false if
-// there's a NaN.
-inline fn deal<Score: Number>(hand: [Score], ceiling: Score?, edit piles: [Score]) -> Bool {
+// Gives each pile a score, which it keeps if that's its best below the ceiling.
+inline fn deal<Score: Number>(hand: [Score], ceiling: Score?, edit piles: [Score]) {
   require hand.size <= piles.size, hand.size % row_size == 0
-  claim if result { has_no_nan(hand) }
   claim is_dealt(hand, old piles, piles, ceiling)
 
   top = ceiling else 0
   has_no_top = ceiling is none
-  var not_numbers: u8 = 0
   for number in 0..hand.size / row_size {
-    invariant if not_numbers == 0 { has_no_nan(hand[..number * row_size]) }
     invariant is_dealt(hand[..number * row_size], old piles, piles, ceiling)
 
     at = number * row_size
     row = rows.load(hand, at)
     rows.store(best_below(row, rows.load(piles, at), top, has_no_top), edit piles, at)
-    in_row = rows.mask(lane => row[lane] != row[lane])
-
-    not_numbers |= in_row
   }
-
-  not_numbers == 0
 }
 
 inline fn best_below<Score: Number>(

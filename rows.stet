@@ -3,6 +3,7 @@
 
 part proofs/rows
 
+import ./counting { has_no_nan }
 import ./marks { is_marked, is_packed, marked }
 
 pub const row_size = 8
@@ -65,6 +66,21 @@ pub inline fn store<T: Number>(row: [T; row_size], edit numbers: [T], at: Int) {
 
   edit target = numbers[at..at + row_size]
   for lane in 0..row_size { target[lane] = row[lane] }
+}
+
+// Whether any of these whole rows has a NaN. It reads no further than the first that does.
+pub inline fn has_nan<T: Number>(numbers: [T]) -> Bool {
+  require numbers.size % row_size == 0
+  claim result == not has_no_nan(numbers)
+
+  for number in 0..numbers.size / row_size {
+    invariant has_no_nan(numbers[..number * row_size])
+
+    row = load(numbers, number * row_size)
+    if mask(lane => row[lane] != row[lane]) != 0 { return true }
+  }
+
+  false
 }
 
 // Writes the lanes that `keep` has bits for at `at`, in order. It overwrites a whole row there.

@@ -1,5 +1,6 @@
 // Skips the scores that a cutoff turns away, many at a time.
 
+import ./counting { has_no_nan }
 import ./marks { is_marked, marked }
 import ./rows { block_size, row_size }
 
@@ -21,7 +22,7 @@ pub data Hits {
 }
 
 // Goes on from `end`, and lists the scores that are above the cutoff or are NaN, or all of them if
-// there's no cutoff. It stops soon after it has `wanted`, and always gets further.
+// there's no cutoff. It stops soon after it has `wanted` or a NaN, and always gets further.
 pub simd fn Hits.scan<Score: Number>(edit self, scores: [Score], cutoff: Score?, wanted: Int) {
   require @end < scores.size
   claim never panics
@@ -56,6 +57,7 @@ pub simd fn Hits.scan<Score: Number>(edit self, scores: [Score], cutoff: Score?,
   while at + block_size <= rest.size {
     // The offsets so far are those of just the scores before `at` that pass.
     invariant lists(@offsets, count, marked(passing, at))
+    invariant has_no_nan(rest[..at])
 
     block = rest[at..at + block_size]
     for row in 0..block_size / row_size {
@@ -71,7 +73,7 @@ pub simd fn Hits.scan<Score: Number>(edit self, scores: [Score], cutoff: Score?,
     }
 
     at += block_size
-    if count >= min(wanted, max_wanted) or at > count * sparse_gap {
+    if count >= min(wanted, max_wanted) or at > count * sparse_gap or rows.has_nan(block) {
       proof {
         marks.marked_in_order(passing, at)
         marks.none_is_missed(passing, at)
