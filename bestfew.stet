@@ -135,6 +135,7 @@ pub type Collector<Score: Number, Item: Owned> {
   }
 
   claim every method { identical(@rules(), (old self).rules()) }
+  claim every method { @first_arrival == old @first_arrival }
 
   // The cutoff never gets looser.
   claim every method {
@@ -162,7 +163,8 @@ pub fn Collector.new(
   first_arrival: Size = 0,
   hash_seed: u64 = 0,
 ) -> Collector<Score, Item> {
-  claim result.is_valid(), result.offered.size == 0, result.next_arrival == first_arrival
+  claim result.is_valid(), result.offered.size == 0
+  claim result.first_arrival == first_arrival, result.next_arrival == first_arrival
   claim identical(result.rules(), Rules<Score>.first_page(count, per_category))
 
   limiter = per_category.map(limit => Limiter<Score>.new(limit, Map(), 2 * count, hash_seed))
@@ -177,7 +179,8 @@ pub fn Collector.after(
   first_arrival: Size = 0,
   hash_seed: u64 = 0,
 ) -> Collector<Score, Item> {
-  claim result.is_valid(), result.offered.size == 0, result.next_arrival == first_arrival
+  claim result.is_valid(), result.offered.size == 0
+  claim result.first_arrival == first_arrival, result.next_arrival == first_arrival
   claim identical(result.rules(), cursor.rules(count))
 
   last_shown = Rank { score: cursor.score, arrival: cursor.arrival }
