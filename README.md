@@ -113,9 +113,9 @@ whole and in order, and the limiter finds exactly what's over the limit.
   which does all of `offer_all`'s work. That `offer_all`'s one line passes it the closures unchanged
   is only tested.
 - **Panics.** Outside the scan, the selection and the sort, indexes and sums are checked at run time,
-  and it isn't proved that those checks pass. They can fail if a position nears 2^63, or a count in
-  a cursor nears 2^56. `stet add` reports 60 guards and 3 loops, since it doesn't use the claims that
-  cover those loops and many of those guards.
+  and it isn't proved that those checks pass. They can fail if a position nears 2^63, and making
+  a collector panics if its `count` is too large for memory. `stet add` reports 59 guards and 3
+  loops, since it doesn't use the claims that cover those loops and many of those guards.
 - **Libraries.** The proofs assume the claims of std and of `sorted`, including their sorts.
 
 ### What's only tested

@@ -74,6 +74,17 @@ test "a cursor that a client has made up is safe to continue from" (
   expect best.page().winners.all(winner => winner.score <= cursor.score)
 }
 
+test "a cursor's counts can be as large as a Size" {
+  most = Size.largest()
+  room = each(0, 1)
+  shown: Map<Int, Size> = Map.of_pairs([(0, most - room)])
+  var best = TestCollector.after(Cursor { score: 9, arrival: 0, per_category: most, shown }, 1)
+  offer_each(edit best, with_scores([1, 2, 3]))
+  page = best.page()
+  expect page.winners.size == room
+  expect page.next?.shown.get(0) == if room == 1 { some(most) } else { none }
+}
+
 test "a category that has had more than its limit gets no more" {
   cursor = Cursor { score: 9, arrival: 0, per_category: 1, shown: Map.of_pairs([(0, 5)]) }
   var best = TestCollector.after(cursor, 2)
