@@ -7,6 +7,19 @@
 - **Which item arrived first, when two collectors are merged?** Those of the collector that's merged
   into. The other's stream counts as having followed it.
 - **Is a higher or a lower score better?** A higher one.
+- **Should a first page refuse a part that's merged out of order?** It doesn't, and renumbers the
+  part, even one that was given a `first_arrival`. Say that three parts each have one item, all
+  tied, and are merged as 0, 2, 1. A page of two shows items 0 and 2, and a next page from the
+  stream in its own order is empty. Refusing such a part would catch that, but would stop callers
+  who merge parts as they finish and don't need pages.
+- **Should it be safe by default against categories that collide?** It isn't, since a random
+  `hash_seed` would need the Random port. For the best 30,000 of 100,000 items, whose categories are
+  multiples of 2,971,215,073, the default seed takes 7 s and another 0.01 s.
+- **Should a client be able to change the category limit by editing its cursor?** It can. To stop
+  that, `after` would have to take the limit from its caller, and the cursor be signed.
+- **Should it keep items that can't be copied, such as open files?** They can be offered, but
+  `winners`, `page` and `merge` don't compile for them. They would need a call that uses up the
+  collector.
 
 ## Rules that must always hold
 1. I get the same winners, in the same order, as if I had sorted everything and then applied the
@@ -23,5 +36,5 @@
 - 0.0 and -0.0 tie, and an infinite score is ranked like any other.
 - When the cutoff rises isn't fixed, and depends on how the stream is batched and merged. After
   `winners` or `page` it's the last winner's score, if there are `count` winners.
-- `offer_all` makes its items in order, and each at most once. It may ask for a category twice, or
-  ahead of earlier items.
+- `offer_all` makes its items in order, and each at most once. It may ask for a category ahead of
+  earlier items, and more than once. If the answers differ, winners can be lost with no warning.

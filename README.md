@@ -23,14 +23,14 @@ fn main() {
 
 The winners are those that you'd get by sorting everything and then applying the category limit. A
 higher score is better, and a tie goes to the earlier arrival. A score is any kind of number, an
-item is any value that holds no borrow, and a category is an Int. demo/main.stet is a longer
-example, which pages through two merged shards.
+item is any value that can be copied and holds no borrow, and a category is an Int. demo/main.stet
+is a longer example, which pages through two merged shards.
 
 | Call | What it does |
 |-|-|
 | `Collector<Score, Item>.new(count)` | Makes a collector for the best `count`. It can also take `per_category`, `first_arrival` and `hash_seed`. |
 | `offer(score, item, category)` | Offers the next item. The category is 0 if it's left out. It fails if the score is NaN. |
-| `offer_all(scores, item_at, category_at)` | Offers a slice of scores with a vector scan, and only asks for the items that might win. It may ask for a category twice. |
+| `offer_all(scores, item_at, category_at)` | Offers a slice of scores with a vector scan, and only asks for the items that might win. It may ask for a category several times, and needs the same answer each time. It stops at a NaN, and you can offer the rest again. |
 | `cutoff()` | Returns the score that a new item has to exceed, once there is one. |
 | `winners()` | Returns a new list of the winners so far, best first. You can go on offering. |
 | `page()` | Returns the winners, and a cursor if the page is full. |
@@ -38,14 +38,18 @@ example, which pages through two merged shards.
 | `merge(later)` | Takes in another collector's stream, as though it had followed this one's. |
 
 - **Pages.** Offer each page's collector the whole stream again, in the same order. The category
-  limit counts across all the pages, so a cursor holds a count for each category shown so far.
+  limit counts across all the pages, so a cursor holds a count for each category shown so far. It
+  holds the limit too, so a client that can edit its cursor can lift that.
 - **Merging.** Merge the parts in the order of the stream. They need the same limit and cursor, and
   the later one mustn't keep fewer winners. After a cursor, give each part its `first_arrival`,
-  which is where it starts in the whole stream. A merge that's refused says why.
+  which is where it starts in the whole stream. A merge that's refused says why. On the first page,
+  a part that's out of order isn't refused but renumbered, so the next page can miss or repeat
+  an item that ties with the cursor.
 - **Memory** is fixed when the collector is made. For each winner it's 64 bytes and room for two
   items, and 85 to 160 bytes more with a category limit. A count under 16 takes about as much as 16
-  does, and a limit takes at least 2 KB. What an item owns, such as a Text's bytes, is extra, and
-  `merge` copies the items that pass its cutoff. `winners` and `page` allocate their results.
+  does, and a limit takes at least 2 KB. A copy of the cursor's counts is extra, and so is what an
+  item owns, such as a Text's bytes. `merge` copies the items that pass its cutoff. `winners` and
+  `page` allocate their results.
 - **Untrusted categories.** If other people choose them, pass a random `hash_seed`. Categories that
   are made to collide can slow a collector down, though they can't change its winners.
 
@@ -88,7 +92,8 @@ These are proved for Int, F32 and F64 scores with Int items, of the calls that d
 winning.stet states who wins, and shares no code with the collector.
 - **The winners are those of a full sort and then the category limit,** best first, with ties to the
   earlier arrival. Each has the score, item, category and arrival that it was offered with. That
-  holds after any mix of offers, batches, merges and reads, whatever the `hash_seed`.
+  holds after any mix of offers, batches, merges and reads, whatever the `hash_seed`. For batches,
+  see "Closures" below.
 - **There are never more than `count` winners,** and no category has more than its limit, less what
   earlier pages showed.
 - **The cutoff never gets looser.** No candidate is below it, and `count` items that the limit
@@ -104,8 +109,9 @@ winning.stet states who wins, and shares no code with the collector.
   `offer`, `offer_all` and `merge` allocate nothing.
 
 The parts have claims of their own. A scan lists each score that's above the cutoff or is NaN, once
-and in order. A split picks out exactly the best scores, a partition keeps just those candidates,
-whole and in order, and the limiter finds exactly what's over the limit.
+and in order, and stops soon after a NaN. A split picks out exactly the best scores, a partition
+keeps just those candidates, whole and in order, and the limiter finds exactly what's over the
+limit.
 
 ### Where the proofs stop
 - **Closures.** What's proved of a batch's winners takes it that `item_at` and `category_at` return,
@@ -124,6 +130,8 @@ whole and in order, and the limiter finds exactly what's over the limit.
 - That `offer_all` makes its items in order and at most once, which position a `NotANumber` names,
   which reason a refused merge gives, and that a cursor survives JSON.
 - That the cutoff rises at all, and is the last winner's score after a full page.
+- How long anything takes. test/refusals.sh checks that a batch doesn't pay much for the scores
+  after a NaN.
 - The optimized build. test/optimized.sh runs the tests on this processor's vector instructions,
   test/billion.sh compares it with a heap on a billion scores, and test/ranking.sh checks the
   benchmark's winners with AVX-512 and without.

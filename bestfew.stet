@@ -301,7 +301,8 @@ fn Collector.end_round(edit self) {
 // Offers a run of items, with the winners that `offer` would give one by one, but compares many
 // scores at a time. `item_at` and `category_at` are given a position in `scores`, and are only
 // called for items that might win. Items are made in order and at most once, but a category may be
-// asked for again. It stops at a NaN, with the items before it offered and those after it not.
+// asked for again, and mustn't change. It stops at a NaN, with the items before it offered and
+// those after it not.
 pub fn Collector.offer_all(
   edit self,
   scores: [Score],
