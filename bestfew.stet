@@ -849,7 +849,6 @@ simd fn Collector.drop_losers(edit self) {
     @buffer.scores[..size].min() else panic("not empty")
   }
 
-  prove every at in 0..size { @buffer.scores[at] >= lowest }
   allowed = size
     - strike_excess(edit @buffer, edit @limiter, lowest, edit @scratch, proof_only(was.rules()))
   spec struck = @buffer

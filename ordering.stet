@@ -73,7 +73,6 @@ fn rough_order<Score: Number>(scores: [Score]) -> List<u64> {
   }
 
   for edit key in keys { key &= low_bits }
-  prove keys == positions
   keys
 }
 

@@ -74,8 +74,6 @@ pub inline fn has_nan<T: Number>(numbers: [T]) -> Bool {
   claim result == not has_no_nan(numbers)
 
   for number in 0..numbers.size / row_size {
-    invariant has_no_nan(numbers[..number * row_size])
-
     row = load(numbers, number * row_size)
     if mask(lane => row[lane] != row[lane]) != 0 { return true }
   }

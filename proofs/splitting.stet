@@ -196,8 +196,6 @@ pub proof fn best_are_first<Score: Number>(
       == number_at_least(scores[..end], found.score)
   }
 
-  prove number_above(scores, score)
-    == number_above(scores[..at], score) + number_above(scores[at..], score)
   prove number_above(scores[at..], score) < number_at_least(scores[at..], score)
 
   // A higher score is placed before all that tie with the split, and a lower one after them.
