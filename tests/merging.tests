@@ -149,3 +149,81 @@ test "a merge that could give wrong winners is refused, and changes nothing" {
   expect_refused(second_page, TestCollector.after(other_counts, 2, 1), :different_page)
   expect_refused(second_page, second_page, :overlapping_pages)
 }
+
+// A part whose only item is tied with every other part's.
+fn tied_part(name: Str, position: Size, count: Size = 2) -> TestCollector {
+  var part = TestCollector.new(count, first_arrival: position)
+  part.offer(5, name)
+  part
+}
+
+fn places(winners: [TestWinner]) -> List<Text> {
+  winners.map(winner => "{winner.item} at {winner.arrival}")
+}
+
+test "a part that's merged after one that follows it is refused" {
+  var best = tied_part("A", 0)
+  best.merge(tied_part("C", 2))
+  expect best.merge(tied_part("B", 1)) fails :overlapping_pages
+  expect places(best.winners()) == ["A at 0", "C at 2"]
+  expect best.next_arrival == 3
+}
+
+test "parts that are merged in order have pages that miss nothing" {
+  var best = tied_part("A", 0)
+  best.merge(tied_part("B", 1))
+  best.merge(tied_part("C", 2))
+  page = best.page()
+  expect places(page.winners) == ["A at 0", "B at 1"]
+
+  var next = TestCollector.after(page.next else panic("the page is full"), 2)
+  for name in ["A", "B", "C"] { next.offer(5, name) }
+  last = next.page()
+  expect places(last.winners) == ["C at 2"]
+  expect last.next is none
+}
+
+test "a first_arrival of 0 fixes a part's positions too" {
+  var best = tied_part("B", 1)
+  expect best.merge(tied_part("A", 0)) fails :overlapping_pages
+  expect places(best.winners()) == ["B at 1"]
+}
+
+test "a part that's merged twice is refused the second time" {
+  var best = tied_part("A", 0, count: 3)
+  retried = tied_part("B", 1, count: 3)
+  best.merge(retried)
+  expect best.merge(retried) fails :overlapping_pages
+  expect places(best.winners()) == ["A at 0", "B at 1"]
+}
+
+test "parts with no first_arrival are numbered in the order of the merges" {
+  var a = TestCollector.new(2), b = TestCollector.new(2), c = TestCollector.new(2)
+  a.offer(5, "A")
+  b.offer(5, "B")
+  c.offer(5, "C")
+  a.merge(c)
+  a.merge(b)
+  expect places(a.winners()) == ["A at 0", "C at 1"]
+  expect a.next_arrival == 3
+}
+
+test "taking in a part whose positions are fixed fixes a collector's own" {
+  var best = tied_part("A", 0), gathered = TestCollector.new(2)
+  gathered.merge(tied_part("B", 1))
+  expect places(gathered.winners()) == ["B at 1"]
+  expect best.merge(gathered) fails :overlapping_pages
+  expect places(best.winners()) == ["A at 0"]
+}
+
+test "an empty part that starts too early is refused, unless another reason comes first" {
+  var best = tied_part("A", 0)
+  expect best.merge(TestCollector.new(2, first_arrival: 0)) fails :overlapping_pages
+  expect best.merge(TestCollector.new(1, first_arrival: 0)) fails :fewer_winners
+  expect best.merge(TestCollector.new(2, 1, first_arrival: 0)) fails :different_limit
+  cursor = Cursor { score: 9, arrival: 0, per_category: none, shown: Map() }
+  expect best.merge(TestCollector.after(cursor, 2)) fails :different_page
+  best.merge(TestCollector.new(2, first_arrival: 1))
+  expect places(best.winners()) == ["A at 0"]
+  expect best.next_arrival == 1
+}
