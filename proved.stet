@@ -25,6 +25,15 @@ spec fn Run.entries(self, first: Int) -> [Entry<Score, Int>] {
   winning.batch_of(@scores, @items, @categories, first)
 }
 
+fn Run.offer_to(self, edit collector: Collector<Score, Int>) {
+  collector.offer_batch(
+    @scores,
+    at => @items.get(at) else 0,
+    at => @categories.get(at) else 0,
+    proof_only(@entries(collector.next_arrival)),
+  )
+}
+
 pub fn rank_ints(count: Size, limit: Size?, first: Run<Int>, second: Run<Int>) {
   _ = rank_in_parts(count, limit, first, second)
 }
@@ -65,12 +74,77 @@ fn rank_in_parts<Score: Number>(
     best.offer(score, first.items[at], first.categories[at])
   }
 
-  later.offer_batch(
-    second.scores,
-    at => second.items.get(at) else 0,
-    at => second.categories.get(at) else 0,
-    proof_only(second.entries(0)),
-  )
+  second.offer_to(edit later)
+  best.merge(later)
+  prove identical(best.offered, stream)
+  best.winners()
+}
+
+pub fn place_ints(
+  count: Size,
+  limit: Size?,
+  first: Part<Int>,
+  second: Part<Int>,
+  is_relayed: Bool,
+) {
+  _ = rank_in_place(count, limit, first, second, is_relayed)
+}
+
+pub fn place_f32s(
+  count: Size,
+  limit: Size?,
+  first: Part<F32>,
+  second: Part<F32>,
+  is_relayed: Bool,
+) {
+  _ = rank_in_place(count, limit, first, second, is_relayed)
+}
+
+pub fn place_f64s(
+  count: Size,
+  limit: Size?,
+  first: Part<F64>,
+  second: Part<F64>,
+  is_relayed: Bool,
+) {
+  _ = rank_in_place(count, limit, first, second, is_relayed)
+}
+
+// A run, and the position that its caller says it starts at.
+pub data Part<Score: Number> { run: Run<Score>, start: Size }
+
+// Wherever two parts say that they start, they're either refused or ranked at just those positions,
+// so no item moves and none is there twice. A part that's relayed is first merged into a collector
+// that was given no position, and so starts at 0.
+fn rank_in_place<Score: Number>(
+  count: Size,
+  per_category: Size?,
+  first: Part<Score>,
+  second: Part<Score>,
+  is_relayed: Bool,
+) -> List<Winner<Score, Int>> {
+  spec stream = first.run.entries(first.start) + second.run.entries(second.start)
+  spec has_no_nan = stream.size == first.run.scores.size + second.run.scores.size
+  spec later_start = if is_relayed { 0 } else { second.start }
+  claim succeeds == (has_no_nan and first.start + first.run.scores.size <= later_start)
+  claim if succeeds {
+    winning.are_the_winners(
+      Rules<Score>.first_page(count, per_category),
+      stream,
+      bestfew.entries_of(result),
+    )
+  }
+
+  var best = Collector<Score, Int>.new(count, per_category, first.start)
+  var later = Collector<Score, Int>.new(count, per_category, second.start)
+  first.run.offer_to(edit best)
+  second.run.offer_to(edit later)
+  if is_relayed {
+    var relay = Collector<Score, Int>.new(count, per_category)
+    relay.merge(later)
+    later = relay
+  }
+
   best.merge(later)
   prove identical(best.offered, stream)
   best.winners()
