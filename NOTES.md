@@ -7,11 +7,6 @@
 - **Which item arrived first, when two collectors are merged?** Those of the collector that's merged
   into. The other's stream counts as having followed it.
 - **Is a higher or a lower score better?** A higher one.
-- **Should a first page refuse a part that's merged out of order?** It doesn't, and renumbers the
-  part, even one that was given a `first_arrival`. Say that three parts each have one item, all
-  tied, and are merged as 0, 2, 1. A page of two shows items 0 and 2, and a next page from the
-  stream in its own order is empty. Refusing such a part would catch that, but would stop callers
-  who merge parts as they finish and don't need pages.
 - **Should it be safe by default against categories that collide?** It isn't, since a random
   `hash_seed` would need the Random port. For the best 30,000 of 100,000 items, whose categories are
   multiples of 2,971,215,073, the default seed takes 7 s and another 0.01 s.
@@ -29,12 +24,20 @@
 4. A collector takes all its memory when I make it, however long the stream is.
 5. No category has more winners than its limit.
 6. When I page through a stream, no winner is shown twice and none is missed.
-7. Splitting a stream among collectors and merging them doesn't change the winners.
+7. Splitting a stream among collectors and merging them in its order doesn't change the winners.
+8. An item keeps the position that I gave it, whatever merges follow.
+9. If I give every part its true position and every merge is accepted, the pages miss no winner and
+   repeat none.
+10. A refused merge changes nothing.
 
 ## Other rules
 - A collector for 0 items, or with a category limit of 0, is allowed. It has no winners and no next page.
 - 0.0 and -0.0 tie, and an infinite score is ranked like any other.
 - When the cutoff rises isn't fixed, and depends on how the stream is batched and merged. After
   `winners` or `page` it's the last winner's score, if there are `count` winners.
+- A merge is refused for the first of these that applies: `:fewer_winners`, `:different_limit`,
+  `:different_page` and `:overlapping_pages`.
+- A collector that's given no `first_arrival` starts at 0, even if all that it holds came from parts
+  that start later. So to gather some parts and merge them into another, give it a `first_arrival`.
 - `offer_all` makes its items in order, and each at most once. It may ask for a category ahead of
   earlier items, and more than once. If the answers differ, winners can be lost with no warning.

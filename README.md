@@ -40,11 +40,18 @@ is a longer example, which pages through two merged shards.
 - **Pages.** Offer each page's collector the whole stream again, in the same order. The category
   limit counts across all the pages, so a cursor holds a count for each category shown so far. It
   holds the limit too, so a client that can edit its cursor can lift that.
-- **Merging.** Merge the parts in the order of the stream. They need the same limit and cursor, and
-  the later one mustn't keep fewer winners. After a cursor, give each part its `first_arrival`,
-  which is where it starts in the whole stream. A merge that's refused says why. On the first page,
-  a part that's out of order isn't refused but renumbered, so the next page can miss or repeat
-  an item that ties with the cursor.
+- **Merging.** The parts need the same limit and cursor, and the later one mustn't keep fewer
+  winners. A merge that's refused says why, and changes nothing.
+- **Parts with fixed positions.** A collector's positions are fixed if you gave it a
+  `first_arrival`, even 0, if it was made from a cursor, or if it has taken in one whose positions
+  are fixed. A merge never renumbers those. If such a part starts before the `next_arrival` of the
+  collector that would take it in, it's refused with `:overlapping_pages`, even if it's empty. A gap
+  is allowed, but can't be filled later. So give each part its `first_arrival`, which is where it
+  starts in the whole stream, and merge them in that order.
+- **Other parts** are renumbered to follow on, so on a first page you can give no positions and
+  merge the parts as they finish. Ties then follow the order of the merges, and a part that's merged
+  twice counts twice. Paging needs the stream's own order, or the next page can miss or repeat an
+  item that ties with the cursor.
 - **Memory** is fixed when the collector is made. For each winner it's 64 bytes and room for two
   items, and 85 to 160 bytes more with a category limit. A count under 16 takes about as much as 16
   does, and a limit takes at least 2 KB. A copy of the cursor's counts is extra, and so is what an
@@ -102,6 +109,7 @@ winning.stet states who wins, and shares no code with the collector.
   exactly what its page left, and a page that isn't full leaves nothing.
 - **A merge gives the winners of the two streams joined.** It's refused only for the reasons above,
   and then changes nothing.
+- **An item keeps the position that you gave it,** whatever merges follow.
 - **A NaN is always refused, and nothing else is.** `offer_all` stops at the first.
 - **`offer`, `offer_all`, `merge`, `winners` and `page` always end.** A scan, a selection with its
   category limit, and the final sort never panic.
@@ -127,6 +135,8 @@ limit.
 ### What's only tested
 - Other types of score and item. tests/score_types.tests compares mixed offers, batches, merges and
   pages with a plain sort, for F64, F32, Int, u64, i8 and Decimal scores, with Text items.
+- Paging through parts that are merged in any order and grouping, from end to end, in
+  tests/positions.tests. Each merge and each page is proved by itself.
 - That `offer_all` makes its items in order and at most once, which position a `NotANumber` names,
   which reason a refused merge gives, and that a cursor survives JSON.
 - That the cutoff rises at all, and is the last winner's score after a full page.

@@ -88,7 +88,7 @@ MergeError is Shown {
       :different_limit => "the collectors have different category limits"
       :different_page => "the collectors are for different pages"
       :overlapping_pages =>
-        "after a cursor, each part needs its first_arrival, and they merge in order"
+        "the other collector's positions are fixed, and it starts before this one's next_arrival"
     }
   }
 }
@@ -99,6 +99,9 @@ pub type Collector<Score: Number, Item: Owned> {
   // The positions in the stream of its first item, and of the next that it will be offered.
   pub readonly first_arrival: Arrival,
   pub readonly next_arrival: Arrival,
+  // Whether a merge has to keep its positions. It does if they came from the caller, or have been
+  // compared with a cursor's, or if it has taken in any such positions.
+  internal readonly has_fixed_positions: Bool,
   // The cutoff, if there is one. `count` winners are at or above it. This isn't an optional, so
   // that the compiler can vectorize a caller's loop over `offer`.
   threshold: Score,
@@ -127,6 +130,7 @@ pub type Collector<Score: Number, Item: Owned> {
   claim @threshold == @threshold
   claim @has_cutoff or not @is_skipping
   claim @buffer.has_none_struck()
+  claim @has_fixed_positions or @last_shown is none
 
   // No candidate is NaN, or below the cutoff.
   claim every at in 0..@buffer.size {
@@ -136,6 +140,7 @@ pub type Collector<Score: Number, Item: Owned> {
 
   claim every method { identical(@rules(), (old self).rules()) }
   claim every method { @first_arrival == old @first_arrival }
+  claim every method except [merge] { @has_fixed_positions == old @has_fixed_positions }
 
   // The cutoff never gets looser.
   claim every method {
@@ -155,16 +160,18 @@ internal spec fn Collector.rules(self) -> Rules<Score> {
 // Makes a collector for the best `count` items, with all the memory that it will ever use.
 // - `per_category` is the most winners that may share a category.
 // - `first_arrival` is where its items start in the whole stream, if it only gets a part of that.
+//   Giving one, even 0, fixes its positions, so that no merge renumbers them.
 // - `hash_seed` never changes the winners. If other people choose the categories, pass a random
 //   one, so that they can't slow the collector down with categories that collide.
 pub fn Collector.new(
   count: Size,
   per_category: Size? = none,
-  first_arrival: Size = 0,
+  first_arrival: Size? = none,
   hash_seed: u64 = 0,
 ) -> Collector<Score, Item> {
   claim result.is_valid(), result.offered.size == 0
-  claim result.first_arrival == first_arrival, result.next_arrival == first_arrival
+  claim result.first_arrival == (first_arrival else 0), result.next_arrival == result.first_arrival
+  claim result.has_fixed_positions == (first_arrival is not none)
   claim identical(result.rules(), Rules<Score>.first_page(count, per_category))
 
   limiter = per_category.map(limit => Limiter<Score>.new(limit, Map(), 2 * count, hash_seed))
@@ -172,7 +179,8 @@ pub fn Collector.new(
 }
 
 // Makes a collector for the page after a cursor, with the category limit that the cursor has. Offer
-// it the same stream again from the start, since ties are settled by position.
+// it the same stream again from the start, since ties are settled by position. Its positions are
+// always fixed.
 pub fn Collector.after(
   cursor: Cursor<Score>,
   count: Size,
@@ -181,6 +189,7 @@ pub fn Collector.after(
 ) -> Collector<Score, Item> {
   claim result.is_valid(), result.offered.size == 0
   claim result.first_arrival == first_arrival, result.next_arrival == first_arrival
+  claim result.has_fixed_positions
   claim identical(result.rules(), cursor.rules(count))
 
   last_shown = Rank { score: cursor.score, arrival: cursor.arrival }
@@ -191,11 +200,14 @@ pub fn Collector.after(
 
 fn Collector.empty(
   count: Size,
-  first_arrival: Arrival,
+  fixed_start: Size?,
   last_shown: Rank<Score>?,
   take limiter: Limiter<Score>?,
 ) -> Collector<Score, Item> {
   require limiter is none or limiter?.capacity() == 2 * count
+  require fixed_start is not none or last_shown is none
+
+  first_arrival = fixed_start else 0
 
   // With no room in the buffer, nothing is admitted.
   capacity = if limiter?.limit == 0 { 0 } else { 2 * count }
@@ -203,6 +215,7 @@ fn Collector.empty(
     count,
     first_arrival,
     next_arrival: first_arrival,
+    has_fixed_positions: fixed_start is not none,
     threshold: 0,
     has_cutoff: false,
     is_skipping: false,
@@ -658,9 +671,10 @@ inline fn Collector.stage_hits(
   Staged { count, done, is_at_nan: false }
 }
 
-// Takes in another collector's stream, as though it had been offered after this one's. Its items
-// keep their positions if those all come later, and are otherwise renumbered to follow on. A merge
-// that fails changes nothing.
+// Takes in another collector's stream, as though it had been offered after this one's. If its
+// positions are fixed, it has to start at or after `next_arrival`, and its items keep them, which
+// fixes this one's too. Otherwise they're renumbered to follow on. A merge that fails changes
+// nothing.
 pub fn Collector.merge<Score: Number, Item: Owned + Copy>(edit self, later: Collector<Score, Item>)
     fails MergeError {
   claim never allocates
@@ -671,6 +685,12 @@ pub fn Collector.merge<Score: Number, Item: Owned + Copy>(edit self, later: Coll
     moved_by = max(old @next_arrival - later.first_arrival, 0)
     identical(@offered, old @offered + winning.moved(later.offered, moved_by))
       and @next_arrival == later.next_arrival + moved_by
+      and @has_fixed_positions == (old @has_fixed_positions or later.has_fixed_positions)
+  }
+
+  // An item keeps the position that its caller gave it.
+  claim if succeeds and later.has_fixed_positions {
+    identical(@offered, old @offered + later.offered) and @next_arrival == later.next_arrival
   }
 
   claim if (old self).is_valid() and later.is_valid() { @is_valid() }
@@ -680,6 +700,7 @@ pub fn Collector.merge<Score: Number, Item: Owned + Copy>(edit self, later: Coll
   spec is_sound = @is_valid() and later.is_valid()
   shift = max(@next_arrival - later.first_arrival, 0)
   @next_arrival = later.next_arrival + shift
+  @has_fixed_positions |= later.has_fixed_positions
   @note_offers(proof_only(winning.moved(later.offered, shift)))
   spec coming = winning.moved(later.buffer.entries(), shift)
   proof if is_sound { later_has_its_winners(@rules(), @offered, later, shift) }
@@ -697,10 +718,11 @@ pub fn Collector.merge<Score: Number, Item: Owned + Copy>(edit self, later: Coll
   @settle(proof_only(@next_arrival))
 }
 
-// Whether the two have the same limit and cursor, the later keeps no fewer winners, and after a
-// cursor its positions all come later.
+// Whether the two have the same limit and cursor, the later keeps no fewer winners, and its
+// positions all come later if they're fixed.
 internal spec fn Collector.can_merge(self, later: Collector<Score, Item>) -> Bool {
-  later.rules().covers(@rules()) and (@last_shown is none or later.first_arrival >= @next_arrival)
+  later.rules().covers(@rules())
+    and (not later.has_fixed_positions or later.first_arrival >= @next_arrival)
 }
 
 fn Collector.merge_error(self, later: Collector<Score, Item>) -> MergeError? {
@@ -711,8 +733,7 @@ fn Collector.merge_error(self, later: Collector<Score, Item>) -> MergeError? {
     return :different_page
   }
 
-  // The other has already compared its positions with the cursor's, so it's too late to move them.
-  if @last_shown is not none and later.first_arrival < @next_arrival { return :overlapping_pages }
+  if later.has_fixed_positions and later.first_arrival < @next_arrival { return :overlapping_pages }
   none
 }
 

@@ -227,3 +227,8 @@ test "an empty part that starts too early is refused, unless another reason come
   expect places(best.winners()) == ["A at 0"]
   expect best.next_arrival == 1
 }
+
+test "the reason for refusing an overlap makes sense without a cursor" {
+  expect "{MergeError.overlapping_pages}"
+    == "the other collector's positions are fixed, and it starts before this one's next_arrival"
+}
