@@ -140,8 +140,9 @@ limit.
 - That `offer_all` makes its items in order and at most once, which position a `NotANumber` names,
   which reason a refused merge gives, and that a cursor survives JSON.
 - That the cutoff rises at all, and is the last winner's score after a full page.
-- How long anything takes. test/refusals.sh checks that a batch doesn't pay much for the scores
-  after a NaN.
+- How long anything takes. test/cutoff.sh checks that `offer` and `offer_all` turn items away in at
+  most three times what it takes to compare their scores. test/refusals.sh checks that a batch
+  doesn't pay much for the scores after a NaN.
 - The optimized build. test/optimized.sh runs the tests on this processor's vector instructions,
   test/billion.sh compares it with a heap on a billion scores, and test/ranking.sh checks the
   benchmark's winners with AVX-512 and without.

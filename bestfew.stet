@@ -263,7 +263,8 @@ pub inline fn Collector.offer(edit self, score: Score, take item: Item, category
 }
 
 // The rest of `offer`. It has no vector code, but `simd` keeps it from being inlined, which leaves
-// the caller's loop simple enough to vectorize. That loop is otherwise ten times slower.
+// the caller's loop simple enough to vectorize. That loop is otherwise ten times slower, which
+// test/cutoff.sh would catch.
 simd fn Collector.consider(
   edit self,
   score: Score,
