@@ -1,20 +1,7 @@
 # Notes
 
 ## Open questions about the spec
-- **Does the category limit count one page, or all of them?** All of them. The pages, joined, are
-  the fully sorted stream with the limit applied once. A limit for each page would skip an item on
-  one page and show a worse one of the same category on the next.
-- **Which item arrived first, when two collectors are merged?** Those of the collector that's merged
-  into. The other's stream counts as having followed it.
-- **Is a higher or a lower score better?** A higher one.
-- **Should it be safe by default against categories that collide?** It isn't, since a random
-  `hash_seed` would need the Random port. For the best 30,000 of 100,000 items, whose categories are
-  multiples of 2,971,215,073, the default seed takes 7 s and another 0.01 s.
-- **Should a client be able to change the category limit by editing its cursor?** It can. To stop
-  that, `after` would have to take the limit from its caller, and the cursor be signed.
-- **Should it keep items that can't be copied, such as open files?** They can be offered, but
-  `winners`, `page` and `merge` don't compile for them. They would need a call that uses up the
-  collector.
+None.
 
 ## Rules that must always hold
 1. I get the same winners, in the same order, as if I had sorted everything and then applied the
@@ -31,6 +18,14 @@
 10. A refused merge changes nothing.
 
 ## Other rules
+- A higher score is better.
+- The category limit counts across all pages. The pages, joined, are the fully sorted stream with
+  the limit applied once.
+- A merged collector's stream comes after that of the one that takes it in.
+- The default `hash_seed` is a constant. A caller whose categories are chosen by others passes a
+  random one, as README.md warns.
+- A cursor is trusted, along with the limit and the counts that it holds.
+- Items that can't be copied, such as open files, aren't supported.
 - A collector for 0 items, or with a category limit of 0, is allowed. It has no winners and no next page.
 - 0.0 and -0.0 tie, and an infinite score is ranked like any other.
 - When the cutoff rises isn't fixed, and depends on how the stream is batched and merged. After

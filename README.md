@@ -38,8 +38,10 @@ is a longer example, which pages through two merged shards.
 | `merge(later)` | Takes in another collector's stream, as though it had followed this one's. |
 
 - **Pages.** Offer each page's collector the whole stream again, in the same order. The category
-  limit counts across all the pages, so a cursor holds a count for each category shown so far. It
-  holds the limit too, so a client that can edit its cursor can lift that.
+  limit counts across all the pages, so a cursor holds a count for each category shown so far.
+- **A cursor is trusted.** It holds the limit too, so a client that can edit its cursor can lift
+  that. If your clients mustn't, keep the cursor on your server, or sign it and check the signature
+  when it comes back.
 - **Merging.** The parts need the same limit and cursor, and the later one mustn't keep fewer
   winners. A merge that's refused says why, and changes nothing.
 - **Parts with fixed positions.** A collector's positions are fixed if you gave it a
