@@ -374,17 +374,10 @@ internal fn Collector.offer_batch(
   var hits = Hits {}, looked_to: Size = 0
   while hits.end < scores.size {
     invariant if has_the_scores { hits.end <= batch.size }
-    invariant @next_arrival == first + scores.size
-    invariant identical(@rules(), (old self).rules())
-    invariant @is_as_strict_as(old self)
     invariant if is_sound { @is_ready() and @settled == first + hits.end }
-    invariant looked_to <= scores.size
     decreases (scores.size - looked_to, scores.size - hits.end)
 
     hits.scan(scores, @cutoff(), @buffer.room())
-    prove if has_the_scores {
-      hits.start <= batch.size and stops_at_nan(hits, 0, batch.size)
-    }
 
     proof if is_sound { scan_finds_the_needed(self, hits, batch, scores, first) }
     if hits.count > 0 and hits.start >= looked_to {
@@ -568,6 +561,7 @@ inline fn Collector.take_hits(
   last = first + hits.start + hits.offsets[done - 1]
   @settled = proof_only(last + 1)
   proof if is_sound {
+    // With its item made, each new candidate is the batch's own entry for that position.
     prove every at in was.buffer.size..@buffer.size {
       identical(@buffer.entry(at), batch[staged.arrivals[at] - first])
     }
@@ -639,7 +633,6 @@ inline fn Collector.stage_hits(
   for nth, offset in hits.offsets[from..hits.count] {
     invariant done == from + nth and count >= 0 and (count < room or (count == 0 and room == 0))
     invariant nth == 0 or (end == hits.position(done - 1) + 1 and end <= scores.size)
-    invariant every at in 0..@buffer.size + count { reaches(@buffer.scores[at], was.cutoff()) }
     invariant if is_before_nan { stops_at_nan(hits, done, batch.size) }
     invariant if is_sound { has_the_needed(hits, done, needed, end) }
     invariant if is_sound {

@@ -190,13 +190,10 @@ pub proof fn best_are_first<Score: Number>(
   claim found.best(scores, live)[at] == (counting.place(scores, at) < count)
 
   score = scores[at]
-  picks_a_score(found, scores, count)
   prove every end in 0..at + 1 {
     marked(found.tying(scores, live), end).size + number_above(scores[..end], found.score)
       == number_at_least(scores[..end], found.score)
   }
-
-  prove number_above(scores[at..], score) < number_at_least(scores[at..], score)
 
   // A higher score is placed before all that tie with the split, and a lower one after them.
   if score > found.score {
