@@ -8,14 +8,20 @@ None.
    category limit.
 2. Of two items with the same score, the one that came first wins.
 3. The cutoff never gets looser.
-4. A collector takes all its memory when I make it, however long the stream is.
+4. A collector or a gatherer takes all its memory when I make it, however long the stream is.
 5. No category has more winners than its limit.
-6. When I page through a stream, no winner is shown twice and none is missed.
+6. When I page through a stream, no winner is shown twice and none is missed. With gatherers, that
+   needs every page to cover the same stretches.
 7. Splitting a stream among collectors and merging them in its order doesn't change the winners.
 8. An item keeps the position that I gave it, whatever merges follow.
 9. If I give every part its true position and every merge is accepted, the pages miss no winner and
    repeat none.
 10. A refused merge changes nothing.
+11. In whatever order and grouping I gather reports, I get the same winners as if I had sorted all
+    the covered items and then applied the category limit.
+12. A gatherer covers exactly the positions of the reports that it accepted, and none counts twice.
+13. A refused report changes nothing.
+14. No report, however it was made, causes a panic.
 
 ## Other rules
 - A higher score is better.
@@ -36,3 +42,8 @@ None.
   that start later. So to gather some parts and merge them into another, give it a `first_arrival`.
 - `offer_all` makes its items in order, and each at most once. It may ask for a category ahead of
   earlier items, and more than once. If the answers differ, winners can be lost with no warning.
+- A report whose stretches are listed out of order "runs backward", so it's damaged. So is one whose
+  limit isn't its cursor's.
+- A report that's read may list its winners in any order, and may have stretches that touch or are
+  empty.
+- A gatherer with room for 0 stretches is allowed. It only accepts reports that cover nothing.
