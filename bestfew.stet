@@ -6,6 +6,7 @@
 
 pub module
 
+part reports
 part proofs/batches, proofs/collector, proofs/merging, proofs/selection
 
 import ./buffer { Buffer }
@@ -18,10 +19,12 @@ import ./rank { Entry, Rank }
 import ./rows
 import ./scanning { Hits }
 import ./splitting { Split }
+import ./stretches
 import ./winning { Rules, is_in, is_part, is_stream, wins }
 
 pub type Arrival = rank.Arrival
 pub type Category = rank.Category
+pub type Stretch = stretches.Stretch
 
 pub data Winner<Score: Number, Item: Owned> {
   score: Score,
