@@ -9,6 +9,7 @@ pub module
 part reports
 part proofs/batches, proofs/collector, proofs/merging, proofs/selection
 
+import json { Json }
 import ./buffer { Buffer }
 import ./categories { Limiter }
 import ./counting { number_above, number_at_least }
@@ -57,6 +58,8 @@ pub data Cursor<Score: Number> {
   // With a limit, how many winners each category has had on this page and those before it.
   shown: Map<Category, Size>,
 } where score == score, "a cursor's score can't be NaN"
+
+fn Cursor.rank(self) -> Rank<Score> { Rank { score: @score, arrival: @arrival } }
 
 // The rules of the page that follows.
 internal spec fn Cursor.rules(self, count: Int) -> Rules<Score> {
@@ -195,10 +198,9 @@ pub fn Collector.after(
   claim result.has_fixed_positions
   claim identical(result.rules(), cursor.rules(count))
 
-  last_shown = Rank { score: cursor.score, arrival: cursor.arrival }
   limiter =
     cursor.per_category.map(limit => Limiter<Score>.new(limit, cursor.shown, 2 * count, hash_seed))
-  Collector<Score, Item>.empty(count, first_arrival, last_shown, limiter)
+  Collector<Score, Item>.empty(count, first_arrival, cursor.rank(), limiter)
 }
 
 fn Collector.empty(

@@ -3,7 +3,7 @@
 part of bestfew
 
 // The winners of some stretches of a stream, and what they were chosen by. It's plain data, which
-// any format can write.
+// any format can write. One that's damaged fails when it's read, so no Report is ever damaged.
 pub type Report<Score: Number, Item: Owned> {
   pub readonly count: Size,
   pub readonly per_category: Size?,
@@ -51,4 +51,93 @@ fn Collector.cursor_before(self) -> Cursor<Score>? {
   last = try @last_shown
   shown = if @limiter is some(limiter) { limiter.shown } else { Map<Category, Size>() }
   Cursor { score: last.score, arrival: last.arrival, per_category: @limiter?.limit, shown }
+}
+
+// A report's fields as they're sent, which nothing has checked. For a format of your own, get them
+// from `report.stand_in()`, and turn them back with `Report.from_stand_in`.
+pub data RawReport<Score: Number, Item: Owned> {
+  count: Size,
+  per_category: Size?,
+  cursor: Cursor<Score>?,
+  stretches: List<Stretch>,
+  winners: List<Winner<Score, Item>>,
+}
+
+pub RawReport<Score: Number + Json, Item: Owned + Json> is Json
+
+// The checks need memory in proportion to the report, which is why a gatherer can't make them.
+pub Report<Score: Number, Item: Owned + Copy> is StandIn {
+  rejection = "is a damaged report"
+
+  fn stand_in(self) -> RawReport<Score, Item> {
+    RawReport {
+      count: @count,
+      per_category: @per_category,
+      cursor: @cursor,
+      stretches: @stretches,
+      winners: @winners,
+    }
+  }
+
+  fn from_stand_in(take raw: RawReport<Score, Item>) -> Report<Score, Item>? { raw.checked() }
+}
+
+fn RawReport.checked(take self) -> Report<Score, Item>? {
+  if @cursor is some(cursor) and cursor.per_category != @per_category { return none }
+  if @winners.size > @count or not are_after(@winners, @cursor) { return none }
+  if @per_category is some(limit) and not are_within(@winners, limit, @cursor) { return none }
+
+  covered = try stretches.joined(@stretches)
+  var winners = take @winners
+  winners.sort_by(winner => winner.arrival)
+  if not are_placed(winners, covered) { return none }
+
+  Report {
+    count: @count,
+    per_category: @per_category,
+    cursor: @cursor,
+    stretches: covered,
+    winners,
+  }
+}
+
+// Whether each score is a number, and each winner ranks after those of earlier pages.
+fn are_after<Score: Number, Item: Owned>(
+  winners: [Winner<Score, Item>],
+  cursor: Cursor<Score>?,
+) -> Bool {
+  if winners.any(winner => winner.score != winner.score) { return false }
+  last = cursor?.rank() else return true
+  winners.all(winner => last.beats(Rank { score: winner.score, arrival: winner.arrival }))
+}
+
+// Whether no winner takes its category over the limit, counting those of earlier pages.
+fn are_within<Score: Number, Item: Owned>(
+  winners: [Winner<Score, Item>],
+  limit: Size,
+  cursor: Cursor<Score>?,
+) -> Bool {
+  var taken = Map<Category, Size>()
+  for winner in winners {
+    edit number = taken.get_or_insert(winner.category, cursor?.shown.get(winner.category) else 0)
+    if number >= limit { return false }
+    number += 1
+  }
+
+  true
+}
+
+// Whether the winners' positions rise, and are all covered.
+fn are_placed<Score: Number, Item: Owned>(
+  winners: [Winner<Score, Item>],
+  covered: [Stretch],
+) -> Bool {
+  var passed = 0
+  for at, winner in winners {
+    if at > 0 and winner.arrival <= winners[at - 1].arrival { return false }
+    while passed < covered.size and covered[passed].end <= winner.arrival { passed += 1 }
+    if passed == covered.size or winner.arrival < covered[passed].start { return false }
+  }
+
+  true
 }

@@ -48,3 +48,13 @@ pub fn Coverage.add(edit self, more: [Stretch]) fails Obstacle {
   swap(edit @slots, edit @spare)
   @size = size
 }
+
+// Joins the stretches that touch, and leaves out those that are empty. Returns none if any overlap
+// or run backward.
+pub fn joined(given: [Stretch]) -> List<Stretch>? {
+  if given.any(stretch => stretch.end < stretch.start) { return none }
+
+  var coverage = Coverage.new(given.size)
+  coverage.add(given.filter(stretch => stretch.start < stretch.end)) catch _ { return none }
+  copy coverage.stretches()
+}

@@ -1,0 +1,113 @@
+// Sends reports through JSON, whole and damaged.
+
+import bestfew { Collector, Cursor, RawReport, Report, Stretch, Winner }
+import bytes
+import json
+
+// Checks the reports of a first page and a second, with the largest positions and categories.
+fn expect_to_survive<Score: Number + json.Json>(scores: [Score]) {
+  var best = Collector<Score, Text>.new(scores.size - 1, per_category: 9, first_arrival: 1 << 56)
+  best.offer_all(scores, at => "item {at}", at => Int.min_value() + at)
+  var next = Collector<Score, Text>.after(best.page().next else panic("it's full"), 2, 1 << 56)
+  next.offer_all(scores, at => "item {at}")
+  for report in [best.report(), next.report()] {
+    text = json.encode(report)
+    expect json.decode<Report<Score, Text>>(text) == report
+
+    // This tells 0.0 from -0.0.
+    expect json.encode(json.decode<Report<Score, Text>>(text)) == text
+  }
+}
+
+type Price = Decimal(2)
+
+test "a report survives JSON exactly, whatever its scores" {
+  infinity = F64.infinity()
+  expect_to_survive([0.1, -0.0, 0.0, 5e-324, F64.max_value(), infinity, -infinity, -infinity])
+  expect_to_survive<F32>([0.1, -0.0, 1e-45, F32.infinity(), -F32.infinity()])
+  expect_to_survive([Int.max_value(), Int.max_value() - 1, Int.min_value()])
+  expect_to_survive([u64.max_value(), u64.max_value() - 1, 0])
+  expect_to_survive([Price.units(Int.max_value()), Price.units(-1)])
+}
+
+data Article { title: Text, pages: Int? }
+data Reply is json.Json, bytes.Bytes { shard: Int, report: Report<F64, Article> }
+
+test "a report of the caller's own items goes inside a message, or in another format" {
+  var best = Collector<F64, Article>.new(2, first_arrival: 0)
+  best.offer(-0.0, Article { title: "Rye", pages: none })
+  reply = Reply { shard: 1, report: best.report() }
+  expect json.decode<Reply>(json.encode(reply)) == reply
+  expect json.decode<Reply>(json.encode(reply)).report.winners[0].score.bits() == (-0.0).bits()
+  expect bytes.try_decode<Reply>(bytes.encode(reply)) == reply
+}
+
+// A sound report with no slack: it has `count` winners, and category 1 is at its limit.
+fn sound_fields() -> RawReport<F64, Int> {
+  RawReport {
+    count: 3,
+    per_category: 2,
+    cursor: Cursor { score: 5.0, arrival: 2, per_category: 2, shown: Map.of_pairs([(1, 1)]) },
+    stretches: [Stretch { start: 2, end: 4 }, Stretch { start: 6, end: 9 }],
+    winners: [
+      Winner { score: 5.0, item: 30, category: 1, arrival: 3 },
+      Winner { score: 1.0, item: 60, category: 2, arrival: 6 },
+      Winner { score: 4.0, item: 80, category: 2, arrival: 8 },
+    ],
+  }
+}
+
+fn sent(raw: RawReport<F64, Int>) -> Report<F64, Int> {
+  json.decode<Report<F64, Int>>(json.encode(raw))
+}
+
+type Damage =
+  | nan
+  | before_a_stretch
+  | in_a_gap
+  | after_the_stretches
+  | shared_position
+  | overlapping_stretches
+  | backward_stretch
+  | stretches_out_of_order
+  | over_the_count
+  | over_the_limit
+  | over_the_limit_with_earlier_pages
+  | above_the_cursor
+  | at_the_cursor
+  | another_limit_than_the_cursor
+
+test "a damaged report fails when it's read" {
+  var raw = sound_fields()
+  expect sent(raw).stand_in() == raw
+  match each(Damage.all) {
+    :nan => raw.winners[1].score = 0.0 / 0.0
+    :before_a_stretch => raw.winners[1].arrival = 1
+    :in_a_gap => raw.winners[1].arrival = each(4, 5)
+    :after_the_stretches => raw.winners[1].arrival = each(9, Int.max_value())
+    :shared_position => raw.winners[2].arrival = each(3, 6)
+    :overlapping_stretches => raw.stretches[1].start = 3
+    :backward_stretch => raw.stretches.push(Stretch { start: 11, end: 10 })
+    :stretches_out_of_order => raw.stretches.reverse()
+    :over_the_count => raw.count = 2
+    :over_the_limit => {
+      raw.cursor = none
+      raw.winners[0].category = 2
+    }
+    :over_the_limit_with_earlier_pages => raw.winners[1].category = 1
+    :above_the_cursor => raw.winners[1].score = 5.5
+    :at_the_cursor => raw.winners[0].arrival = 2
+    :another_limit_than_the_cursor => raw.per_category = each(none, 3)
+  }
+
+  expect Report<F64, Int>.from_stand_in(raw) is none
+  expect sent(raw) fails json.Error { cause: :invalid, .. }
+}
+
+test "a report's winners may come in any order, and its stretches may touch or be empty" {
+  var raw = sound_fields()
+  raw.winners.reverse()
+  raw.stretches =
+    [(2, 3), (3, 4), (0, 0), (6, 9), (7, 7)].map(((start, end)) => Stretch { start, end })
+  expect sent(raw).stand_in() == sound_fields()
+}
