@@ -6,7 +6,7 @@
 
 pub module
 
-part reports
+part gathering, reports
 part proofs/batches, proofs/collector, proofs/merging, proofs/selection
 
 import json { Json }
@@ -20,7 +20,7 @@ import ./rank { Entry, Rank }
 import ./rows
 import ./scanning { Hits }
 import ./splitting { Split }
-import ./stretches
+import ./stretches { Coverage }
 import ./winning { Rules, is_in, is_part, is_stream, wins }
 
 pub type Arrival = rank.Arrival

@@ -128,6 +128,39 @@ pub inline fn Buffer.add_staged(edit self, count: Size, item_for: fn(Int) -> Ite
   @size += count
 }
 
+// Adds `count` places at the end, which the caller has to fill with `move` and `put`.
+pub inline fn Buffer.grow(edit self, count: Size) {
+  require count <= @room()
+
+  @size += count
+}
+
+// Moves a candidate, and leaves its old place to be filled.
+pub inline fn Buffer.move(edit self, from: Size, to: Size) {
+  require from < to < @size
+
+  @items[to] = @items[from].take()
+  @scores[to] = @scores[from]
+  @arrivals[to] = @arrivals[from]
+  @categories[to] = @categories[from]
+}
+
+pub inline fn Buffer.put(
+  edit self,
+  at: Size,
+  score: Score,
+  take item: Item,
+  category: Category,
+  arrival: Arrival,
+) {
+  require at < @size
+
+  @items[at] = item
+  @scores[at] = score
+  @arrivals[at] = arrival
+  @categories[at] = category
+}
+
 // Marks candidates for the next partition to drop. Until then they have the score `lowest`, which
 // mustn't be above any winner's, so that they don't count toward the cutoff.
 pub inline fn Buffer.strike(edit self, positions: [Int], lowest: Score) {
