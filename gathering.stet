@@ -135,3 +135,9 @@ pub fn Gatherer.winners<Score: Number, Item: Owned + Copy>(edit self) -> List<Wi
 pub fn Gatherer.page<Score: Number, Item: Owned + Copy>(edit self) -> Page<Score, Item> {
   @best.page()
 }
+
+// Returns the winners so far, for another gatherer. The report keeps any gaps, so that a late shard
+// can still fill one there.
+pub fn Gatherer.report<Score: Number, Item: Owned + Copy>(edit self) -> Report<Score, Item> {
+  @best.report_of(@stretches())
+}

@@ -103,6 +103,18 @@ test "the category limit counts across shards and pages" {
   expect placed(second.page().winners) == "F5" and second.page().next is none
 }
 
+test "a gatherer's report keeps its gaps, for a late shard to fill" {
+  var rack = Letters.new(3, room: 3), all = Letters.new(3, room: 3)
+  rack.add(Shard.z.first_page())
+  rack.add(Shard.x.first_page())
+  expect covered(rack) == "0-2 4-6"
+  all.add(sent(rack.report()))
+  expect covered(all) == "0-2 4-6"
+  all.add(Shard.y.first_page())
+  expect all.add(Shard.x.first_page()) fails :overlapping
+  expect placed(all.winners()) == "E4 B1 A0" and covered(all) == "0-6"
+}
+
 test "a report that there's no room for is accepted once its gap is filled" {
   var all = Letters.new(3, room: 1)
   all.add(Shard.x.first_page())

@@ -1,6 +1,6 @@
 // The spec's own words, done the slow and obvious way. It shares no logic with the package.
 
-import bestfew { Collector, Winner }
+import bestfew { Collector, Stretch, Winner }
 
 // Each item is a Text that names its position, so one that ends up in the wrong slot is noticed.
 pub type TestCollector = Collector<Int, Text>
@@ -37,4 +37,28 @@ pub fn ranking<Score: Number>(
   }
 
   allowed
+}
+
+// The same, for just the items at the positions that are covered.
+pub fn ranking_of_covered<Score: Number>(
+  stream: [OfferOf<Score>],
+  is_covered: [Bool],
+  per_category: Size?,
+) -> List<Winner<Score, Text>> {
+  positions = List.filled_by(stream.size, at => at).filter(at => is_covered[at])
+  ranking(positions.map(at => stream[at]), per_category).map(winner => {
+    arrival = positions[winner.arrival]
+    Winner { ..winner, item: item_at(arrival), arrival }
+  })
+}
+
+pub fn stretches_of(is_covered: [Bool]) -> List<Stretch> {
+  var all = List<Stretch>()
+  for at in 0..is_covered.size {
+    if not is_covered[at] { continue }
+    if at == 0 or not is_covered[at - 1] { all.push(Stretch { start: at, end: at }) }
+    all[all.size - 1].end += 1
+  }
+
+  all
 }

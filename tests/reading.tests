@@ -1,8 +1,9 @@
 // Sends reports through JSON, whole and damaged.
 
-import bestfew { Collector, Cursor, RawReport, Report, Stretch, Winner }
+import bestfew { Collector, Cursor, Gatherer, RawReport, Report, Stretch, Winner }
 import bytes
 import json
+import random
 
 // Checks the reports of a first page and a second, with the largest positions and categories.
 fn expect_to_survive<Score: Number + json.Json>(scores: [Score]) {
@@ -110,4 +111,78 @@ test "a report's winners may come in any order, and its stretches may touch or b
   raw.stretches =
     [(2, 3), (3, 4), (0, 0), (6, 9), (7, 7)].map(((start, end)) => Stretch { start, end })
   expect sent(raw).stand_in() == sound_fields()
+}
+
+// Whether a report is free of damage, done the slow and obvious way.
+fn is_sound(raw: RawReport<F64, Int>) -> Bool {
+  filled = raw.stretches.filter(stretch => stretch.start != stretch.end)
+  limit = raw.per_category else Int.max_value()
+  filled.all(stretch => stretch.start < stretch.end)
+    and (every at in 1..filled.size { filled[at - 1].end <= filled[at].start })
+    and raw.winners.size <= raw.count
+    and (raw.cursor is none or raw.cursor?.per_category == raw.per_category)
+    and raw.winners.all(winner => {
+      earlier = raw.cursor?.shown.get(winner.category) else 0
+      not winner.score.is_nan()
+        and filled.any(stretch => stretch.start <= winner.arrival < stretch.end)
+        and raw.winners.count(other => other.arrival == winner.arrival) == 1
+        and earlier + raw.winners.count(other => other.category == winner.category) <= limit
+        and if raw.cursor is some(last) {
+          winner.score < last.score
+            or (winner.score == last.score and winner.arrival > last.arrival)
+        } else {
+          true
+        }
+    })
+}
+
+// If a report can be read, a gatherer for its page has its winners, and can pass them on.
+fn expect_no_panic(raw: RawReport<F64, Int>) {
+  checked = Report<F64, Int>.from_stand_in(raw)
+  expect (checked is not none) == is_sound(raw)
+  report = checked else return
+  (count, room) = (min(report.count, 2), report.stretches.size)
+  var all = if report.cursor is some(cursor) {
+    Gatherer<F64, Int>.after(cursor, count, room)
+  } else {
+    Gatherer<F64, Int>.new(count, room, report.per_category)
+  }
+
+  all.add(report)
+  best_first = raw.winners.sorted_by(winner => (-winner.score + 0.0, winner.arrival))
+  expect all.page().winners == best_first.first_items(count)
+  expect sent(all.report().stand_in()) == all.report()
+}
+
+test "a report that's made up causes no panic" (raw: RawReport<F64, Int>) { expect_no_panic(raw) }
+
+test "a report with a few numbers changed is read just if it's still sound" (seed: Int) {
+  var rng = random.new(seed), raw = sound_fields()
+  for _ in 0..=rng.below(3) {
+    position = if rng.below(5) == 0 { Int.max_value() - rng.below(2) } else { rng.below(11) }
+    size = if rng.below(3) == 0 { Size.largest() } else { rng.below(5) }
+    match rng.below(8) {
+      0 => raw.winners[rng.below(3)].arrival = position
+      1 => raw.winners[rng.below(3)].score = [5.0, 6.0, -F64.infinity(), 0.0 / 0.0][rng.below(4)]
+      2 => raw.winners[rng.below(3)].category = rng.below(4)
+      3 => raw.stretches[rng.below(2)].start = position
+      4 => raw.stretches[rng.below(2)].end = position
+      5 => raw.count = size
+      6 => (raw.cursor, raw.per_category) = (none, size)
+      else => if edit raw.cursor is some(cursor) { cursor.shown[rng.below(3)] = size }
+    }
+  }
+
+  expect_no_panic(raw)
+}
+
+test "the last position of all can be gathered" {
+  end = Int.max_value()
+  winner = Winner { score: 1.0, item: 0, category: 0, arrival: end - 1 }
+  expect_no_panic(RawReport {
+    ..sound_fields(),
+    count: Size.largest(),
+    stretches: [Stretch { start: 0, end }],
+    winners: [winner],
+  })
 }
