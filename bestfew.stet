@@ -7,7 +7,7 @@
 pub module
 
 part gathering, reports
-part proofs/batches, proofs/collector, proofs/merging, proofs/selection
+part proofs/batches, proofs/collector, proofs/gathering, proofs/merging, proofs/selection
 
 import json { Json }
 import ./buffer { Buffer }

@@ -138,6 +138,10 @@ pub inline fn Buffer.grow(edit self, count: Size) {
 // Moves a candidate, and leaves its old place to be filled.
 pub inline fn Buffer.move(edit self, from: Size, to: Size) {
   require from < to < @size
+  claim identical(@entry(to), (old self).entry(from))
+  claim every at in 0..@capacity() {
+    at == from or at == to or identical(@entry(at), (old self).entry(at))
+  }
 
   @items[to] = @items[from].take()
   @scores[to] = @scores[from]
@@ -154,6 +158,10 @@ pub inline fn Buffer.put(
   arrival: Arrival,
 ) {
   require at < @size
+  claim identical(@entry(at), Entry<Score, Item> { score, item: old item, category, arrival })
+  claim every other in 0..@capacity() {
+    other == at or identical(@entry(other), (old self).entry(other))
+  }
 
   @items[at] = item
   @scores[at] = score

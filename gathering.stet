@@ -52,6 +52,9 @@ fn Gatherer.around(take best: Collector<Score, Item>, room: Size) -> Gatherer<Sc
 
 // Counts every position as passed, so that an item can be taken in at any of them.
 fn Collector.skip_to_the_end(edit self) {
+  claim identical(@offered, old @offered)
+  claim if (old self).is_valid() and @first_arrival == 0 { @is_open() }
+
   @next_arrival = Int.max_value()
   @settle(proof_only(@next_arrival))
 }
@@ -82,17 +85,53 @@ fn Collector.mismatch(self, report: Report<Score, Item>) -> GatherError? {
 
 // Takes in winners that are in the order of their positions, as many at a time as will fit.
 fn Collector.take_in<Score: Number, Item: Owned + Copy>(edit self, winners: [Winner<Score, Item>]) {
+  spec entries = entries_of(winners)
+  spec is_sound = (old self).can_take_in(entries)
+  claim never panics
+  claim terminates
+  claim if is_sound { @is_open() and is_union(@offered, old @offered, entries) }
+
   var done = 0
   while done < winners.size and @buffer.room() > 0 {
+    invariant 0 <= done <= winners.size
+    invariant identical(@rules(), (old self).rules()) and @is_as_strict_as(old self)
+    invariant if is_sound {
+      @is_open() and is_union(@offered, old @offered, entries[..done])
+    }
+
+    decreases winners.size - done
+
     (start, cutoff) = (done, @cutoff())
     var admitted = 0
     while done < winners.size and admitted < @buffer.room() {
+      invariant start <= done <= winners.size and 0 <= admitted <= @buffer.room()
+      invariant admitted == in_reach(entries[start..done], cutoff).size
+
       admitted += Int(might_win(winners[done].score, cutoff))
       done += 1
     }
 
+    spec (was, run) = (self, entries[start..done])
+    prove identical(entries_of(winners[start..done]), run)
+    proof if is_sound { can_take_a_run(self, old self, entries, start, done) }
     weave(edit @buffer, winners[start..done], cutoff, admitted)
+    @offered = proof_only(woven(@offered, run))
+    proof still_reach(@buffer, was.buffer, run, cutoff)
+    proof if is_sound {
+      takes_the_run(self, was, run)
+      union_grows(@offered, was.offered, old @offered, entries, start, done)
+    }
+
     if @buffer.room() == 0 { @drop_losers() }
+  }
+
+  // Any that are left can't win, since the count or the limit is 0.
+  spec (full, rest) = (self, entries[done..])
+  proof if is_sound { can_take_a_run(self, old self, entries, done, entries.size) }
+  @offered = proof_only(woven(@offered, rest))
+  proof if is_sound {
+    takes_the_run(self, full, rest)
+    union_grows(@offered, full.offered, old @offered, entries, done, entries.size)
   }
 }
 
@@ -103,21 +142,39 @@ inline fn might_win<Score: Number>(score: Score, cutoff: Score?) -> Bool {
 
 // Puts the `admitted` winners that might win among the candidates, in the order of their positions.
 // It works from the back, so that no candidate moves twice.
-fn weave<Score: Number, Item: Owned + Copy>(
+inline fn weave<Score: Number, Item: Owned + Copy>(
   edit candidates: Buffer<Score, Item>,
   winners: [Winner<Score, Item>],
   cutoff: Score?,
   admitted: Size,
 ) {
+  spec had = (old candidates).entries()
+  spec coming = in_reach(entries_of(winners), cutoff)
+  spec is_sound = admitted == coming.size
+  claim candidates.size == old candidates.size + admitted
+  claim candidates.capacity() == (old candidates).capacity()
+  claim if is_sound { identical(candidates.entries(), woven(had, coming)) }
+
   var unmoved = candidates.size, left = admitted
   candidates.grow(admitted)
-  for winner in reverse winners {
+  for at, winner in reverse winners {
+    invariant if is_sound { is_weaving(candidates, had, unmoved, coming, left) }
+    invariant if is_sound {
+      identical(coming[..left], in_reach(entries_of(winners)[..at], cutoff))
+    }
+
+    proof in_reach_steps(entries_of(winners), cutoff, at)
     if not might_win(winner.score, cutoff) { continue }
+    prove if is_sound { left > 0 and identical(coming[left - 1], winner.entry()) }
     while unmoved > 0 and candidates.arrivals[unmoved - 1] > winner.arrival {
+      invariant if is_sound { is_weaving(candidates, had, unmoved, coming, left) }
+
+      proof if is_sound { weaves_the_last(had, unmoved, coming, left) }
       unmoved -= 1
       candidates.move(unmoved, unmoved + left)
     }
 
+    proof if is_sound { weaves_the_last(had, unmoved, coming, left) }
     left -= 1
     candidates.put(unmoved + left, winner.score, winner.item, winner.category, winner.arrival)
   }

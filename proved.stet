@@ -1,7 +1,7 @@
 // This file is only here for its proofs. A generic function's claims are proved for the types that
 // it's used with, so this uses every call with whole-number scores and with floats.
 
-import ./bestfew { Collector, Cursor, Winner }
+import ./bestfew { Collector, Cursor, Gatherer, Report, Winner }
 import ./rank { Entry }
 import ./winning { Rules }
 
@@ -15,6 +15,11 @@ fn use_every_call<Score: Number>(scores: [Score], cursor: Cursor<Score>) {
   second.offer_all(scores, at => at)
   first.merge(second)
   _ = first.page()
+
+  var rack = Gatherer<Score, Int>.new(10, 1), all = Gatherer<Score, Int>.after(cursor, 10, 1)
+  rack.add(Report<Score, Int>.from_stand_in(second.report().stand_in()) else return)
+  all.add(rack.report())
+  _ = (rack.winners(), all.page())
 }
 
 // A run of a stream.

@@ -323,7 +323,7 @@ proof fn first_places<Score: Number, Item: Owned>(stream: [Entry<Score, Item>], 
   marks.fills_its_range(places, count)
 }
 
-proof fn filter_is_stream<Score: Number, Item: Owned>(
+pub proof fn filter_is_stream<Score: Number, Item: Owned>(
   stream: [Entry<Score, Item>],
   test: fn(Entry<Score, Item>) -> Bool,
 ) {
