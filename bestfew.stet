@@ -7,7 +7,8 @@
 pub module
 
 part gathering, reports
-part proofs/batches, proofs/collector, proofs/gathering, proofs/merging, proofs/selection
+part proofs/batches, proofs/collector, proofs/gathering, proofs/merging
+part proofs/reports, proofs/selection
 
 import json { Json }
 import ./buffer { Buffer }
@@ -20,7 +21,7 @@ import ./rank { Entry, Rank }
 import ./rows
 import ./scanning { Hits }
 import ./splitting { Split }
-import ./stretches { Coverage }
+import ./stretches { Coverage, are_joined, covers }
 import ./winning { Rules, is_in, is_part, is_stream, wins }
 
 pub type Arrival = rank.Arrival

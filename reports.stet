@@ -15,6 +15,25 @@ pub type Report<Score: Number, Item: Owned> {
   pub readonly winners: List<Winner<Score, Item>>,
 }
 
+internal spec fn Report.rules(self) -> Rules<Score> { rules_of(@count, @per_category, @cursor) }
+
+// Whether it's free of damage, which is true of every report that's made or read.
+internal spec fn Report.is_valid(self) -> Bool {
+  (@cursor is none or @cursor?.per_category == @per_category)
+    and are_joined(@stretches)
+    and are_candidates(@rules(), entries_of(@winners))
+    and (every entry in entries_of(@winners) { covers(@stretches, entry.arrival) })
+    and winning.is_within_limits(@rules(), entries_of(@winners))
+}
+
+// Whether it has all the winners of the part of a stream that it covers, and nothing from
+// elsewhere.
+internal spec fn Report.is_true_to(self, stream: [Entry<Score, Item>]) -> Bool {
+  @is_valid()
+    and is_stream(stream)
+    and winning.has_all_winners(@rules(), entries_of(@winners), winning.within(stream, @stretches))
+}
+
 // A collector was asked for a report, but doesn't know where its items are in the whole stream.
 pub data PositionsNotFixed {}
 
@@ -26,28 +45,67 @@ PositionsNotFixed is Shown {
 // `first_arrival` up to `next_arrival`. More items can be offered afterward.
 pub fn Collector.report<Score: Number, Item: Owned + Copy>(edit self) -> Report<Score, Item>
     fails PositionsNotFixed {
+  spec is_sound = (old self).is_valid()
+  claim terminates
+  claim fails == not @has_fixed_positions
+  claim if fails { identical(self, old self) }
+  claim identical(@offered, old @offered), @next_arrival == old @next_arrival
+  claim if is_sound { @is_valid() }
+  claim if succeeds {
+    result.stretches.size <= 1 and every position: Int {
+      covers(result.stretches, position) == (@first_arrival <= position < @next_arrival)
+    }
+  }
+
+  claim if succeeds and is_sound { result.is_valid() and @is_told_by(result) }
+
   if not @has_fixed_positions { fail PositionsNotFixed {} }
 
   covered = Stretch { start: @first_arrival, end: @next_arrival }
   @report_of(if covered.start < covered.end { [covered] } else { [] })
 }
 
+// Whether a report has the same rules, and just the winners of all that was offered.
+internal spec fn Collector.is_told_by(self, report: Report<Score, Item>) -> Bool {
+  identical(report.rules(), @rules())
+    and has_just_winners(@rules(), @offered, entries_of(report.winners))
+}
+
 fn Collector.report_of<Score: Number, Item: Owned + Copy>(
   edit self,
   take covered: List<Stretch>,
 ) -> Report<Score, Item> {
+  spec is_sound = (old self).is_valid()
+    and are_joined(old covered)
+    and every entry in old @offered { covers(old covered, entry.arrival) }
+  claim identical(@offered, old @offered), @next_arrival == old @next_arrival
+  claim if (old self).is_valid() { @is_valid() }
+  claim identical(result.stretches, old covered)
+  claim if is_sound { result.is_valid() and @is_told_by(result) }
+
   @drop_losers()
+  winners = List.filled_by(@buffer.size, at => @winner_at(at))
+  proof if is_sound {
+    prove identical(entries_of(winners), @buffer.entries())
+    keeps_just_the_winners(self, old self)
+    winning.just_winners_keep_to_limits(@rules(), @offered, @buffer.entries())
+  }
+
   Report {
     count: @count,
     per_category: @limiter?.limit,
     cursor: @cursor_before(),
     stretches: covered,
-    winners: List.filled_by(@buffer.size, at => @winner_at(at)),
+    winners,
   }
 }
 
 // The cursor that it was made from.
 fn Collector.cursor_before(self) -> Cursor<Score>? {
+  claim if @is_valid() {
+    identical(rules_of(@count, @limiter?.limit, result), @rules())
+  }
+
   last = try @last_shown
   shown = if @limiter is some(limiter) { limiter.shown } else { Map<Category, Size>() }
   Cursor { score: last.score, arrival: last.arrival, per_category: @limiter?.limit, shown }
@@ -83,6 +141,20 @@ pub Report<Score: Number, Item: Owned + Copy> is StandIn {
 }
 
 fn RawReport.checked(take self) -> Report<Score, Item>? {
+  spec raw = old self
+  claim never panics
+  claim terminates
+
+  // What's read is free of damage, and says what was sent.
+  claim if result is some(report) {
+    report.is_valid()
+      and identical(report.rules(), rules_of(raw.count, raw.per_category, raw.cursor))
+      and is_permutation(report.winners, raw.winners)
+      and every position: Int {
+        covers(report.stretches, position) == covers(raw.stretches, position)
+      }
+  }
+
   if @cursor is some(cursor) and cursor.per_category != @per_category { return none }
   if @winners.size > @count or not are_after(@winners, @cursor) { return none }
   if @per_category is some(limit) and not are_within(@winners, limit, @cursor) { return none }
@@ -92,6 +164,7 @@ fn RawReport.checked(take self) -> Report<Score, Item>? {
   winners.sort_by(winner => winner.arrival)
   if not are_placed(winners, covered) { return none }
 
+  proof sound_in_any_order(winners, raw.winners, rules_of(raw.count, raw.per_category, raw.cursor))
   Report {
     count: @count,
     per_category: @per_category,
@@ -117,8 +190,24 @@ fn are_within<Score: Number, Item: Owned>(
   limit: Size,
   cursor: Cursor<Score>?,
 ) -> Bool {
+  claim if result {
+    every category: Category {
+      winners.count(winner => winner.category == category)
+        <= max(limit - (cursor?.shown.get(category) else 0), 0)
+    }
+  }
+
   var taken = Map<Category, Size>()
-  for winner in winners {
+  for done, winner in winners {
+    invariant every category: Category {
+      seen = winners[..done].count(each => each.category == category)
+      if taken.get(category) is some(number) {
+        number == (cursor?.shown.get(category) else 0) + seen and number <= limit
+      } else {
+        seen == 0
+      }
+    }
+
     edit number = taken.get_or_insert(winner.category, cursor?.shown.get(winner.category) else 0)
     if number >= limit { return false }
     number += 1
@@ -132,6 +221,13 @@ fn are_placed<Score: Number, Item: Owned>(
   winners: [Winner<Score, Item>],
   covered: [Stretch],
 ) -> Bool {
+  claim if result {
+    (every winner in winners { covers(covered, winner.arrival) })
+      and every later in 0..winners.size {
+        every earlier in 0..later { winners[earlier].arrival < winners[later].arrival }
+      }
+  }
+
   var passed = 0
   for at, winner in winners {
     if at > 0 and winner.arrival <= winners[at - 1].arrival { return false }

@@ -4,10 +4,11 @@
 // Sort the stream, best first, and leave out each item whose category has already had its limit.
 // The winners are the first `count` that are left. That's said here by counting who is ahead.
 
-part proofs/pages, proofs/winning
+part proofs/covering, proofs/pages, proofs/winning
 
 import ./marks
 import ./rank { Category, Entry, Rank }
+import ./stretches { Stretch, covers }
 
 pub spec data Limit { per_category: Int, shown: Map<Category, Size> }
 pub spec data Rules<Score: Number> { count: Int, limit: Limit?, last_shown: Rank<Score>? }
@@ -178,6 +179,27 @@ pub spec fn leaves_none<Score: Number, Item: Owned>(
 ) -> Bool {
   every entry in stream {
     if is_allowed(rules, stream, entry) { wins(rules, stream, entry) }
+  }
+}
+
+// The items of a stream that some stretches cover.
+pub spec fn within<Score: Number, Item: Owned>(
+  stream: [Entry<Score, Item>],
+  covered: [Stretch],
+) -> [Entry<Score, Item>] {
+  opaque
+
+  stream.filter(entry => covers(covered, entry.arrival))
+}
+
+// Whether `part` only has items of the stream `all`, and among them is every winner.
+pub spec fn has_all_winners<Score: Number, Item: Owned>(
+  rules: Rules<Score>,
+  part: [Entry<Score, Item>],
+  all: [Entry<Score, Item>],
+) -> Bool {
+  is_part(part, all) and every entry in all {
+    if wins(rules, all, entry) { is_in(entry, part) }
   }
 }
 
