@@ -22,7 +22,7 @@ import ./rows
 import ./scanning { Hits }
 import ./splitting { Split }
 import ./stretches { Coverage, are_joined, covers }
-import ./winning { Rules, is_in, is_part, is_stream, wins }
+import ./winning { Rules, is_in, is_part, is_stream, wins, within }
 
 pub type Arrival = rank.Arrival
 pub type Category = rank.Category
@@ -794,6 +794,10 @@ pub fn Collector.page<Score: Number, Item: Owned + Copy>(edit self) -> Page<Scor
     every count: Size {
       winning.has_the_rest(cursor.rules(count), @rules(), @offered)
     }
+  }
+
+  claim if result.next is some(cursor) {
+    winning.follows(cursor.rules(0), @rules(), entries_of(result.winners))
   }
 
   claim if is_sound and result.winners.size < @count { winning.leaves_none(@rules(), @offered) }

@@ -21,6 +21,38 @@ GatherError is Shown {
 }
 
 pub type Gatherer<Score: Number, Item: Owned> { best: Collector<Score, Item>, coverage: Coverage }
+  claim every method {
+    identical(@rules(), (old self).rules()) and @room() == (old self).room()
+  }
+  claim every method except [add] { identical(@covered(), (old self).covered()) }
+
+internal spec fn Gatherer.rules(self) -> Rules<Score> { @best.rules() }
+internal spec fn Gatherer.room(self) -> Int { @coverage.room() }
+internal spec fn Gatherer.covered(self) -> [Stretch] { @coverage.stretches() }
+
+// True of a gatherer between calls, whatever reports it has been given.
+internal spec fn Gatherer.is_valid(self) -> Bool {
+  @best.is_open()
+    and are_joined(@covered())
+    and every entry in @best.offered { covers(@covered(), entry.arrival) }
+}
+
+// Whether it has been given all the winners of the part of a stream that it covers, and nothing
+// from elsewhere. A gatherer never sees the stream, so its claims are about any that its reports
+// are true to.
+internal spec fn Gatherer.is_true_to(self, stream: [Entry<Score, Item>]) -> Bool {
+  opaque
+
+  @is_valid()
+    and is_stream(stream)
+    and winning.has_all_winners(@rules(), @best.offered, within(stream, @covered()))
+}
+
+internal spec fn Gatherer.is_new(self) -> Bool {
+  @is_valid() and @covered().is_empty() and every stream: List<Entry<Score, Item>> {
+    if is_stream(stream) { @is_true_to(stream) }
+  }
+}
 
 // Makes a gatherer for the best `count` items, with all the memory that it will ever use. `room` is
 // the most separate stretches that it can cover, and one for each shard is always enough. The rest
@@ -31,6 +63,9 @@ pub fn Gatherer.new(
   per_category: Size? = none,
   hash_seed: u64 = 0,
 ) -> Gatherer<Score, Item> {
+  claim result.is_new(), result.room() == room
+  claim identical(result.rules(), Rules<Score>.first_page(count, per_category))
+
   Gatherer<Score, Item>.around(Collector<Score, Item>.new(count, per_category, 0, hash_seed), room)
 }
 
@@ -42,10 +77,16 @@ pub fn Gatherer.after(
   room: Size,
   hash_seed: u64 = 0,
 ) -> Gatherer<Score, Item> {
+  claim result.is_new(), result.room() == room, identical(result.rules(), cursor.rules(count))
+
   Gatherer<Score, Item>.around(Collector<Score, Item>.after(cursor, count, 0, hash_seed), room)
 }
 
 fn Gatherer.around(take best: Collector<Score, Item>, room: Size) -> Gatherer<Score, Item> {
+  spec was = old best
+  claim result.room() == room, identical(result.rules(), was.rules())
+  claim if was.is_valid() and was.first_arrival == 0 and was.offered.is_empty() { result.is_new() }
+
   best.skip_to_the_end()
   Gatherer { best, coverage: Coverage.new(room) }
 }
@@ -62,7 +103,36 @@ fn Collector.skip_to_the_end(edit self) {
 // Takes in a report. One that's refused changes nothing.
 pub fn Gatherer.add<Score: Number, Item: Owned + Copy>(edit self, report: Report<Score, Item>)
     fails GatherError {
+  spec was = old self
+  spec is_sound = was.is_valid() and report.is_valid()
   claim never allocates
+  claim never panics
+  claim terminates
+  claim if is_sound { @is_valid() }
+  claim if is_sound {
+    if was.refusal(report) is some(reason) { fails error and error == reason } else { succeeds }
+  }
+
+  // A refusal changes nothing but the coverage's spare list, which is never read before it's
+  // written.
+  claim if fails {
+    identical(@best, was.best) and identical(@covered(), was.covered())
+  }
+
+  // It covers just the positions of the reports that it accepted, and none counts twice.
+  claim if is_sound and succeeds {
+    stretches.covers_both(@covered(), was.covered(), report.stretches)
+      and stretches.are_apart(was.covered(), report.stretches)
+  }
+
+  // So a gatherer with room for each shard never runs out.
+  claim if is_sound {
+    @covered().size <= was.covered().size + report.stretches.size
+  }
+
+  claim every stream: List<Entry<Score, Item>> {
+    if was.is_true_to(stream) and (fails or report.is_true_to(stream)) { @is_true_to(stream) }
+  }
 
   if @best.mismatch(report) is some(error) { fail error }
   @coverage.add(report.stretches) catch obstacle {
@@ -70,6 +140,22 @@ pub fn Gatherer.add<Score: Number, Item: Owned + Copy>(edit self, report: Report
   }
 
   @best.take_in(report.winners)
+  prove every stream: List<Entry<Score, Item>> {
+    if was.is_true_to(stream) and report.is_true_to(stream) { @is_true_to(stream) }
+  } by {
+    stays_true(self, was, report, stream)
+  }
+}
+
+// The first reason that applies, if any does.
+internal spec fn Gatherer.refusal(self, report: Report<Score, Item>) -> GatherError? {
+  (ours, theirs) = (@rules(), report.rules())
+  if theirs.count < ours.count { return :fewer_winners }
+  if theirs.limit?.per_category != ours.limit?.per_category { return :different_limit }
+  if not theirs.covers(ours) { return :different_page }
+  if not stretches.are_apart(@covered(), report.stretches) { return :overlapping }
+  if stretches.number_joined(@covered(), report.stretches) > @room() { return :no_room }
+  none
 }
 
 fn Collector.mismatch(self, report: Report<Score, Item>) -> GatherError? {
@@ -181,20 +267,76 @@ inline fn weave<Score: Number, Item: Owned + Copy>(
 }
 
 // The positions that it covers, in order, with no stretch empty and no two touching.
-pub fn Gatherer.stretches(self) -> List<Stretch> { copy @coverage.stretches() }
+pub fn Gatherer.stretches(self) -> List<Stretch> {
+  claim identical(result, @covered())
+
+  copy @coverage.stretches()
+}
 
 // Returns the winners so far, best first. More reports can be added afterward.
 pub fn Gatherer.winners<Score: Number, Item: Owned + Copy>(edit self) -> List<Winner<Score, Item>> {
+  claim terminates
+  claim @goes_on_from(old self)
+  claim if (old self).is_valid() { winning.is_within_limits(@rules(), entries_of(result)) }
+  claim every stream: List<Entry<Score, Item>> {
+    if (old self).is_true_to(stream) {
+      winning.are_the_winners(@rules(), within(stream, @covered()), entries_of(result))
+    }
+  } by {
+    if (old self).is_true_to(stream) { wins_in_all(old self, stream, entries_of(result)) }
+  }
+
   @best.winners()
 }
 
 // Returns the winners so far, with a cursor for collectors and gatherers to continue from.
 pub fn Gatherer.page<Score: Number, Item: Owned + Copy>(edit self) -> Page<Score, Item> {
+  claim terminates
+  claim @goes_on_from(old self)
+  claim (result.next is not none) == (result.winners.size == @rules().count > 0)
+  claim every stream: List<Entry<Score, Item>> {
+    if (old self).is_true_to(stream) { result.is_page_of(@rules(), within(stream, @covered())) }
+  } by {
+    if (old self).is_true_to(stream) {
+      wins_in_all(old self, stream, entries_of(result.winners))
+      is_a_page(result, @rules(), within(stream, @covered()))
+    }
+  }
+
   @best.page()
 }
 
 // Returns the winners so far, for another gatherer. The report keeps any gaps, so that a late shard
 // can still fill one there.
 pub fn Gatherer.report<Score: Number, Item: Owned + Copy>(edit self) -> Report<Score, Item> {
+  claim terminates
+  claim @goes_on_from(old self)
+  claim identical(result.stretches, @covered())
+  claim if (old self).is_valid() { result.is_valid() and identical(result.rules(), @rules()) }
+  claim every stream: List<Entry<Score, Item>> {
+    if (old self).is_true_to(stream) { result.is_true_to(stream) }
+  } by {
+    if (old self).is_true_to(stream) { reports_truly(old self, result, stream) }
+  }
+
   @best.report_of(@stretches())
+}
+
+// Whether reading it has left it as good as it was.
+internal spec fn Gatherer.goes_on_from(self, was: Gatherer<Score, Item>) -> Bool {
+  (not was.is_valid() or @is_valid()) and every stream: List<Entry<Score, Item>> {
+    if was.is_true_to(stream) { @is_true_to(stream) }
+  }
+}
+
+// Whether it has a stream's winners, and its cursor leads to just what it leaves. A page that isn't
+// full leaves nothing.
+internal spec fn Page.is_page_of(self, rules: Rules<Score>, stream: [Entry<Score, Item>]) -> Bool {
+  winning.are_the_winners(rules, stream, entries_of(@winners))
+    and (@winners.size >= rules.count or winning.leaves_none(rules, stream))
+    and if @next is some(cursor) {
+      every count: Size { winning.has_the_rest(cursor.rules(count), rules, stream) }
+    } else {
+      true
+    }
 }

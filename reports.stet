@@ -31,7 +31,7 @@ internal spec fn Report.is_valid(self) -> Bool {
 internal spec fn Report.is_true_to(self, stream: [Entry<Score, Item>]) -> Bool {
   @is_valid()
     and is_stream(stream)
-    and winning.has_all_winners(@rules(), entries_of(@winners), winning.within(stream, @stretches))
+    and winning.has_all_winners(@rules(), entries_of(@winners), within(stream, @stretches))
 }
 
 // A collector was asked for a report, but doesn't know where its items are in the whole stream.

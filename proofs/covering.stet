@@ -45,3 +45,72 @@ proof fn few_are_allowed<Score: Number, Item: Owned>(
 
   first_places(members, members.size - 1)
 }
+
+pub proof fn within_has_the_covered<Score: Number, Item: Owned>(
+  stream: [Entry<Score, Item>],
+  covered: [Stretch],
+) {
+  require is_stream(stream)
+
+  spec part = within(stream, covered)
+  claim is_part(part, stream), every entry in part { covers(covered, entry.arrival) }
+  claim every entry in stream {
+    if covers(covered, entry.arrival) { is_in(entry, part) }
+  }
+
+  unfold within(stream, covered)
+  filter_is_stream(stream, entry => covers(covered, entry.arrival))
+}
+
+// Whatever wins in the whole, and lies in some of its stretches, wins in those.
+pub proof fn wins_within<Score: Number, Item: Owned>(
+  rules: Rules<Score>,
+  stream: [Entry<Score, Item>],
+  fewer: [Stretch],
+  all: [Stretch],
+) {
+  require is_stream(stream),
+    every position: Int {
+      if covers(fewer, position) { covers(all, position) }
+    }
+
+  spec (part, whole) = (within(stream, fewer), within(stream, all))
+  claim is_part(part, whole)
+  claim every entry in whole {
+    if covers(fewer, entry.arrival) and wins(rules, whole, entry) {
+      is_in(entry, part) and wins(rules, part, entry)
+    }
+  }
+
+  within_has_the_covered(stream, fewer)
+  within_has_the_covered(stream, all)
+  losers_stay_losers(rules, part, whole)
+}
+
+// The same items win in a part that has all the winners.
+pub proof fn same_winners<Score: Number, Item: Owned>(
+  rules: Rules<Score>,
+  part: [Entry<Score, Item>],
+  all: [Entry<Score, Item>],
+) {
+  require has_all_winners(rules, part, all)
+  claim every entry in part { wins(rules, part, entry) == wins(rules, all, entry) } by {
+    losers_stay_losers(rules, part, all)
+    if wins(rules, part, entry) { winners_are_enough(rules, part, all, entry) }
+  }
+}
+
+pub proof fn wins_if_more_may<Score: Number, Item: Owned>(
+  rules: Rules<Score>,
+  wider: Rules<Score>,
+  stream: [Entry<Score, Item>],
+) {
+  require wider.covers(rules)
+  claim every entry in stream {
+    if wins(rules, stream, entry) { wins(wider, stream, entry) }
+  }
+
+  prove every entry in stream {
+    is_allowed(rules, stream, entry) == is_allowed(wider, stream, entry)
+  }
+}

@@ -210,3 +210,77 @@ proof fn takes_the_run<Score: Number, Item: Owned>(
     }
   }
 }
+
+proof fn stays_true<Score: Number, Item: Owned>(
+  now: Gatherer<Score, Item>,
+  was: Gatherer<Score, Item>,
+  report: Report<Score, Item>,
+  stream: [Entry<Score, Item>],
+) {
+  spec rules = was.rules()
+
+  require was.is_true_to(stream), report.is_true_to(stream), report.rules().covers(rules)
+  require now.is_valid(), identical(now.rules(), rules)
+  require stretches.covers_both(now.covered(), was.covered(), report.stretches)
+  require is_union(now.best.offered, was.best.offered, entries_of(report.winners))
+
+  claim now.is_true_to(stream)
+
+  unfold was.is_true_to(stream)
+  winning.within_has_the_covered(stream, now.covered())
+  winning.wins_within(rules, stream, was.covered(), now.covered())
+  winning.wins_within(rules, stream, report.stretches, now.covered())
+  winning.wins_if_more_may(rules, report.rules(), within(stream, report.stretches))
+  unfold now.is_true_to(stream)
+}
+
+proof fn wins_in_all<Score: Number, Item: Owned>(
+  gatherer: Gatherer<Score, Item>,
+  stream: [Entry<Score, Item>],
+  list: [Entry<Score, Item>],
+) {
+  spec (rules, covered) = (gatherer.rules(), within(stream, gatherer.covered()))
+
+  require gatherer.is_true_to(stream)
+
+  claim is_stream(covered)
+  claim if winning.are_the_winners(rules, gatherer.best.offered, list) {
+    winning.are_the_winners(rules, covered, list)
+  }
+
+  unfold gatherer.is_true_to(stream)
+  winning.same_winners(rules, gatherer.best.offered, covered)
+}
+
+proof fn is_a_page<Score: Number, Item: Owned>(
+  page: Page<Score, Item>,
+  rules: Rules<Score>,
+  stream: [Entry<Score, Item>],
+) {
+  spec list = entries_of(page.winners)
+
+  require is_stream(stream), winning.are_the_winners(rules, stream, list)
+  require if page.next is some(cursor) { winning.follows(cursor.rules(0), rules, list) }
+
+  claim page.is_page_of(rules, stream)
+
+  winning.short_page_is_last(rules, stream, list)
+  if page.next is some(cursor) {
+    prove every count: Size { winning.has_the_rest(cursor.rules(count), rules, stream) } by {
+      winning.next_page_has_the_rest(cursor.rules(count), rules, stream, list)
+    }
+  }
+}
+
+proof fn reports_truly<Score: Number, Item: Owned>(
+  gatherer: Gatherer<Score, Item>,
+  report: Report<Score, Item>,
+  stream: [Entry<Score, Item>],
+) {
+  require gatherer.is_true_to(stream), report.is_valid(), gatherer.best.is_told_by(report)
+  require identical(report.stretches, gatherer.covered())
+  claim report.is_true_to(stream)
+
+  unfold gatherer.is_true_to(stream)
+  winning.same_winners(gatherer.rules(), gatherer.best.offered, within(stream, gatherer.covered()))
+}
