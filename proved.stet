@@ -3,7 +3,8 @@
 
 import ./bestfew { Collector, Cursor, Gatherer, Report, Winner }
 import ./rank { Entry }
-import ./winning { Rules }
+import ./stretches { Stretch }
+import ./winning { Rules, within }
 
 pub fn use_int_scores(scores: [Int], cursor: Cursor<Int>) { use_every_call(scores, cursor) }
 pub fn use_f32_scores(scores: [F32], cursor: Cursor<F32>) { use_every_call(scores, cursor) }
@@ -154,3 +155,74 @@ fn rank_in_place<Score: Number>(
   prove identical(best.offered, stream)
   best.winners()
 }
+
+pub fn gather_ints(count: Size, limit: Size?, all: Run<Int>, answers: [Answer], room: Size) {
+  _ = gather(count, limit, all, answers, room)
+}
+
+pub fn gather_f32s(count: Size, limit: Size?, all: Run<F32>, answers: [Answer], room: Size) {
+  _ = gather(count, limit, all, answers, room)
+}
+
+pub fn gather_f64s(count: Size, limit: Size?, all: Run<F64>, answers: [Answer], room: Size) {
+  _ = gather(count, limit, all, answers, room)
+}
+
+// A shard answers the whole search or a rack, or that rack passes on what it has so far.
+pub type Answer = to_search(Shard) | to_rack(Shard) | from_rack
+pub data Shard { start: Size, end: Size } where start <= end
+
+// However shards are cut, and in whatever order they answer, the winners are those of the positions
+// that are covered. This shows that the claims of collectors, reports and gatherers join up.
+fn gather<Score: Number>(
+  count: Size,
+  per_category: Size?,
+  all: Run<Score>,
+  answers: [Answer],
+  room: Size,
+) -> (List<Winner<Score, Int>>, List<Stretch>) {
+  spec rules = Rules<Score>.first_page(count, per_category)
+  spec stream = all.entries(0)
+  claim winning.are_the_winners(rules, within(stream, result.1), bestfew.entries_of(result.0))
+
+  var search = Gatherer<Score, Int>.new(count, room, per_category)
+  var rack = Gatherer<Score, Int>.new(count, room, per_category)
+  for answer in answers {
+    invariant search.is_true_to(stream) and rack.is_true_to(stream)
+    invariant identical(search.rules(), rules)
+
+    match answer {
+      :to_search(shard) => search.add(all.report(shard, count, per_category)) catch _ {}
+      :to_rack(shard) => rack.add(all.report(shard, count, per_category)) catch _ {}
+      :from_rack => search.add(rack.report()) catch _ {}
+    }
+  }
+
+  (search.winners(), search.stretches())
+}
+
+// It fails if the shard goes past the end of the run, or past a NaN.
+fn Run.report(self, shard: Shard, count: Size, per_category: Size?) -> Report<Score, Int> {
+  spec stream = @entries(0)
+  claim fails == (shard.end > stream.size)
+  claim if succeeds { result.is_true_to(stream) }
+
+  if shard.end > @scores.size or @scores[..shard.end].any(score => score != score) {
+    fail Beyond {}
+  }
+
+  var best = Collector<Score, Int>.new(count, per_category, shard.start)
+  for at in shard.start..shard.end {
+    invariant best.is_valid() and best.has_fixed_positions
+    invariant best.first_arrival == shard.start and best.next_arrival == at
+    invariant identical(best.offered, stream[shard.start..at])
+
+    best.offer(@scores[at], @items[at], @categories[at])
+  }
+
+  report = best.report()
+  proof winning.within_a_slice(stream, report.stretches, shard.start, shard.end)
+  report
+}
+
+type Beyond {}

@@ -114,3 +114,23 @@ pub proof fn wins_if_more_may<Score: Number, Item: Owned>(
     is_allowed(rules, stream, entry) == is_allowed(wider, stream, entry)
   }
 }
+
+// In a stream that has every position, one stretch covers a slice.
+pub proof fn within_a_slice<Score: Number, Item: Owned>(
+  stream: [Entry<Score, Item>],
+  covered: [Stretch],
+  start: Int,
+  end: Int,
+) {
+  require 0 <= start <= end <= stream.size, every at in 0..stream.size { stream[at].arrival == at }
+  require every at in 0..stream.size { covers(covered, at) == (start <= at < end) }
+  claim identical(within(stream, covered), stream[start..end])
+
+  unfold within(stream, covered)
+  prove every size in 0..stream.size + 1 {
+    identical(
+      stream[..size].filter(entry => covers(covered, entry.arrival)),
+      stream[min(start, size)..min(end, size)],
+    )
+  }
+}
