@@ -36,6 +36,7 @@ is a longer example, which pages through two merged shards.
 | `page()` | Returns the winners, and a cursor if the page is full. |
 | `Collector<Score, Item>.after(cursor, count)` | Makes a collector for the next page. |
 | `merge(later)` | Takes in another collector's stream, as though it had followed this one's. |
+| `report()` | Returns the winners so far as plain data, for a gatherer on another machine. It fails if the collector's positions aren't fixed. You can go on offering. |
 
 - **Pages.** Offer each page's collector the whole stream again, in the same order. The category
   limit counts across all the pages, so a cursor holds a count for each category shown so far.
@@ -61,6 +62,90 @@ is a longer example, which pages through two merged shards.
   `page` allocate their results.
 - **Untrusted categories.** If other people choose them, pass a random `hash_seed`. Categories that
   are made to collide can slow a collector down, though they can't change its winners.
+
+## Shards on other machines
+A collector can't be sent to another machine, but its report can, and a gatherer takes in reports in
+any order. This is a whole search, which is also in demo/shards.stet:
+
+```stet
+import json { Json }
+import local/bestfew { Collector, Cursor, Gatherer, Report, Stretch }
+
+const page_size = 3
+const shard_count = 3
+const shard_size = 2
+const scores: List<F64> = [5.0, 7.0, 5.0, 5.0, 9.0, 5.0]
+
+data Query is Json { cursor: Cursor<F64>? }
+
+// This runs on each shard's machine. `start` is where its items begin in the whole index.
+fn search_shard(start: Size, request: Str) -> Text {
+  var best = if json.decode<Query>(request).cursor is some(cursor) {
+    Collector<F64, Text>.after(cursor, page_size, first_arrival: start)
+  } else {
+    Collector<F64, Text>.new(page_size, first_arrival: start)
+  }
+
+  for at in start..start + shard_size { best.offer(scores[at], "item {at}") }
+  json.encode(best.report())
+}
+
+fn main() {
+  var query = Query { cursor: none }
+  loop {
+    var all = if query.cursor is some(cursor) {
+      Gatherer<F64, Text>.after(cursor, page_size, room: shard_count)
+    } else {
+      Gatherer<F64, Text>.new(page_size, room: shard_count)
+    }
+
+    // The shards answer in any order, and one answers twice. Any other refusal ends the search.
+    for shard in [2, 0, 2, 1] {
+      reply = search_shard(shard * shard_size, json.encode(query))
+      report = json.decode<Report<F64, Text>>(reply)
+      all.add(report) catch :overlapping {}
+    }
+
+    // Paging is only exact if every page covers the same stretches.
+    if all.stretches() != [Stretch { start: 0, end: shard_count * shard_size }] {
+      return Console.print("A shard hasn't answered")
+    }
+
+    page = all.page()
+    for winner in page.winners { Console.print("{winner.score} {winner.item}") }
+    if page.next is none { return }
+    query.cursor = page.next
+  }
+}
+```
+
+**Paging is only exact if every page covers the same stretches.** If a shard answers for one page
+and not for another, winners can be missed, and nothing is refused. So compare each page's
+`stretches()` with the first's. To carry on without a shard, leave it out of every page.
+
+| Call | What it does |
+|-|-|
+| `Gatherer<Score, Item>.new(count, room)` | Makes a gatherer for the best `count`, with room for that many separate stretches. One for each shard is always enough. It can also take `per_category` and `hash_seed`. |
+| `Gatherer<Score, Item>.after(cursor, count, room)` | Makes one for the next page. Any cursor serves both collectors and gatherers. |
+| `add(report)` | Takes in a report. One that's refused says why, and changes nothing. |
+| `winners()`, `page()` | Return what one collector would, if it had been offered all the covered items at their true positions. You can go on adding. |
+| `stretches()` | Lists the positions that it covers, in order, with those that touch joined. A stretch includes its `start` and not its `end`. |
+| `report()` | Returns a report that keeps its gaps. So you can gather each rack and then the racks, and a late shard can still fill a gap. |
+
+- **A report** has a `count`, a `per_category`, a `cursor`, its `stretches` and its `winners`, which
+  are in the order of their positions. A collector covers the stretch from its `first_arrival` up to
+  its `next_arrival`, with any NaNs and any gaps that a merge skipped.
+- **A damaged report fails when it's read,** so a gatherer never sees one. It's damaged if a score
+  is NaN, a winner lies outside its stretches or shares a position, its stretches overlap or run
+  backward, or its winners break its own count, limit or cursor. The fields are read-only for that
+  reason. To change them, or to use a format of your own, `report.stand_in()` gives them as a
+  `RawReport`, and `Report<Score, Item>.from_stand_in(raw)` returns none if that's damaged.
+- **A report that isn't damaged is trusted.** A shard can make up its scores or leave out winners.
+- **Refusals.** `add` gives the first of these that applies: `:fewer_winners`, `:different_limit`,
+  `:different_page`, `:overlapping` and `:no_room`. A report that covers nothing can only be refused
+  for the first three. One that there's no room for can be added again once a gap is filled.
+- **Memory** is fixed when the gatherer is made. It's a collector's, and 32 bytes for each stretch
+  of room. `add` copies the items that reach its cutoff, and the other calls allocate their results.
 
 ## Speed
 `stet build bench/ranking.stet -o tmp/ranking && tmp/ranking` times a ranking service's work, with
@@ -96,6 +181,12 @@ them.
   in a function that isn't marked `simd`. Otherwise it takes about 1 ns to turn an item away.
 - **Keep items small.** A selection moves the items that it keeps, so for a large one, offer its id.
 
+bench/gathering.stet gathers the best 1,000 from 1,000 reports of 1,000 winners. That takes 4 to 40
+ms, depending on their order and their scores, and reading them from JSON takes about 80 ms more. An
+`add` passes over the gatherer's stretches and may move all its candidates, however small the report
+is. So as many winners take about 2 s if the count is a million, and 10,000 small reports that never
+touch take 80 ms, where 100,000 take 9 s.
+
 ## What's proved
 These are proved for Int, F32 and F64 scores with Int items, of the calls that don't panic.
 winning.stet states who wins, and shares no code with the collector.
@@ -116,7 +207,17 @@ winning.stet states who wins, and shares no code with the collector.
 - **`offer`, `offer_all`, `merge`, `winners` and `page` always end.** A scan, a selection with its
   category limit, and the final sort never panic.
 - **The buffer stays at twice the count,** or is empty if the limit is 0. The compiler checks that
-  `offer`, `offer_all` and `merge` allocate nothing.
+  `offer`, `offer_all`, `merge` and a gatherer's `add` allocate nothing.
+- **A collector's report has just its winners,** and covers just its stretch. It's refused only if
+  the positions aren't fixed.
+- **A gatherer's winners are those of a full sort of the covered items and then the category
+  limit,** in any order and grouping, if each report has the winners of its own stretches. Its
+  cursor leads to exactly what its page left of those items.
+- **A gatherer covers exactly the positions of the reports that it accepted,** and none counts
+  twice. It refuses a report only for the reasons above, gives the first that applies, and then
+  changes nothing.
+- **A report that passes the reader's check is free of damage,** and has the winners and covers the
+  positions that were sent. That check and `add` always end and never panic, whatever the report.
 
 The parts have claims of their own. A scan lists each score that's above the cutoff or is NaN, once
 and in order, and stops soon after a NaN. A split picks out exactly the best scores, a partition
@@ -128,10 +229,11 @@ limit.
   change nothing, and give the same answer if they're asked again. It's proved of `offer_batch`,
   which does all of `offer_all`'s work. That `offer_all`'s one line passes it the closures unchanged
   is only tested.
-- **Panics.** Outside the scan, the selection and the sort, indexes and sums are checked at run time,
-  and it isn't proved that those checks pass. They can fail if a position nears 2^63, and making
-  a collector panics if its `count` is too large for memory. `stet add` reports 59 guards and 3
-  loops, since it doesn't use the claims that cover those loops and many of those guards.
+- **Panics.** Outside the scan, the selection, the sort, a report's check and `add`, indexes and
+  sums are checked at run time, and it isn't proved that those checks pass. They can fail if a
+  collector's position nears 2^63, and making a collector or a gatherer panics if its `count` or its
+  `room` is too large for memory. `stet add` reports 61 guards and 3 loops, since it doesn't use the
+  claims that cover those loops and many of those guards.
 - **Libraries.** The proofs assume the claims of std and of `sorted`, including their sorts.
 
 ### What's only tested
@@ -141,10 +243,15 @@ limit.
   tests/positions.tests. Each merge and each page is proved by itself.
 - That `offer_all` makes its items in order and at most once, which position a `NotANumber` names,
   which reason a refused merge gives, and that a cursor survives JSON.
+- That a report survives JSON exactly, that every sound report can be read, and that a gatherer's
+  `winners`, `page` and `report` don't panic after one that's made up, in tests/reading.tests.
+- Paging through shards and racks from end to end, by way of JSON, in tests/shards.tests. Each page
+  is proved by itself.
 - That the cutoff rises at all, and is the last winner's score after a full page.
 - How long anything takes. test/cutoff.sh checks that `offer` and `offer_all` turn items away in at
   most three times what it takes to compare their scores. test/refusals.sh checks that a batch
-  doesn't pay much for the scores after a NaN.
+  doesn't pay much for the scores after a NaN, and test/gathering.sh that 1,000 reports of 1,000
+  winners take at most half a second.
 - The optimized build. test/optimized.sh runs the tests on this processor's vector instructions,
   test/billion.sh compares it with a heap on a billion scores, and test/ranking.sh checks the
   benchmark's winners with AVX-512 and without.
