@@ -105,7 +105,6 @@ pub fn Gatherer.add<Score: Number, Item: Owned + Copy>(edit self, report: Report
     fails GatherError {
   spec was = old self
   spec is_sound = was.is_valid() and report.is_valid()
-  claim never allocates
   claim never panics
   claim terminates
   claim if is_sound { @is_valid() }

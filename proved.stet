@@ -19,8 +19,18 @@ fn use_every_call<Score: Number>(scores: [Score], cursor: Cursor<Score>) {
 
   var rack = Gatherer<Score, Int>.new(10, 1), all = Gatherer<Score, Int>.after(cursor, 10, 1)
   rack.add(Report<Score, Int>.from_stand_in(second.report().stand_in()) else return)
-  all.add(rack.report())
+  add_in_fixed_memory(edit all, rack.report())
   _ = (rack.winners(), all.page())
+}
+
+// This can't be claimed of `add` itself, which has to allocate to copy an item such as a Text.
+fn add_in_fixed_memory<Score: Number>(
+  edit gatherer: Gatherer<Score, Int>,
+  report: Report<Score, Int>,
+) {
+  claim never allocates
+
+  gatherer.add(report)
 }
 
 // A run of a stream.
