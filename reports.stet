@@ -164,7 +164,6 @@ fn RawReport.checked(take self) -> Report<Score, Item>? {
   winners.sort_by(winner => winner.arrival)
   if not are_placed(winners, covered) { return none }
 
-  proof sound_in_any_order(winners, raw.winners, rules_of(raw.count, raw.per_category, raw.cursor))
   Report {
     count: @count,
     per_category: @per_category,

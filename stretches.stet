@@ -91,7 +91,6 @@ pub fn Coverage.add(edit self, more: [Stretch]) fails Obstacle {
   while ours < @size or theirs < more.size {
     invariant 0 <= ours <= @size and 0 <= theirs <= more.size and 0 <= size <= ours + theirs
     invariant if is_sound { has_passed(had, ours, more, theirs, last.end) }
-    invariant if is_sound { (size == 0) == (ours + theirs == 0) }
     invariant if is_sound and 0 < size <= @spare.size { @spare[size - 1] == last }
     invariant if is_sound and size <= @spare.size {
       are_joined(@spare[..size]) and covers_both(@spare[..size], had[..ours], more[..theirs])
@@ -106,7 +105,6 @@ pub fn Coverage.add(edit self, more: [Stretch]) fails Obstacle {
     is_ours = theirs == more.size or (ours < @size and @slots[ours].start < more[theirs].start)
     next = if is_ours { @slots[ours] } else { more[theirs] }
     proof if is_sound { passes_the_next(had, ours, more, theirs, last.end, is_ours) }
-    spec before = @spare[..min(size, @spare.size)]
     if is_ours { ours += 1 } else { theirs += 1 }
 
     if next.start < last.end { fail :overlapping }
@@ -119,7 +117,6 @@ pub fn Coverage.add(edit self, more: [Stretch]) fails Obstacle {
 
     // It carries on when it's out of room, since an overlap is the reason to give if there is one.
     if size <= @spare.size { @spare[size - 1] = last }
-    proof if is_sound and size <= @spare.size { adds_the_next(@spare[..size], before, next) }
   }
 
   if size > @spare.size { fail :no_room }

@@ -59,7 +59,6 @@ pub proof fn within_has_the_covered<Score: Number, Item: Owned>(
   }
 
   unfold within(stream, covered)
-  filter_is_stream(stream, entry => covers(covered, entry.arrival))
 }
 
 // Whatever wins in the whole, and lies in some of its stretches, wins in those.
@@ -82,8 +81,6 @@ pub proof fn wins_within<Score: Number, Item: Owned>(
     }
   }
 
-  within_has_the_covered(stream, fewer)
-  within_has_the_covered(stream, all)
   losers_stay_losers(rules, part, whole)
 }
 
@@ -127,10 +124,4 @@ pub proof fn within_a_slice<Score: Number, Item: Owned>(
   claim identical(within(stream, covered), stream[start..end])
 
   unfold within(stream, covered)
-  prove every size in 0..stream.size + 1 {
-    identical(
-      stream[..size].filter(entry => covers(covered, entry.arrival)),
-      stream[min(start, size)..min(end, size)],
-    )
-  }
 }

@@ -67,7 +67,6 @@ proof fn woven_has_both<Score: Number, Item: Owned>(
     is_stream(both)
   }
 
-  unfold woven(first, second)
   theirs = second.last() else return
   if first.last() is some(ours) and ours.arrival > theirs.arrival {
     woven_has_both(first[..first.size - 1], second)
@@ -133,8 +132,6 @@ proof fn weaves_the_last<Score: Number, Item: Owned>(
     identical(all[last], coming[left - 1])
       and identical(woven(had[..unmoved], coming[..left - 1]), all[..last])
   }
-
-  unfold woven(had[..unmoved], coming[..left])
 }
 
 proof fn still_reach<Score: Number, Item: Owned>(
@@ -148,7 +145,6 @@ proof fn still_reach<Score: Number, Item: Owned>(
   claim every at in 0..now.size { reaches(now.scores[at], cutoff) }
 
   woven_has_both(was.entries(), in_reach(run, cutoff))
-  prove every entry in now.entries() { reaches(entry.score, cutoff) }
 }
 
 proof fn can_take_a_run<Score: Number, Item: Owned>(
@@ -231,7 +227,6 @@ proof fn stays_true<Score: Number, Item: Owned>(
   winning.wins_within(rules, stream, was.covered(), now.covered())
   winning.wins_within(rules, stream, report.stretches, now.covered())
   winning.wins_if_more_may(rules, report.rules(), within(stream, report.stretches))
-  unfold now.is_true_to(stream)
 }
 
 proof fn wins_in_all<Score: Number, Item: Owned>(
@@ -248,7 +243,6 @@ proof fn wins_in_all<Score: Number, Item: Owned>(
     winning.are_the_winners(rules, covered, list)
   }
 
-  unfold gatherer.is_true_to(stream)
   winning.same_winners(rules, gatherer.best.offered, covered)
 }
 
@@ -281,6 +275,5 @@ proof fn reports_truly<Score: Number, Item: Owned>(
   require identical(report.stretches, gatherer.covered())
   claim report.is_true_to(stream)
 
-  unfold gatherer.is_true_to(stream)
   winning.same_winners(gatherer.rules(), gatherer.best.offered, within(stream, gatherer.covered()))
 }

@@ -29,31 +29,3 @@ proof fn keeps_just_the_winners<Score: Number, Item: Owned>(
     winning.winners_are_enough(rules, was.buffer.entries(), was.offered, entry)
   }
 }
-
-proof fn sound_in_any_order<Score: Number, Item: Owned>(
-  sorted: [Winner<Score, Item>],
-  given: [Winner<Score, Item>],
-  rules: Rules<Score>,
-) {
-  require is_permutation(sorted, given)
-  require every winner in given {
-    winner.score == winner.score and winning.is_new(rules, winner.entry())
-  }
-
-  claim sorted.size == given.size
-  claim every entry in entries_of(sorted) {
-    entry.score == entry.score and winning.is_new(rules, entry)
-  }
-
-  claim every category: Category {
-    winning.number_in(category, entries_of(sorted))
-      == given.count(winner => winner.category == category)
-  } by {
-    marks.counts_alike(
-      entries_of(sorted),
-      entry => entry.category == category,
-      sorted,
-      winner => winner.category == category,
-    )
-  }
-}

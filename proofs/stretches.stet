@@ -50,19 +50,3 @@ proof fn passes_the_next(
     covers(others, next.start - 1) == (ours + theirs > 0 and next.start == end)
   }
 }
-
-// The next stretch either extends the last one, or follows it after a gap.
-proof fn adds_the_next(now: [Stretch], before: [Stretch], next: Stretch) {
-  require are_joined(before), next.start < next.end
-  require if before.last() is some(last) and last.end >= next.start {
-    last.end == next.start
-      and now == before[..before.size - 1] + [Stretch { start: last.start, end: next.end }]
-  } else {
-    now == before + [next]
-  }
-
-  claim are_joined(now)
-  claim every position: Int {
-    covers(now, position) == (covers(before, position) or next.start <= position < next.end)
-  }
-}
