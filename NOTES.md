@@ -1,11 +1,14 @@
 # Notes
 
 ## Open questions about the spec
-None.
+- **May a minimum be lowered?** The ticket lets it change, but the cutoff never gets looser, and
+  what a minimum has ruled out is gone. So a lower one is refused with `:looser`, unless the
+  collector already has `count` winners, when it makes no difference to them.
 
 ## Rules that must always hold
 1. I get the same winners, in the same order, as if I had sorted everything and then applied the
-   category limit.
+   category limit. With a minimum, I get just those of them that exceed it, in the same order and at
+   the same positions.
 2. Of two items with the same score, the one that came first wins.
 3. The cutoff never gets looser.
 4. A collector or a gatherer takes all its memory when I make it, however long the stream is.
@@ -22,6 +25,11 @@ None.
 12. A gatherer covers exactly the positions of the reports that it accepted, and none counts twice.
 13. A refused report changes nothing.
 14. No report, however it was made, causes a panic.
+15. No winner is at or below its collector's minimum.
+16. A refused minimum changes nothing.
+17. When a collector is merged into another or its report is gathered, the items that its minimum
+    ruled out count as never offered, though their positions are covered. Rules 1, 6, 7, 9 and 11
+    are then about the items that are left.
 
 ## Other rules
 - A higher score is better.
@@ -36,6 +44,9 @@ None.
 - 0.0 and -0.0 tie, and an infinite score is ranked like any other.
 - When the cutoff rises isn't fixed, and depends on how the stream is batched and merged. After
   `winners` or `page` it's the last winner's score, if there are `count` winners.
+- Any score but NaN can be a minimum, and it can't be removed. One that equals the present minimum
+  isn't lower, so it's accepted.
+- The cutoff is never below the minimum, even if the count or the category limit is 0.
 - A merge is refused for the first of these that applies: `:fewer_winners`, `:different_limit`,
   `:different_page` and `:overlapping_pages`.
 - A collector that's given no `first_arrival` starts at 0, even if all that it holds came from parts
