@@ -73,7 +73,8 @@ internal spec fn Cursor.rules(self, count: Int) -> Rules<Score> {
   Rules { count, limit, last_shown: Rank { score: @score, arrival: @arrival } }
 }
 
-// `next` is none if the page isn't full, which means that the stream has no more winners.
+// `next` is none if the page isn't full, which means that the stream has no more winners, or none
+// that exceed the minimum.
 pub data Page<Score: Number, Item: Owned> {
   winners: List<Winner<Score, Item>>,
   next: Cursor<Score>?,
@@ -100,6 +101,17 @@ MergeError is Shown {
   }
 }
 
+pub type MinimumError = not_a_number | looser
+
+MinimumError is Shown {
+  fn text(self) -> Text {
+    match self {
+      :not_a_number => "the minimum isn't a number"
+      :looser => "the minimum is lower than before, and items that it would let win may be gone"
+    }
+  }
+}
+
 pub type Collector<Score: Number, Item: Owned> {
   // How many winners are wanted.
   pub readonly count: Size,
@@ -109,8 +121,10 @@ pub type Collector<Score: Number, Item: Owned> {
   // Whether a merge has to keep its positions. It does if they came from the caller, or have been
   // compared with a cursor's, or if it has taken in any such positions.
   internal readonly has_fixed_positions: Bool,
-  // The cutoff, if there is one. `count` winners are at or above it. This isn't an optional, so
-  // that the compiler can vectorize a caller's loop over `offer`.
+  // The score that every winner has to exceed, if it has been given one.
+  pub readonly minimum: Score?,
+  // The cutoff, if there is one. It's the minimum, or else `count` winners are at or above it. This
+  // isn't an optional, so that the compiler can vectorize a caller's loop over `offer`.
   threshold: Score,
   has_cutoff: Bool,
   // Whether `offer` branches on the cutoff. While so many items get in that the branch would be
@@ -222,6 +236,7 @@ fn Collector.empty(
     first_arrival,
     next_arrival: first_arrival,
     has_fixed_positions: fixed_start is not none,
+    minimum: none,
     threshold: 0,
     has_cutoff: false,
     is_skipping: false,
@@ -240,6 +255,26 @@ fn Collector.empty(
 // The score that a new item has to exceed, or none if the collector hasn't found one yet.
 pub fn Collector.cutoff(self) -> Score? {
   if @has_cutoff { @threshold } else { none }
+}
+
+// Sets a score that every winner has to exceed, whether it has been offered yet or not. It can be
+// raised at any time, but only lowered once there are `count` winners. A minimum that's refused
+// changes nothing.
+pub fn Collector.set_minimum(edit self, minimum: Score) fails MinimumError {
+  if minimum != minimum { fail :not_a_number }
+
+  // What the earlier minimum ruled out is gone, so there have to be enough winners without it.
+  if @minimum is some(earlier) and minimum < earlier {
+    @drop_losers()
+    if @buffer.size < @count { fail :looser }
+  }
+
+  @minimum = minimum
+  if @has_cutoff and minimum < @threshold { return }
+
+  // A candidate may tie with the cutoff, but not with the minimum.
+  @buffer.partition(Split { score: minimum, ties: 0 })
+  (@threshold, @has_cutoff, @is_skipping) = (minimum, true, true)
 }
 
 // Offers the stream's next item. A NaN is refused, but still takes up its position in the stream.
@@ -673,8 +708,8 @@ inline fn Collector.stage_hits(
 
 // Takes in another collector's stream, as though it had been offered after this one's. If its
 // positions are fixed, it has to start at or after `next_arrival`, and its items keep them, which
-// fixes this one's too. Otherwise they're renumbered to follow on. A merge that fails changes
-// nothing.
+// fixes this one's too. Otherwise they're renumbered to follow on. What its minimum ruled out
+// counts as never offered, and this one keeps its own minimum. A merge that fails changes nothing.
 pub fn Collector.merge<Score: Number, Item: Owned + Copy>(edit self, later: Collector<Score, Item>)
     fails MergeError {
   claim never allocates
