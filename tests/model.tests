@@ -39,7 +39,16 @@ pub fn ranking<Score: Number>(
   allowed
 }
 
-// The same, for just the items at the positions that are covered.
+// Just those of the usual winners that exceed a minimum.
+pub fn exceeding<Score: Number>(
+  winners: [Winner<Score, Text>],
+  minimum: Score?,
+) -> List<Winner<Score, Text>> {
+  least = minimum else return copy winners
+  winners.filter(winner => winner.score > least)
+}
+
+// The same as `ranking`, for just the items at the positions that are covered.
 pub fn ranking_of_covered<Score: Number>(
   stream: [OfferOf<Score>],
   is_covered: [Bool],

@@ -121,6 +121,39 @@ fn expect_pages_of_a_sort<Score: Number>(seed: Int, levels: [Score], oddities: [
   }
 }
 
+// Stops a few times in the stream to set a minimum, which is one of the stream's own scores.
+fn expect_winners_above_minimums<Score: Number>(seed: Int, levels: [Score], oddities: [Score]) {
+  var rng = random.new(seed)
+  stream = any_stream(edit rng, levels, oddities)
+  count = rng.below(pick(edit rng, [4, 40, 150]))
+  per_category = pick<Size?>(edit rng, [none, none, 0, 1, 3, 40])
+  var best = collector_for<Score>(none, count, per_category, 0), minimum: Score? = none
+  for end in List.filled_by(4, _ => rng.below(stream.size)).sorted() + [stream.size] {
+    score = stream[rng.below(stream.size)].score
+    usual = model.ranking(stream[..best.next_arrival], per_category)
+    is_short = model.exceeding(usual, minimum).size < count
+    if score != score {
+      expect best.set_minimum(score) fails :not_a_number
+    } else if minimum is some(earlier) and score < earlier and is_short {
+      expect best.set_minimum(score) fails :looser
+    } else {
+      best.set_minimum(score)
+      minimum = score
+      expect best.cutoff() is some(cutoff) and cutoff >= score
+    }
+
+    offer_somehow(
+      edit rng,
+      edit best,
+      stream[..end],
+      start => collector_for<Score>(none, count, per_category, start),
+    )
+  }
+
+  usual = model.ranking(stream, per_category)
+  expect best.winners() == model.exceeding(usual.first_items(count), minimum)
+}
+
 fn collector_for<Score: Number>(
   cursor: Cursor<Score>?,
   count: Size,
@@ -134,35 +167,40 @@ fn collector_for<Score: Number>(
   Collector<Score, Text>.new(count, per_category, start, hash_seed: u64(start))
 }
 
+fn expect_a_sort<Score: Number>(seed: Int, levels: [Score], oddities: [Score]) {
+  expect_pages_of_a_sort(seed, levels, oddities)
+  expect_winners_above_minimums(seed, levels, oddities)
+}
+
 test "F64 scores give the pages of a full sort" (seed: Int) {
   oddities = [0.0 / 0.0, 0.0, -0.0, F64.infinity(), -F64.infinity(), 5e-324, 1.0 + F64.epsilon()]
-  expect_pages_of_a_sort(seed, List.filled_by(500, at => F64(at - 400) / 8.0), oddities)
+  expect_a_sort(seed, List.filled_by(500, at => F64(at - 400) / 8.0), oddities)
 }
 
 test "F32 scores give the pages of a full sort" (seed: Int) {
   oddities: List<F32> = [0.0 / 0.0, 0.0, -0.0, F32.infinity(), -F32.infinity(), 1e-45]
-  expect_pages_of_a_sort(seed, List.filled_by(500, at => F32(at - 400) / 8.0), oddities)
+  expect_a_sort(seed, List.filled_by(500, at => F32(at - 400) / 8.0), oddities)
 }
 
 // An F64 can't tell the largest of these apart.
 test "Int scores give the pages of a full sort" (seed: Int) {
   oddities = [Int.min_value(), Int.max_value() - 1, Int.max_value()]
-  expect_pages_of_a_sort(seed, List.filled_by(500, at => at - 250), oddities)
+  expect_a_sort(seed, List.filled_by(500, at => at - 250), oddities)
 }
 
 // These are on both sides of the top bit, which a signed comparison would get wrong.
 test "u64 scores give the pages of a full sort" (seed: Int) {
   levels = List.filled_by(500, at => u64.max_value() / 2 - 250 + u64(at))
-  expect_pages_of_a_sort(seed, levels, [0, u64.max_value()])
+  expect_a_sort(seed, levels, [0, u64.max_value()])
 }
 
 test "i8 scores give the pages of a full sort" (seed: Int) {
-  expect_pages_of_a_sort(seed, List.filled_by(256, at => i8(at - 128)), [-128, 127])
+  expect_a_sort(seed, List.filled_by(256, at => i8(at - 128)), [-128, 127])
 }
 
 type Price = Decimal(2)
 
 test "Decimal scores give the pages of a full sort" (seed: Int) {
   levels = List.filled_by(500, at => Price.units(at - 250))
-  expect_pages_of_a_sort(seed, levels, [Price.units(Int.max_value())])
+  expect_a_sort(seed, levels, [Price.units(Int.max_value())])
 }
