@@ -22,7 +22,7 @@ import ./rows
 import ./scanning { Hits }
 import ./splitting { Split }
 import ./stretches { Coverage, are_joined, covers }
-import ./winning { Rules, is_in, is_part, is_stream, wins, within }
+import ./winning { Rules, exceeds, is_in, is_part, is_stream, wins, wins_above, within }
 
 pub type Arrival = rank.Arrival
 pub type Category = rank.Category
@@ -153,6 +153,9 @@ pub type Collector<Score: Number, Item: Owned> {
   claim @buffer.has_none_struck()
   claim @has_fixed_positions or @last_shown is none
 
+  // The cutoff takes account of the minimum.
+  claim if @minimum is some(least) { @has_cutoff and @threshold >= least }
+
   // No candidate is NaN, or below the cutoff.
   claim every at in 0..@buffer.size {
     @buffer.scores[at] == @buffer.scores[at]
@@ -161,6 +164,7 @@ pub type Collector<Score: Number, Item: Owned> {
 
   claim every method { identical(@rules(), (old self).rules()) }
   claim every method { @first_arrival == old @first_arrival }
+  claim every method except [set_minimum] { identical(@minimum, old @minimum) }
   claim every method except [merge] { @has_fixed_positions == old @has_fixed_positions }
 
   // The cutoff never gets looser.
@@ -178,6 +182,11 @@ internal spec fn Collector.rules(self) -> Rules<Score> {
   Rules { count: @count, limit: limit_of(@limiter), last_shown: @last_shown }
 }
 
+// The items that count as offered when it's merged or gives a report.
+internal spec fn Collector.not_ruled_out(self) -> [Entry<Score, Item>] {
+  winning.above(@offered, @minimum)
+}
+
 // Makes a collector for the best `count` items, with all the memory that it will ever use.
 // - `per_category` is the most winners that may share a category.
 // - `first_arrival` is where its items start in the whole stream, if it only gets a part of that.
@@ -190,7 +199,7 @@ pub fn Collector.new(
   first_arrival: Size? = none,
   hash_seed: u64 = 0,
 ) -> Collector<Score, Item> {
-  claim result.is_valid(), result.offered.size == 0
+  claim result.is_valid(), result.offered.size == 0, result.minimum is none
   claim result.first_arrival == (first_arrival else 0), result.next_arrival == result.first_arrival
   claim result.has_fixed_positions == (first_arrival is not none)
   claim identical(result.rules(), Rules<Score>.first_page(count, per_category))
@@ -208,7 +217,7 @@ pub fn Collector.after(
   first_arrival: Size = 0,
   hash_seed: u64 = 0,
 ) -> Collector<Score, Item> {
-  claim result.is_valid(), result.offered.size == 0
+  claim result.is_valid(), result.offered.size == 0, result.minimum is none
   claim result.first_arrival == first_arrival, result.next_arrival == first_arrival
   claim result.has_fixed_positions
   claim identical(result.rules(), cursor.rules(count))
@@ -261,20 +270,48 @@ pub fn Collector.cutoff(self) -> Score? {
 // raised at any time, but only lowered once there are `count` winners. A minimum that's refused
 // changes nothing.
 pub fn Collector.set_minimum(edit self, minimum: Score) fails MinimumError {
+  spec was = old self
+  claim never allocates
+  claim never panics
+  claim terminates
+  claim identical(@offered, was.offered), @next_arrival == was.next_arrival
+  claim if was.is_valid() { @is_valid() }
+  claim if was.is_valid() {
+    if was.refusal(minimum) is some(reason) { fails error and error == reason } else { succeeds }
+  }
+
+  claim identical(@minimum, if succeeds { some(minimum) } else { was.minimum })
+  claim if fails and was.is_valid() { identical(@cutoff(), was.cutoff()) }
+
   if minimum != minimum { fail :not_a_number }
 
   // What the earlier minimum ruled out is gone, so there have to be enough winners without it.
   if @minimum is some(earlier) and minimum < earlier {
     @drop_losers()
+    proof if was.is_valid() { counts_its_winners(self, was, earlier) }
     if @buffer.size < @count { fail :looser }
   }
 
+  spec before = self
   @minimum = minimum
-  if @has_cutoff and minimum < @threshold { return }
+  if @has_cutoff and minimum < @threshold {
+    proof if was.is_valid() { needs_no_cut(self, before, minimum) }
+    return
+  }
 
   // A candidate may tie with the cutoff, but not with the minimum.
-  @buffer.partition(Split { score: minimum, ties: 0 })
+  split = Split { score: minimum, ties: 0 }
+  @buffer.partition(split)
   (@threshold, @has_cutoff, @is_skipping) = (minimum, true, true)
+  proof if was.is_valid() { cuts_at_a_floor(self, before, split) }
+}
+
+// Why it can't take a minimum, if it can't.
+internal spec fn Collector.refusal(self, minimum: Score) -> MinimumError? {
+  if minimum != minimum { return :not_a_number }
+  earlier = @minimum else return none
+  is_short = winning.allowed_ahead(@rules(), @offered, earlier, 0) < @count
+  if minimum < earlier and is_short { :looser } else { none }
 }
 
 // Offers the stream's next item. A NaN is refused, but still takes up its position in the stream.
@@ -445,8 +482,7 @@ internal fn Collector.offer_batch(
       invariant @next_arrival == first + scores.size
       invariant identical(@rules(), (old self).rules())
       invariant if is_sound {
-        @is_ready()
-          and has_the_needed(hits, done, needed_in(@rules(), @offered, batch), @settled - first)
+        @is_ready() and has_the_needed(hits, done, @needed_in(batch), @settled - first)
       }
 
       done = @take_hits(scores, first, hits, done, item_at, category_at, proof_only(batch))
@@ -573,7 +609,7 @@ inline fn Collector.take_hits(
 ) -> Size fails NotANumber {
   require from < hits.count <= hits.offsets.size
   spec was = old self
-  spec needed = needed_in(was.rules(), was.offered, batch)
+  spec needed = was.needed_in(batch)
   spec is_before_nan = is_batch(batch, scores, first) and stops_at_nan(hits, from, batch.size)
   spec is_sound = is_before_nan
     and was.is_ready()
@@ -634,7 +670,7 @@ inline fn Collector.stage_hits(
 ) -> Staged {
   require from < hits.count <= hits.offsets.size, first + scores.size <= Int.max_value()
   spec was = old self
-  spec needed = needed_in(was.rules(), was.offered, batch)
+  spec needed = was.needed_in(batch)
   spec start = was.settled - first
   spec is_before_nan = is_batch(batch, scores, first) and stops_at_nan(hits, from, batch.size)
   spec is_sound = is_before_nan
@@ -645,6 +681,10 @@ inline fn Collector.stage_hits(
   claim from < result.done <= hits.count, hits.position(result.done - 1) < scores.size
   claim @buffer.size + result.count <= @buffer.capacity()
   claim every at in 0..@buffer.size + result.count { reaches(@buffer.scores[at], was.cutoff()) }
+  claim every at in @buffer.size..@buffer.size + result.count {
+    exceeds(@buffer.scores[at], was.minimum)
+  }
+
   claim every at in 0..@buffer.size { identical(@buffer.entry(at), was.buffer.entry(at)) }
   claim if is_before_nan {
     if result.is_at_nan {
@@ -718,14 +758,15 @@ pub fn Collector.merge<Score: Number, Item: Owned + Copy>(edit self, later: Coll
   claim fails == not (old self).can_merge(later)
   claim if succeeds {
     moved_by = max(old @next_arrival - later.first_arrival, 0)
-    identical(@offered, old @offered + winning.moved(later.offered, moved_by))
+    identical(@offered, old @offered + winning.moved(later.not_ruled_out(), moved_by))
       and @next_arrival == later.next_arrival + moved_by
       and @has_fixed_positions == (old @has_fixed_positions or later.has_fixed_positions)
   }
 
   // An item keeps the position that its caller gave it.
   claim if succeeds and later.has_fixed_positions {
-    identical(@offered, old @offered + later.offered) and @next_arrival == later.next_arrival
+    identical(@offered, old @offered + later.not_ruled_out())
+      and @next_arrival == later.next_arrival
   }
 
   claim if (old self).is_valid() and later.is_valid() { @is_valid() }
@@ -736,7 +777,8 @@ pub fn Collector.merge<Score: Number, Item: Owned + Copy>(edit self, later: Coll
   shift = max(@next_arrival - later.first_arrival, 0)
   @next_arrival = later.next_arrival + shift
   @has_fixed_positions |= later.has_fixed_positions
-  @note_offers(proof_only(winning.moved(later.offered, shift)))
+  proof if is_sound { has_its_winners(later) }
+  @note_offers(proof_only(winning.moved(later.not_ruled_out(), shift)))
   spec coming = winning.moved(later.buffer.entries(), shift)
   proof if is_sound { later_has_its_winners(@rules(), @offered, later, shift) }
   for at, score in later.buffer.scores[..later.buffer.size] {
@@ -780,7 +822,13 @@ pub fn Collector.winners<Score: Number, Item: Owned + Copy>(
   claim identical(@offered, old @offered), @next_arrival == old @next_arrival
   claim if (old self).is_valid() { @is_valid() }
   claim if (old self).is_valid() {
-    winning.are_the_winners(@rules(), @offered, entries_of(result))
+    winning.are_the_winners_above(@rules(), @offered, @minimum, entries_of(result))
+      and winning.are_the_winners(@rules(), @not_ruled_out(), entries_of(result))
+  }
+
+  // None is at or below the minimum.
+  claim if (old self).is_valid() and @minimum is some(least) {
+    every winner in result { winner.score > least }
   }
 
   // There are never too many, in all or from one category.
@@ -792,7 +840,8 @@ pub fn Collector.winners<Score: Number, Item: Owned + Copy>(
 
   proof if (old self).is_valid() {
     lists_the_winners(self, old self, order, entries_of(winners))
-    winning.winners_keep_to_limits(@rules(), @offered, entries_of(winners))
+    winning.winners_keep_to_limits(@rules(), @not_ruled_out(), entries_of(winners))
+    winning.are_the_usual_winners(@rules(), @offered, @minimum, entries_of(winners))
   }
 
   winners
@@ -817,7 +866,9 @@ inline fn Collector.winner_at<Score: Number, Item: Owned + Copy>(
 pub fn Collector.page<Score: Number, Item: Owned + Copy>(edit self) -> Page<Score, Item> {
   spec is_sound = (old self).is_valid()
   claim if is_sound {
-    @is_valid() and winning.are_the_winners(@rules(), @offered, entries_of(result.winners))
+    @is_valid()
+      and winning.are_the_winners_above(@rules(), @offered, @minimum, entries_of(result.winners))
+      and winning.are_the_winners(@rules(), @not_ruled_out(), entries_of(result.winners))
   }
 
   claim identical(@offered, old @offered), @next_arrival == old @next_arrival
@@ -835,12 +886,15 @@ pub fn Collector.page<Score: Number, Item: Owned + Copy>(edit self) -> Page<Scor
     winning.follows(cursor.rules(0), @rules(), entries_of(result.winners))
   }
 
-  claim if is_sound and result.winners.size < @count { winning.leaves_none(@rules(), @offered) }
+  claim if is_sound and result.winners.size < @count {
+    winning.leaves_none(@rules(), @not_ruled_out())
+  }
 
   winners = @winners()
   next = if winners.size == @count { @cursor_after(winners) } else { none }
   proof if is_sound {
     if next is some(cursor) {
+      winning.full_page_is_usual(@rules(), @offered, @minimum, entries_of(winners))
       prove every count: Size {
         winning.has_the_rest(cursor.rules(count), @rules(), @offered)
       } by {
@@ -848,7 +902,8 @@ pub fn Collector.page<Score: Number, Item: Owned + Copy>(edit self) -> Page<Scor
       }
     }
 
-    winning.short_page_is_last(@rules(), @offered, entries_of(winners))
+    winning.above_has_the_exceeding(@offered, @minimum)
+    winning.short_page_is_last(@rules(), @not_ruled_out(), entries_of(winners))
   }
 
   Page { winners, next }
@@ -900,6 +955,7 @@ simd fn Collector.drop_losers(edit self) {
 
   // It keeps just the candidates that win among them all.
   claim if is_sound { has_just_winners(was.rules(), candidates, @buffer.entries()) }
+  claim if is_sound and @buffer.size < @count { identical(@cutoff(), was.cutoff()) }
 
   size = @buffer.size
   if size == 0 { return }
@@ -933,6 +989,7 @@ simd fn Collector.drop_losers(edit self) {
     best_allowed_win(was.rules(), candidates, struck, lowest, split)
     keeps_the_winners(was.rules(), candidates, struck, lowest, split, @buffer)
     reaches_the_cutoff(was.rules(), candidates, struck, lowest, split, @settled)
+    winning.enough_win(was.rules(), candidates, @buffer.entries(), split.score, @settled)
     stays_on_track(self, was)
   }
 }

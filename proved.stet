@@ -13,6 +13,7 @@ pub fn use_f64_scores(scores: [F64], cursor: Cursor<F64>) { use_every_call(score
 fn use_every_call<Score: Number>(scores: [Score], cursor: Cursor<Score>) {
   var first = Collector<Score, Int>.new(10), second = Collector<Score, Int>.after(cursor, 10)
   for at, score in scores { first.offer(score, at) }
+  second.set_minimum(cursor.score)
   second.offer_all(scores, at => at)
   first.merge(second)
   _ = first.page()

@@ -65,10 +65,10 @@ pub fn Collector.report<Score: Number, Item: Owned + Copy>(edit self) -> Report<
   @report_of(if covered.start < covered.end { [covered] } else { [] })
 }
 
-// Whether a report has the same rules, and just the winners of all that was offered.
+// Whether a report has the same rules, and just the winners of all that isn't ruled out.
 internal spec fn Collector.is_told_by(self, report: Report<Score, Item>) -> Bool {
   identical(report.rules(), @rules())
-    and has_just_winners(@rules(), @offered, entries_of(report.winners))
+    and has_just_winners(@rules(), @not_ruled_out(), entries_of(report.winners))
 }
 
 fn Collector.report_of<Score: Number, Item: Owned + Copy>(
@@ -88,7 +88,7 @@ fn Collector.report_of<Score: Number, Item: Owned + Copy>(
   proof if is_sound {
     prove identical(entries_of(winners), @buffer.entries())
     keeps_just_the_winners(self, old self)
-    winning.just_winners_keep_to_limits(@rules(), @offered, @buffer.entries())
+    winning.just_winners_keep_to_limits(@rules(), @not_ruled_out(), @buffer.entries())
   }
 
   Report {

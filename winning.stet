@@ -4,7 +4,7 @@
 // Sort the stream, best first, and leave out each item whose category has already had its limit.
 // The winners are the first `count` that are left. That's said here by counting who is ahead.
 
-part proofs/covering, proofs/pages, proofs/winning
+part proofs/covering, proofs/minimum, proofs/pages, proofs/winning
 
 import ./marks
 import ./rank { Category, Entry, Rank }
@@ -26,6 +26,49 @@ pub spec fn are_the_winners<Score: Number, Item: Owned>(
     and every later in 0..list.size {
       every earlier in 0..later { beats(list[earlier], list[later].score, list[later].arrival) }
     }
+}
+
+// Whether a list has just those of the usual winners that exceed a minimum, best first.
+pub spec fn are_the_winners_above<Score: Number, Item: Owned>(
+  rules: Rules<Score>,
+  stream: [Entry<Score, Item>],
+  minimum: Score?,
+  list: [Entry<Score, Item>],
+) -> Bool {
+  (every entry in list {
+    is_in(entry, stream) and wins_above(rules, stream, minimum, entry)
+  })
+    and (every entry in stream {
+      if wins_above(rules, stream, minimum, entry) { is_in(entry, list) }
+    })
+    and every later in 0..list.size {
+      every earlier in 0..later { beats(list[earlier], list[later].score, list[later].arrival) }
+    }
+}
+
+pub spec fn wins_above<Score: Number, Item: Owned>(
+  rules: Rules<Score>,
+  stream: [Entry<Score, Item>],
+  minimum: Score?,
+  entry: Entry<Score, Item>,
+) -> Bool {
+  wins(rules, stream, entry) and exceeds(entry.score, minimum)
+}
+
+pub spec fn exceeds<Score: Number>(score: Score, minimum: Score?) -> Bool {
+  if minimum is some(least) { score > least } else { true }
+}
+
+// The items of a stream that a minimum doesn't rule out.
+pub spec fn above<Score: Number, Item: Owned>(
+  stream: [Entry<Score, Item>],
+  minimum: Score?,
+) -> [Entry<Score, Item>] {
+  opaque
+
+  claim if minimum is none { identical(result, stream) }
+
+  stream.filter(entry => exceeds(entry.score, minimum))
 }
 
 pub spec fn wins<Score: Number, Item: Owned>(

@@ -30,18 +30,23 @@ spec fn is_last_batch<Score: Number, Item: Owned>(
   }
 }
 
+spec fn Collector.needed_in(self, batch: [Entry<Score, Item>]) -> [Bool] {
+  winners_in(@rules(), @offered, @minimum, batch)
+}
+
 // Marks a batch's winners.
-spec fn needed_in<Score: Number, Item: Owned>(
+spec fn winners_in<Score: Number, Item: Owned>(
   rules: Rules<Score>,
   offered: [Entry<Score, Item>],
+  minimum: Score?,
   batch: [Entry<Score, Item>],
 ) -> [Bool] {
   opaque
 
   claim result.size == batch.size
-  claim every at in 0..batch.size { result[at] == wins(rules, offered, batch[at]) }
+  claim every at in 0..batch.size { result[at] == wins_above(rules, offered, minimum, batch[at]) }
 
-  batch.map(entry => wins(rules, offered, entry))
+  batch.map(entry => wins_above(rules, offered, minimum, entry))
 }
 
 // Whether the hits are in order, and those from `from` on include the first NaN, if the scan got
@@ -96,7 +101,7 @@ proof fn scan_finds_the_needed<Score: Number, Item: Owned>(
     }
   }
 
-  claim has_the_needed(hits, 0, needed_in(best.rules(), best.offered, batch), start)
+  claim has_the_needed(hits, 0, best.needed_in(batch), start)
 
   winners_get_in(best)
 }
@@ -111,12 +116,7 @@ proof fn none_is_needed<Score: Number, Item: Owned>(
   end: Int,
 ) {
   require is_last_batch(best.offered, batch, scores, first), best.settled - first <= end <= hits.end
-  require has_the_needed(
-    hits,
-    from,
-    needed_in(best.rules(), best.offered, batch),
-    best.settled - first,
-  )
+  require has_the_needed(hits, from, best.needed_in(batch), best.settled - first)
   require from >= hits.count or end <= hits.start
   claim best.has_no_winner_before(first + end)
 }
@@ -161,7 +161,7 @@ proof fn admits_the_staged<Score: Number, Item: Owned>(
   scores: [Score],
   first: Int,
 ) {
-  spec needed = needed_in(was.rules(), was.offered, batch)
+  spec needed = was.needed_in(batch)
   spec size = was.buffer.size
 
   require was.is_on_track(), is_last_batch(was.offered, batch, scores, first), staged.size == size
@@ -169,6 +169,8 @@ proof fn admits_the_staged<Score: Number, Item: Owned>(
     identical(now.offered, was.offered),
     identical(now.limiter, was.limiter)
   require now.has_cutoff == was.has_cutoff, identical(now.threshold, was.threshold)
+  require identical(now.minimum, was.minimum)
+  require every at in size..now.buffer.size { exceeds(now.buffer.scores[at], was.minimum) }
   require has_staged(
     staged,
     now.buffer.size - size,
@@ -296,7 +298,7 @@ proof fn counted_are_allowed<Score: Number, Item: Owned>(
   winning.more_ahead(rules, coming[..end], offered, floor, 0)
 }
 
-// Nothing at or below a floor wins, if `count` allowed items are above it.
+// Nothing at or below a floor wins, if it's the new minimum or `count` allowed items are above it.
 proof fn cuts_at_a_floor<Score: Number, Item: Owned>(
   now: Collector<Score, Item>,
   was: Collector<Score, Item>,
@@ -311,7 +313,10 @@ proof fn cuts_at_a_floor<Score: Number, Item: Owned>(
     identical(now.rules(), rules),
     identical(now.offered, was.offered)
   require identical(now.limiter, was.limiter), identical(now.threshold, split.score)
-  require winning.allowed_ahead(rules, was.offered, split.score, 0) >= rules.count
+  require split.ties == 0, reaches(split.score, was.cutoff())
+  require identical(now.minimum, some(split.score))
+    or (identical(now.minimum, was.minimum)
+      and winning.allowed_ahead(rules, was.offered, split.score, 0) >= rules.count)
   require now.buffer.size == from.size,
     every nth in 0..from.size {
       identical(now.buffer.entry(nth), was.buffer.entry(from[nth]))
@@ -324,7 +329,7 @@ proof fn cuts_at_a_floor<Score: Number, Item: Owned>(
   marks.none_is_missed(best, was.buffer.size)
   prove every nth in 0..kept.size { identical(kept[nth], candidates[from[nth]]) }
   prove every at in 0..candidates.size {
-    if wins(rules, was.offered, candidates[at]) { from.has(at) and is_in(candidates[at], kept) }
+    if now.has_winner(candidates[at]) { from.has(at) and is_in(candidates[at], kept) }
   }
 }
 

@@ -16,11 +16,12 @@ spec fn Collector.is_ready(self) -> Bool {
   @is_on_track() and (@buffer.size < @buffer.capacity() or @buffer.capacity() == 0)
 }
 
-// The buffer has each winner that's been dealt with. `count` allowed items reach the cutoff, and a
-// category's quota of items reach its own.
+// The buffer has each winner that's been dealt with and exceeds the minimum. `count` allowed items
+// reach the cutoff unless that's the minimum, and a category's quota of items reach its own.
 spec fn Collector.is_on_track(self) -> Bool {
-  has_the_winners(@rules(), @offered, @buffer.entries(), @settled)
+  has_the_winners(@rules(), @offered, @minimum, @buffer.entries(), @settled)
     and (not @has_cutoff
+      or not exceeds(@threshold, @minimum)
       or winning.allowed_ahead(@rules(), @offered, @threshold, @settled) >= @count)
     and are_categories_full(@rules(), @offered, @limiter, @settled)
 }
@@ -28,15 +29,18 @@ spec fn Collector.is_on_track(self) -> Bool {
 spec fn has_the_winners<Score: Number, Item: Owned>(
   rules: Rules<Score>,
   offered: [Entry<Score, Item>],
+  minimum: Score?,
   kept: [Entry<Score, Item>],
   settled: Int,
 ) -> Bool {
   is_part(kept, offered)
     and are_candidates(rules, kept)
     and settled >= 0
-    and (every entry in kept { entry.arrival < settled })
+    and (every entry in kept { entry.arrival < settled and exceeds(entry.score, minimum) })
     and every entry in offered {
-      if entry.arrival < settled and wins(rules, offered, entry) { is_in(entry, kept) }
+      if entry.arrival < settled and wins_above(rules, offered, minimum, entry) {
+        is_in(entry, kept)
+      }
     }
 }
 
@@ -72,10 +76,14 @@ spec fn limit_of<Score: Number>(limits: Limiter<Score>?) -> winning.Limit? {
   winning.Limit { per_category: limiter.limit, shown: limiter.shown }
 }
 
+spec fn Collector.has_winner(self, entry: Entry<Score, Item>) -> Bool {
+  wins_above(@rules(), @offered, @minimum, entry)
+}
+
 // Whether it can pass over the items that it hasn't dealt with, up to `end`.
 spec fn Collector.has_no_winner_before(self, end: Int) -> Bool {
   @settled <= end and every entry in @offered {
-    if @settled <= entry.arrival < end { not wins(@rules(), @offered, entry) }
+    if @settled <= entry.arrival < end { not @has_winner(entry) }
   }
 }
 
@@ -133,9 +141,7 @@ proof fn categories_stay_full<Score: Number, Item: Owned>(
 proof fn winners_get_in<Score: Number, Item: Owned>(best: Collector<Score, Item>) {
   require best.is_on_track()
   claim every entry in best.offered {
-    if entry.arrival >= best.settled and wins(best.rules(), best.offered, entry) {
-      best.would_admit(entry)
-    }
+    if entry.arrival >= best.settled and best.has_winner(entry) { best.would_admit(entry) }
   } by {
     if entry.score <= best.threshold {
       winning.more_ahead_of_worse(
@@ -186,19 +192,83 @@ proof fn admits_the_winners<Score: Number, Item: Owned>(
     identical(now.offered, was.offered),
     identical(now.limiter, was.limiter)
   require now.has_cutoff == was.has_cutoff, identical(now.threshold, was.threshold)
+  require identical(now.minimum, was.minimum)
   require identical(now.buffer.entries(), was.buffer.entries() + added),
     are_candidates(was.rules(), added)
   require every entry in added {
-    is_in(entry, was.offered) and was.settled <= entry.arrival < now.settled
+    is_in(entry, was.offered)
+      and was.settled <= entry.arrival < now.settled
+      and exceeds(entry.score, was.minimum)
   }
 
   require every entry in was.offered {
-    if was.settled <= entry.arrival < now.settled and wins(was.rules(), was.offered, entry) {
-      is_in(entry, added)
-    }
+    if was.settled <= entry.arrival < now.settled and was.has_winner(entry) { is_in(entry, added) }
   }
 
   claim now.is_on_track()
 
   categories_stay_full(was.rules(), was.offered, was.offered, was.limiter, was.settled, now.settled)
+}
+
+// Its buffer has all the winners of what its minimum hasn't ruled out, and nothing that it has.
+proof fn has_its_winners<Score: Number, Item: Owned>(best: Collector<Score, Item>) {
+  require best.is_valid()
+  claim is_part(best.not_ruled_out(), best.offered)
+  claim winning.has_all_winners(best.rules(), best.buffer.entries(), best.not_ruled_out())
+
+  winning.above_has_the_exceeding(best.offered, best.minimum)
+  winning.wins_the_same_above(best.rules(), best.offered, best.minimum)
+}
+
+// Once the losers are dropped, a buffer with `count` candidates shows that no winner was ruled out.
+proof fn counts_its_winners<Score: Number, Item: Owned>(
+  now: Collector<Score, Item>,
+  was: Collector<Score, Item>,
+  minimum: Score,
+) {
+  spec rules = was.rules()
+
+  require was.is_valid(), identical(was.minimum, some(minimum))
+  require has_just_winners(rules, was.buffer.entries(), now.buffer.entries())
+
+  claim now.buffer.size == min(winning.allowed_ahead(rules, was.offered, minimum, 0), was.count)
+
+  keeps_just_the_winners(now, was)
+  winning.above_has_the_exceeding(was.offered, was.minimum)
+  winning.wins_the_same_above(rules, was.offered, was.minimum)
+  winning.counts_winners_above(rules, was.offered, minimum, now.buffer.entries())
+}
+
+// A minimum that's below the cutoff rules out no winner, and lets no other in.
+proof fn needs_no_cut<Score: Number, Item: Owned>(
+  now: Collector<Score, Item>,
+  was: Collector<Score, Item>,
+  minimum: Score,
+) {
+  spec rules = was.rules()
+
+  require was.is_valid(), was.refusal(minimum) is none, was.has_cutoff, minimum < was.threshold
+  require identical(now, Collector { ..was, minimum })
+
+  claim now.is_on_track()
+
+  if was.minimum is some(earlier) and minimum < earlier {
+    prove every entry in was.offered {
+      if wins(rules, was.offered, entry) { entry.score > earlier }
+    } by {
+      if entry.score <= earlier {
+        winning.more_ahead_of_worse(
+          rules,
+          was.offered,
+          entry.category,
+          earlier,
+          0,
+          entry.score,
+          entry.arrival,
+        )
+      }
+    }
+
+    winning.more_ahead_of_worse(rules, was.offered, 0, earlier, 0, earlier, was.settled)
+  }
 }

@@ -8,7 +8,7 @@ spec fn Collector.only_needs(self, coming: [Entry<Score, Item>], from: Int) -> B
     and is_part(coming, @offered)
     and (every at in from..coming.size { coming[at].arrival >= @settled })
     and every entry in @offered {
-      if entry.arrival >= @settled and wins(@rules(), @offered, entry) {
+      if entry.arrival >= @settled and @has_winner(entry) {
         any at in from..coming.size { identical(coming[at], entry) }
       }
     }
@@ -35,7 +35,7 @@ proof fn later_has_its_winners<Score: Number, Item: Owned>(
   later: Collector<Score, Item>,
   shift: Int,
 ) {
-  spec theirs = winning.moved(later.offered, shift)
+  spec theirs = winning.moved(later.not_ruled_out(), shift)
   spec coming = winning.moved(later.buffer.entries(), shift)
 
   require later.is_valid(), later.rules().covers(rules), is_part(theirs, all)
@@ -46,13 +46,14 @@ proof fn later_has_its_winners<Score: Number, Item: Owned>(
     if wins(rules, all, entry) { is_in(entry, coming) }
   }
 
+  has_its_winners(later)
   winning.losers_stay_losers(rules, theirs, all)
 
   prove every at in 0..theirs.size {
     if wins(rules, theirs, theirs[at]) { is_in(theirs[at], coming) }
   } by {
-    wins_unmoved(rules, later.rules(), later.offered, shift, at)
-    prove is_in(later.offered[at], later.buffer.entries())
+    wins_unmoved(rules, later.rules(), later.not_ruled_out(), shift, at)
+    prove is_in(later.not_ruled_out()[at], later.buffer.entries())
   }
 }
 

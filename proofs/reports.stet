@@ -20,12 +20,8 @@ proof fn keeps_just_the_winners<Score: Number, Item: Owned>(
 
   require was.is_valid(), has_just_winners(rules, was.buffer.entries(), kept)
 
-  claim has_just_winners(rules, was.offered, kept)
+  claim has_just_winners(rules, was.not_ruled_out(), kept), is_part(kept, was.offered)
 
-  winning.losers_stay_losers(rules, was.buffer.entries(), was.offered)
-  prove every entry in kept {
-    is_in(entry, was.offered) and wins(rules, was.offered, entry)
-  } by {
-    winning.winners_are_enough(rules, was.buffer.entries(), was.offered, entry)
-  }
+  has_its_winners(was)
+  winning.same_winners(rules, was.buffer.entries(), was.not_ruled_out())
 }

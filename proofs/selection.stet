@@ -245,7 +245,8 @@ proof fn stays_on_track<Score: Number, Item: Owned>(
   require was.is_on_track(),
     now.settled == was.settled,
     identical(now.rules(), rules),
-    identical(now.offered, was.offered)
+    identical(now.offered, was.offered),
+    identical(now.minimum, was.minimum)
   require has_just_winners(rules, candidates, now.buffer.entries()),
     has_only_fair_cutoffs(now.limiter, was.limiter, was.buffer)
   require (now.has_cutoff == was.has_cutoff and identical(now.threshold, was.threshold))
@@ -267,8 +268,9 @@ proof fn new_cutoffs_are_full<Score: Number, Item: Owned>(
   full: Buffer<Score, Item>,
   settled: Int,
 ) {
-  require has_the_winners(rules, offered, full.entries(), settled),
-    identical(rules.limit, limit_of(was))
+  require is_part(full.entries(), offered),
+    every entry in full.entries() { entry.arrival < settled }
+  require are_candidates(rules, full.entries()), identical(rules.limit, limit_of(was))
   require are_categories_full(rules, offered, was, settled), has_only_fair_cutoffs(now, was, full)
   claim are_categories_full(rules, offered, now, settled)
 
@@ -298,15 +300,9 @@ proof fn lists_the_winners<Score: Number, Item: Owned>(
   require list.size == order.size,
     every nth in 0..order.size { identical(list[nth], kept[Int(order[nth])]) }
 
-  claim winning.are_the_winners(rules, was.offered, list)
+  claim is_stream(was.not_ruled_out()), winning.are_the_winners(rules, was.not_ruled_out(), list)
 
-  winning.losers_stay_losers(rules, was.buffer.entries(), was.offered)
-  prove every entry in kept {
-    is_in(entry, was.offered) and wins(rules, was.offered, entry)
-  } by {
-    winning.winners_are_enough(rules, was.buffer.entries(), was.offered, entry)
-  }
-
+  keeps_just_the_winners(now, was)
   prove every at in 0..kept.size { is_in(kept[at], list) } by {
     prove any each in order { each == at }
   }
