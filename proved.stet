@@ -167,6 +167,57 @@ fn rank_in_place<Score: Number>(
   best.winners()
 }
 
+pub fn bound_ints(count: Size, limit: Size?, first: Bounded<Int>, second: Bounded<Int>) {
+  _ = rank_with_minimums(count, limit, first, second)
+}
+
+pub fn bound_f32s(count: Size, limit: Size?, first: Bounded<F32>, second: Bounded<F32>) {
+  _ = rank_with_minimums(count, limit, first, second)
+}
+
+pub fn bound_f64s(count: Size, limit: Size?, first: Bounded<F64>, second: Bounded<F64>) {
+  _ = rank_with_minimums(count, limit, first, second)
+}
+
+// A run, and the minimum of its collector, if that has one.
+pub data Bounded<Score: Number> { run: Run<Score>, minimum: Score? }
+
+// What the later part's minimum rules out counts as never offered, and the first part's applies to
+// both. One is set before its items are offered and one after, and only a NaN is refused.
+fn rank_with_minimums<Score: Number>(
+  count: Size,
+  per_category: Size?,
+  first: Bounded<Score>,
+  second: Bounded<Score>,
+) -> List<Winner<Score, Int>> {
+  spec ours = first.run.entries(0)
+  spec theirs = second.run.entries(first.run.scores.size)
+  spec stream = ours + winning.above(theirs, second.minimum)
+  claim succeeds
+    == (ours.size + theirs.size == first.run.scores.size + second.run.scores.size
+      and first.minimum == first.minimum
+      and second.minimum == second.minimum)
+  claim if succeeds {
+    winning.are_the_winners_above(
+      Rules<Score>.first_page(count, per_category),
+      stream,
+      first.minimum,
+      bestfew.entries_of(result),
+    )
+  }
+
+  var best = Collector<Score, Int>.new(count, per_category)
+  var later = Collector<Score, Int>.new(count, per_category, first.run.scores.size)
+  first.run.offer_to(edit best)
+  if first.minimum is some(minimum) { best.set_minimum(minimum) }
+  if second.minimum is some(minimum) { later.set_minimum(minimum) }
+  second.run.offer_to(edit later)
+  prove identical(later.offered, theirs)
+  best.merge(later)
+  prove identical(best.offered, stream)
+  best.winners()
+}
+
 pub fn gather_ints(count: Size, limit: Size?, all: Run<Int>, answers: [Answer], room: Size) {
   _ = gather(count, limit, all, answers, room)
 }
