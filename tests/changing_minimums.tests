@@ -1,6 +1,6 @@
 // Compares collectors that have minimums with the plain sort, through merges, reports and pages.
 
-import bestfew { Gatherer }
+import bestfew { Cursor, Gatherer }
 import ./model { Offer, TestCollector, TestWinner }
 import ./streams { FewScores, Shape, SmallCount, SmallOffer, offer_each, offers_of, stream_of }
 
@@ -131,7 +131,37 @@ test "a long batch is asked nothing about an item that the minimum rules out" {
   expect best.winners() == model.exceeding(model.ranking(stream, per_category)[..20], minimum)
 }
 
-// Each shard's minimum is the last score of a full page from the shards before it.
+test "a minimum from a full page of the earlier shards changes no page" (
+  count: SmallCount,
+  per_category: SmallCount?,
+  shards: List<List<SmallOffer>>,
+) {
+  var all = Gatherer<Int, Text>.new(count + 1, room: 1, per_category: per_category)
+  var cursor: Cursor<Int>? = none, shown = List<TestWinner>()
+  loop {
+    var start = 0
+    for shard in shards {
+      var best = if cursor is some(last) {
+        TestCollector.after(last, count + 1, start)
+      } else {
+        TestCollector.new(count + 1, per_category, start)
+      }
+
+      if all.page().next is some(last) { best.set_minimum(last.score) }
+      offer_each(edit best, offers_of(shard))
+      all.add(best.report())
+      start += shard.size
+    }
+
+    page = all.page()
+    shown.extend(page.winners)
+    cursor = page.next
+    all = Gatherer<Int, Text>.after(cursor else break, count + 1, room: 1)
+  }
+
+  expect shown == model.ranking(shards.flat_map(shard => offers_of(shard)), per_category)
+}
+
 test "16 shards in turn send about 4,300 winners for the best 1,000, and miss none" {
   (count, shard_size) = (1000, 2000)
   stream = stream_of(:shuffled, 16 * shard_size, seed: 1)
