@@ -31,7 +31,8 @@ is a longer example, which pages through two merged shards.
 | `Collector<Score, Item>.new(count)` | Makes a collector for the best `count`. It can also take `per_category`, `first_arrival` and `hash_seed`. |
 | `offer(score, item, category)` | Offers the next item. The category is 0 if it's left out. It fails if the score is NaN. |
 | `offer_all(scores, item_at, category_at)` | Offers a slice of scores with a vector scan, and only asks for the items that might win. It may ask for a category several times, and needs the same answer each time. It stops at a NaN, and you can offer the rest again. |
-| `cutoff()` | Returns the score that a new item has to exceed, once there is one. |
+| `set_minimum(score)` | Sets a score that every winner has to exceed. See "A minimum score" below. |
+| `cutoff()` | Returns the score that a new item has to exceed, once there is one. It's never below the minimum. |
 | `winners()` | Returns a new list of the winners so far, best first. You can go on offering. |
 | `page()` | Returns the winners, and a cursor if the page is full. |
 | `Collector<Score, Item>.after(cursor, count)` | Makes a collector for the next page. |
@@ -62,6 +63,42 @@ is a longer example, which pages through two merged shards.
   `page` allocate their results.
 - **Untrusted categories.** If other people choose them, pass a random `hash_seed`. Categories that
   are made to collide can slow a collector down, though they can't change its winners.
+
+## A minimum score
+With a minimum, you get just those of the usual winners that exceed it, in the same order and at the
+same positions. You can set it before the first item or midway, and read it back as `best.minimum`.
+
+```stet
+import local/bestfew { Collector }
+
+fn main() {
+  var best = Collector<F64, Text>.new(3)
+  best.offer(0.4, "Bagel")
+  best.set_minimum(0.5)
+  best.offer(0.5, "Rye")
+  best.offer(0.9, "Sourdough")
+
+  // This only prints "Sourdough at 2".
+  for winner in best.winners() { Console.print("{winner.item} at {winner.arrival}") }
+}
+```
+
+- **An item at or below it can't win,** whether it came before or after, and singly, in a batch or
+  by a merge. It still takes up its position. The cutoff takes account of the minimum at once, so
+  `offer_all` doesn't ask for such items.
+- **You can always raise it, but what it has ruled out is gone.** So a lower minimum fails with
+  `:looser`, unless the collector already has `count` winners, when it makes no difference to them.
+  A NaN fails with `:not_a_number`. A minimum that's refused changes nothing.
+- **A cursor doesn't carry it,** so set it again for the next page if you want it. A page that it
+  leaves short has no cursor, like any other.
+- **It belongs to one collector.** When that's merged into another or its report is gathered, the
+  items that it ruled out count as never offered, though their positions are covered. So a weaker
+  item from another part can win in their place, and later pages won't go back for them. A gatherer
+  has no minimum.
+- **To send less from shards that you ask in turn,** give each the last score of a full page from
+  those before it: `if all.page().next is some(last) { shard.set_minimum(last.score) }`. That loses
+  no winner, and for the best 1,000 of 16 shards it sends about 4,300 in place of 16,000. Only use
+  shards that come earlier in the stream, since an item that ties with a later one should win.
 
 ## Shards on other machines
 A collector can't be sent to another machine, but its report can, and a gatherer takes in reports in
@@ -128,7 +165,7 @@ and not for another, winners can be missed, and nothing is refused. So compare e
 | `Gatherer<Score, Item>.new(count, room)` | Makes a gatherer for the best `count`, with room for that many separate stretches. One for each shard is always enough. It can also take `per_category` and `hash_seed`. |
 | `Gatherer<Score, Item>.after(cursor, count, room)` | Makes one for the next page. Any cursor serves both collectors and gatherers. |
 | `add(report)` | Takes in a report. One that's refused says why, and changes nothing. |
-| `winners()`, `page()` | Return what one collector would, if it had been offered all the covered items at their true positions. You can go on adding. |
+| `winners()`, `page()` | Return what one collector would, if it had been offered all the covered items at their true positions, apart from any that a shard's minimum ruled out. You can go on adding. |
 | `stretches()` | Lists the positions that it covers, in order, with those that touch joined. A stretch includes its `start` and not its `end`. |
 | `report()` | Returns a report that keeps its gaps. So you can gather each rack and then the racks, and a late shard can still fill a gap. |
 
@@ -179,6 +216,8 @@ them.
   batch first, and admits only the batch's best.
 - **Keep a loop over `offer` simple.** The compiler vectorizes one that reads its scores from a list,
   in a function that isn't marked `simd`. Otherwise it takes about 1 ns to turn an item away.
+- **Raise a minimum now and then,** and not for each item. Setting it at or above the cutoff passes
+  over the candidates, which takes about 1 µs for the best 1,000. Lowering it selects among them.
 - **Keep items small.** A selection moves the items that it keeps, so for a large one, offer its id.
 
 bench/gathering.stet gathers the best 1,000 from 1,000 reports of 1,000 winners. That takes 4 to 40
@@ -194,20 +233,23 @@ winning.stet states who wins, and shares no code with the collector.
   earlier arrival. Each has the score, item, category and arrival that it was offered with. That
   holds after any mix of offers, batches, merges and reads, whatever the `hash_seed`. For batches,
   see "Closures" below.
+- **With a minimum, the winners are just those of the usual ones that exceed it,** however it has
+  changed, and none is at or below it. A minimum is refused only for the reasons above. Then the
+  collector keeps its minimum, its cutoff, its position and its winners.
 - **There are never more than `count` winners,** and no category has more than its limit, less what
   earlier pages showed.
-- **The cutoff never gets looser.** No candidate is below it, and `count` items that the limit
-  allows are at or above it.
+- **The cutoff never gets looser,** and is never below the minimum. No candidate is below it, and
+  unless it's the minimum, `count` items that the limit allows are at or above it.
 - **Pages miss no winner and repeat none,** if each is offered the same stream. A cursor leads to
-  exactly what its page left, and a page that isn't full leaves nothing.
-- **A merge gives the winners of the two streams joined.** It's refused only for the reasons above,
-  and then changes nothing.
+  exactly what its page left, and a page that isn't full leaves nothing that exceeds its minimum.
+- **A merge gives the winners of the two streams joined,** less what the later one's minimum ruled
+  out. It's refused only for the reasons above, and then changes nothing.
 - **An item keeps the position that you gave it,** whatever merges follow.
 - **A NaN is always refused, and nothing else is.** `offer_all` stops at the first.
-- **`offer`, `offer_all`, `merge`, `winners` and `page` always end.** A scan, a selection with its
-  category limit, and the final sort never panic.
+- **`offer`, `offer_all`, `set_minimum`, `merge`, `winners` and `page` always end.** `set_minimum`,
+  a scan, a selection with its category limit, and the final sort never panic.
 - **The buffer stays at twice the count,** or is empty if the limit is 0. The compiler checks that
-  `offer`, `offer_all`, `merge` and a gatherer's `add` allocate nothing.
+  `offer`, `offer_all`, `set_minimum`, `merge` and a gatherer's `add` allocate nothing.
 - **A collector's report has just its winners,** and covers just its stretch. It's refused only if
   the positions aren't fixed.
 - **A gatherer's winners are those of a full sort of the covered items and then the category
@@ -229,16 +271,17 @@ limit.
   change nothing, and give the same answer if they're asked again. It's proved of `offer_batch`,
   which does all of `offer_all`'s work. That `offer_all`'s one line passes it the closures unchanged
   is only tested.
-- **Panics.** Outside the scan, the selection, the sort, a report's check and `add`, indexes and
-  sums are checked at run time, and it isn't proved that those checks pass. They can fail if a
-  collector's position nears 2^63, and making a collector or a gatherer panics if its `count` or its
-  `room` is too large for memory. `stet add` reports 61 guards and 3 loops, since it doesn't use the
-  claims that cover those loops and many of those guards.
+- **Panics.** Outside the scan, the selection, the sort, `set_minimum`, a report's check and `add`,
+  indexes and sums are checked at run time, and it isn't proved that those checks pass. They can
+  fail if a collector's position nears 2^63, and making a collector or a gatherer panics if its
+  `count` or its `room` is too large for memory. `stet add` reports 61 guards and 3 loops, since it
+  doesn't use the claims that cover those loops and many of those guards.
 - **Libraries.** The proofs assume the claims of std and of `sorted`, including their sorts.
 
 ### What's only tested
-- Other types of score and item. tests/score_types.tests compares mixed offers, batches, merges and
-  pages with a plain sort, for F64, F32, Int, u64, i8 and Decimal scores, with Text items.
+- Other types of score and item. tests/score_types.tests compares mixed offers, batches, merges,
+  minimums and pages with a plain sort, for F64, F32, Int, u64, i8 and Decimal scores, with Text
+  items.
 - Paging through parts that are merged in any order and grouping, from end to end, in
   tests/positions.tests. Each merge and each page is proved by itself.
 - That `offer_all` makes its items in order and at most once, which position a `NotANumber` names,
@@ -247,7 +290,9 @@ limit.
   `winners`, `page` and `report` don't panic after one that's made up, in tests/reading.tests.
 - Paging through shards and racks from end to end, by way of JSON, in tests/shards.tests. Each page
   is proved by itself.
-- That the cutoff rises at all, and is the last winner's score after a full page.
+- That `offer_all` asks for no item that the minimum rules out, and gathering from shards that have
+  minimums from end to end, including the way to send less, in tests/changing_minimums.tests.
+- That the cutoff rises above the minimum at all, and is the last winner's score after a full page.
 - How long anything takes. test/cutoff.sh checks that `offer` and `offer_all` turn items away in at
   most three times what it takes to compare their scores. test/refusals.sh checks that a batch
   doesn't pay much for the scores after a NaN, and test/gathering.sh that 1,000 reports of 1,000
