@@ -163,7 +163,6 @@ fn rank_in_place<Score: Number>(
   }
 
   best.merge(later)
-  prove identical(best.offered, stream)
   best.winners()
 }
 

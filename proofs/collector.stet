@@ -245,30 +245,15 @@ proof fn needs_no_cut<Score: Number, Item: Owned>(
   was: Collector<Score, Item>,
   minimum: Score,
 ) {
-  spec rules = was.rules()
-
   require was.is_valid(), was.refusal(minimum) is none, was.has_cutoff, minimum < was.threshold
   require identical(now, Collector { ..was, minimum })
 
   claim now.is_on_track()
 
+  // It's only lowered if `count` allowed items exceed the earlier one, so all the winners do.
   if was.minimum is some(earlier) and minimum < earlier {
     prove every entry in was.offered {
-      if wins(rules, was.offered, entry) { entry.score > earlier }
-    } by {
-      if entry.score <= earlier {
-        winning.more_ahead_of_worse(
-          rules,
-          was.offered,
-          entry.category,
-          earlier,
-          0,
-          entry.score,
-          entry.arrival,
-        )
-      }
+      if wins(was.rules(), was.offered, entry) { entry.score > earlier }
     }
-
-    winning.more_ahead_of_worse(rules, was.offered, 0, earlier, 0, earlier, was.settled)
   }
 }

@@ -222,7 +222,6 @@ proof fn stays_true<Score: Number, Item: Owned>(
 
   claim now.is_true_to(stream)
 
-  unfold was.is_true_to(stream)
   winning.within_has_the_covered(stream, now.covered())
   winning.wins_within(rules, stream, was.covered(), now.covered())
   winning.wins_within(rules, stream, report.stretches, now.covered())

@@ -15,7 +15,6 @@ pub proof fn above_has_the_exceeding<Score: Number, Item: Owned>(
   }
 
   unfold above(stream, minimum)
-  filter_is_stream(stream, entry => exceeds(entry.score, minimum))
 }
 
 // Whether an item wins only depends on those that are ahead of it, which exceed what it does.
@@ -77,7 +76,6 @@ pub proof fn full_page_is_usual<Score: Number, Item: Owned>(
   require page.size >= rules.count
   claim are_the_winners(rules, stream, page)
 
-  prove has_no_repeats(page)
   prove every entry in stream {
     exceeds(entry.score, minimum) or not wins(rules, stream, entry)
   } by {
@@ -108,7 +106,6 @@ pub proof fn enough_win<Score: Number, Item: Owned>(
   claim winners.size >= rules.count
 
   winners_ahead(rules, stream, score, arrival)
-  filter_is_stream(stream, other => beats(other, score, arrival) and wins(rules, stream, other))
   has_no_more(
     stream.filter(other => beats(other, score, arrival) and wins(rules, stream, other)),
     winners,
@@ -132,7 +129,6 @@ pub proof fn counts_winners_above<Score: Number, Item: Owned>(
 
   winners_ahead(rules, stream, minimum, 0)
   all = stream.filter(other => beats(other, minimum, 0) and wins(rules, stream, other))
-  filter_is_stream(stream, other => beats(other, minimum, 0) and wins(rules, stream, other))
   has_no_more(winners, all)
   has_no_more(all, winners)
 }
