@@ -227,55 +227,58 @@ is. So as many winners take about 2 s if the count is a million, and 10,000 smal
 touch take 80 ms, where 100,000 take 9 s.
 
 ## What's proved
-These are proved for Int, F32 and F64 scores with Int items, of the calls that don't panic.
-winning.stet states who wins, and shares no code with the collector.
+These are proved for Int, F32 and F64 scores with Int items. "Where the proofs stop", below, says
+what they take for granted. winning.stet states who wins, and shares no code with the collector.
+
+For a collector:
 - **The winners are those of a full sort and then the category limit,** best first, with ties to the
   earlier arrival. Each has the score, item, category and arrival that it was offered with. That
-  holds after any mix of offers, batches, merges and reads, whatever the `hash_seed`. For batches,
-  see "Closures" below.
+  holds after any mix of offers, batches, merges and reads, whatever the `hash_seed`.
 - **With a minimum, the winners are just those of the usual ones that exceed it,** however it has
-  changed, and none is at or below it. A minimum is refused only for the reasons above. Then the
-  collector keeps its minimum, its cutoff, its position and its winners.
-- **There are never more than `count` winners,** and no category has more than its limit, less what
-  earlier pages showed.
-- **The cutoff never gets looser,** and is never below the minimum. No candidate is below it, and
-  unless it's the minimum, `count` items that the limit allows are at or above it.
+  changed. A minimum is refused just if it's NaN, or is lowered while there are fewer than `count`
+  winners. Then the collector keeps its minimum, its cutoff, its position and its winners.
+- **There are never more than `count` winners,** and no category has more than its limit, counting
+  those of earlier pages.
+- **The cutoff never gets looser,** and is never below the minimum. A new item that's at or below
+  the cutoff can't win, so it's safe to skip the work of making one.
 - **Pages miss no winner and repeat none,** if each is offered the same stream. A cursor leads to
   exactly what its page left, and a page that isn't full leaves nothing that exceeds its minimum.
-- **A merge gives the winners of the two streams joined,** less what the later one's minimum ruled
-  out. It's refused only for the reasons above, and then changes nothing.
-- **An item keeps the position that you gave it,** whatever merges follow.
-- **A NaN is always refused, and nothing else is.** `offer_all` stops at the first.
-- **`offer`, `offer_all`, `set_minimum`, `merge`, `winners` and `page` always end.** `set_minimum`,
-  a scan, a selection with its category limit, and the final sort never panic.
+- **A merge gives the winners of the two streams joined.** It's refused only for the reasons under
+  "Merging" and "Parts with fixed positions", and then changes nothing.
+- **Once a collector's positions are fixed, its items keep them,** whatever merges follow.
+- **An offer fails just if its score is NaN.** `offer_all` stops at the first.
+- **`offer`, `offer_all`, `set_minimum`, `merge`, `winners` and `page` always end.**
 - **The buffer stays at twice the count,** or is empty if the limit is 0. The compiler checks that
-  `offer`, `offer_all`, `set_minimum`, `merge` and a gatherer's `add` allocate nothing.
-- **A collector's report has just its winners,** and covers just its stretch. It's refused only if
-  the positions aren't fixed.
-- **A gatherer's winners are those of a full sort of the covered items and then the category
-  limit,** in any order and grouping, if each report has the winners of its own stretches. Its
-  cursor leads to exactly what its page left of those items.
-- **A gatherer covers exactly the positions of the reports that it accepted,** and none counts
-  twice. It refuses a report only for the reasons above, gives the first that applies, and then
-  changes nothing.
-- **A report that passes the reader's check is free of damage,** and has the winners and covers the
-  positions that were sent. That check and `add` always end and never panic, whatever the report.
+  `offer`, `offer_all`, `set_minimum`, `merge` and a gatherer's `add` allocate nothing with Int
+  items. With an item that owns memory, such as a Text, `merge` and `add` allocate to copy it.
 
-The parts have claims of their own. A scan lists each score that's above the cutoff or is NaN, once
-and in order, and stops soon after a NaN. A split picks out exactly the best scores, a partition
-keeps just those candidates, whole and in order, and the limiter finds exactly what's over the
-limit.
+For reports and gatherers:
+- **A collector's report has just its winners,** and covers just the positions from its
+  `first_arrival` up to its `next_arrival`. `report` fails just if the positions aren't fixed.
+- **A gatherer's winners are those of a full sort of the covered items and then the category
+  limit,** in any order and grouping. Its cursor leads to exactly what its page left of those items.
+- **A gatherer covers exactly the positions of the reports that it accepted,** and none counts
+  twice. It refuses a report only for the reasons under "Refusals", gives the first that applies,
+  and then changes nothing.
+- **A report that passes the check for damage is free of it,** and has the winners and covers the
+  positions that the check was given. That check and `add` always end and never panic, whatever the
+  report.
 
 ### Where the proofs stop
-- **Closures.** What's proved of a batch's winners takes it that `item_at` and `category_at` return,
-  change nothing, and give the same answer if they're asked again. It's proved of `offer_batch`,
-  which does all of `offer_all`'s work. That `offer_all`'s one line passes it the closures unchanged
-  is only tested.
-- **Panics.** Outside the scan, the selection, the sort, `set_minimum`, a report's check and `add`,
-  indexes and sums are checked at run time, and it isn't proved that those checks pass. They can
-  fail if a collector's position nears 2^63, and making a collector or a gatherer panics if its
-  `count` or its `room` is too large for memory. `stet add` reports 61 guards and 3 loops, since it
-  doesn't use the claims that cover those loops and many of those guards.
+- **Items that don't count as offered.** A merge or a gatherer knows nothing of the items that a
+  part's minimum ruled out, or of those in a gap that a merge skipped, though a report covers their
+  positions. What's proved of winners and pages is about the other items. So one of these can be
+  missing from every page, even if it beats a winner. The proofs also take it that a shard doesn't
+  make up its scores or leave out winners.
+- **Batches.** The proofs take it that `item_at` and `category_at` return, change nothing, and give
+  the same answer if they're asked again. A batch's winners are proved for the inner function that
+  does all of `offer_all`'s work. That `offer_all` passes it those two unchanged is only tested.
+- **Panics.** The rules above are about calls that don't panic. It's proved that `set_minimum`,
+  `add` and the check for damage never do. In the other calls, some indexes and sums are checked at
+  run time, and it isn't proved that those checks pass. They can fail if a collector's position
+  nears 2^63, and making a collector or a gatherer panics if its `count` or its `room` is too large
+  for memory. `stet add` reports 61 such checks, and 3 loops that may not end, since it doesn't use
+  the claims that cover those loops and many of those checks.
 - **Libraries.** The proofs assume the claims of std and of `sorted`, including their sorts.
 
 ### What's only tested
