@@ -50,3 +50,46 @@ The worst come first. The stream is A to F, at positions 0 to 5, with the scores
    `stretches()` does catch this, unless the report covers just the positions that were expected.
 10. **A huge `count` ends the program.** `Collector.new(1 << 40)` runs out of memory, so a caller
     has to limit a page size that a client chooses.
+
+## 2027-01-07, a second look, where the first didn't
+**No bug was found.** These were tried from a separate program that added the package:
+- **Types.** 3,300 searches against a plain sort, each for up to four pages, by merging and by
+  gathering. The scores included u16, u32, i32, i128, Decimal(18) and distinct numbers, and the
+  items included empty records, arrays, trees, tuples and Frozen values. The limits included 252 to
+  256, and the categories were at both ends of Int.
+- **Builds.** 600 more searches in each of the plain, `--dev`, `--min`, `--no-avx512`, JavaScript
+  and Wasm builds. The README's three programs run, and its search passes `stet release`. ARM wasn't
+  tried.
+- **Callers.** Collectors that are filled on several cores, copied midway, returned from
+  `tasks.isolated` or merged into themselves. A plain loop over `offer`, with a winner and a NaN at
+  every pair of places in up to 149 scores.
+- **Formats.** A report and a page through Stet's bytes, 70 million F32 cursors through JSON, and
+  reports with missing, null or repeated fields, which are refused.
+- **Time and memory.** Categories in each stride under 3,000, and consecutive ones with 3,000 seeds,
+  took at most 25 ms for the best 20,000 of 80,000. Resuming a batch of 5 million after each NaN
+  took at most 0.7 s. The best 100,000 Texts took 28 MB after 2 million offers, and 33 MB after 100
+  million.
+
+### For the owner to decide
+These follow from what README.md says, so none counts as a bug. The worst comes first.
+
+11. **Skipping an item by `cutoff()` makes the next page repeat a winner, even with no ties.** The
+    README says of an item at or below the cutoff that "it's safe to skip the work of making one".
+    But `offer` needs an item, so the obvious way is `if score <= cutoff { continue }`, which shifts
+    the later positions, and differently on each page. If A to F score 2, 1, 3, 5, 1 and 4, pages of
+    2 are D and F, and then F and C, where a sort gives C and A. For 10,000 different scores in
+    pages of 10, the second page repeated a winner in 153 of 200 shuffles, with no warning. "Pages"
+    does say to offer the whole stream, and `offer_all([score], _ => make_item())` gave the right
+    pages. Should the README warn of this, or a collector have a way to pass over a position?
+12. **With a limit, every report carries the whole cursor, so deep pages are slow to gather.** For
+    1,000 shards of 1,000 items, pages of 1,000 and two items in each category, the first page's
+    reports are 78 MB of JSON, and are read and gathered in 0.1 s. The tenth page's are 174 MB and
+    take 0.7 s, and the hundredth's are 1.1 GB and take 7 s. The README's times are for a first
+    page.
+13. **A shard's later report can't replace its earlier one.** The README says that you can go on
+    offering after `report()`. But if X reports after A and again after C, a gatherer that took the
+    first refuses the second as `:overlapping`, and its only winner is A. The README's check of
+    `stretches()` catches this, but B and C then need a new gatherer, or a collector of their own.
+14. **Two things that the README suggests don't compile.** It says "a score is any kind of number",
+    but one with a range, such as `Size`, is refused. And `json.encode(page.next)` is refused: a
+    cursor has to go inside a record of the caller's, as in the README's `Query`.
