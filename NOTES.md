@@ -1,9 +1,7 @@
 # Notes
 
 ## Open questions about the spec
-- **May a minimum be lowered?** The ticket lets it change, but the cutoff never gets looser, and
-  what a minimum has ruled out is gone. So a lower one is refused with `:looser`, unless the
-  collector already has `count` winners, when it makes no difference to them.
+None.
 
 ## Rules that must always hold
 1. I get the same winners, in the same order, as if I had sorted everything and then applied the
