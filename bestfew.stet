@@ -144,6 +144,8 @@ pub type Collector<Score: Number, Item: Owned> {
   // as soon as it starts, and the items before the position `settled` have been dealt with.
   internal readonly offered: ProofOnly<List<Entry<Score, Item>>>,
   settled: ProofOnly<Int>,
+  // For proofs, the positions that merges have jumped over.
+  jumped: ProofOnly<List<Stretch>>,
 }
   claim @buffer.size + @buffer.room() == if @limiter?.limit == 0 { 0 } else { 2 * @count }
   claim @scratch.size == rows.padded(@buffer.capacity())
@@ -165,7 +167,9 @@ pub type Collector<Score: Number, Item: Owned> {
   claim every method { identical(@rules(), (old self).rules()) }
   claim every method { @first_arrival == old @first_arrival }
   claim every method except [set_minimum] { identical(@minimum, old @minimum) }
-  claim every method except [merge] { @has_fixed_positions == old @has_fixed_positions }
+  claim every method except [merge] {
+    @has_fixed_positions == old @has_fixed_positions and identical(@jumped, old @jumped)
+  }
 
   // The cutoff never gets looser.
   claim every method {
@@ -185,6 +189,19 @@ internal spec fn Collector.rules(self) -> Rules<Score> {
 // The items that count as offered when it's merged or gives a report.
 internal spec fn Collector.not_ruled_out(self) -> [Entry<Score, Item>] {
   winning.above(@offered, @minimum)
+}
+
+// Whether it, or a part that it took in, was offered the item at a position. That may have been a
+// NaN, or been ruled out by a minimum.
+internal spec fn Collector.has_seen(self, position: Int) -> Bool {
+  @first_arrival <= position < @next_arrival and not covers(@jumped, position)
+}
+
+// Whether all that it has seen since then is the next `count` positions.
+internal spec fn Collector.has_seen_more(self, was: Collector<Score, Item>, count: Int) -> Bool {
+  every position: Int {
+    @has_seen(position) == (was.has_seen(position) or 0 <= position - was.next_arrival < count)
+  }
 }
 
 // Makes a collector for the best `count` items, with all the memory that it will ever use.
@@ -258,6 +275,7 @@ fn Collector.empty(
     limiter,
     offered: proof_only([]),
     settled: proof_only(first_arrival),
+    jumped: proof_only([]),
   }
 }
 
@@ -323,7 +341,7 @@ pub inline fn Collector.offer(edit self, score: Score, take item: Item, category
   claim fails == (score != score)
   claim @next_arrival == old @next_arrival + 1
   claim identical(@offered, if fails { old @offered } else { old @offered + [entry] })
-  claim if (old self).is_valid() { @is_valid() }
+  claim if (old self).is_valid() { @is_valid() and @has_seen_more(old self, 1) }
 
   arrival = @next_arrival
   @next_arrival += 1
@@ -406,6 +424,7 @@ pub fn Collector.offer_all(
   claim terminates
   claim fails == (offered_count < scores.size)
   claim @next_arrival == old @next_arrival + offered_count + Int(fails)
+  claim if (old self).is_valid() { @has_seen_more(old self, offered_count + Int(fails)) }
 
   @offer_batch(
     scores,
@@ -771,10 +790,24 @@ pub fn Collector.merge<Score: Number, Item: Owned + Copy>(edit self, later: Coll
 
   claim if (old self).is_valid() and later.is_valid() { @is_valid() }
 
+  // It has seen just what the two had, and nothing that lies between them.
+  claim if succeeds and (old self).is_valid() and later.is_valid() {
+    every position: Int {
+      @has_seen(position)
+        == ((old self).has_seen(position)
+          or later.has_seen(position - (@next_arrival - later.next_arrival)))
+    }
+  }
+
   if @merge_error(later) is some(error) { fail error }
 
   spec is_sound = @is_valid() and later.is_valid()
   shift = max(@next_arrival - later.first_arrival, 0)
+  if later.has_fixed_positions {
+    spec jump = Stretch { start: @next_arrival, end: later.first_arrival }
+    @jumped = proof_only(@jumped + [jump] + later.jumped)
+  }
+
   @next_arrival = later.next_arrival + shift
   @has_fixed_positions |= later.has_fixed_positions
   proof if is_sound { has_its_winners(later) }

@@ -51,10 +51,9 @@ pub fn Collector.report<Score: Number, Item: Owned + Copy>(edit self) -> Report<
   claim if fails { identical(self, old self) }
   claim identical(@offered, old @offered), @next_arrival == old @next_arrival
   claim if is_sound { @is_valid() }
-  claim if succeeds {
-    result.stretches.size <= 1 and every position: Int {
-      covers(result.stretches, position) == (@first_arrival <= position < @next_arrival)
-    }
+  claim if succeeds { result.stretches.size <= 1 }
+  claim if succeeds and is_sound {
+    every position: Int { covers(result.stretches, position) == @has_seen(position) }
   }
 
   claim if succeeds and is_sound { result.is_valid() and @is_told_by(result) }

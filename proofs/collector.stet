@@ -7,6 +7,8 @@ internal spec fn Collector.is_valid(self) -> Bool {
   @is_ready()
     and @settled == @next_arrival
     and @first_arrival <= @next_arrival
+    and (every jump in @jumped { @first_arrival <= jump.start and jump.end <= @next_arrival })
+    and (@has_fixed_positions or (@first_arrival == 0 and @jumped.is_empty()))
     and (@last_shown is not none
       or identical(@rules(), Rules<Score>.first_page(@count, @limiter?.limit)))
     and every entry in @offered { @first_arrival <= entry.arrival < @next_arrival }

@@ -122,3 +122,25 @@ test "fixed positions are kept or refused, and any others follow on" (
     expect part.collector.winners() == part.ranking(per_category).first_items(count)
   }
 }
+
+test "a report covers just the positions that were offered, or is refused" (seed: Int) {
+  var rng = random.new(seed)
+  var parts = List.filled_by(5, _ => {
+    start: Size? = if rng.below(3) > 0 { rng.below(6) } else { none }
+    Tracked.new(2, none, start)
+  })
+
+  for step in 0..16 {
+    later = copy parts[rng.below(parts.size)]
+    edit part = parts[rng.below(parts.size)]
+    if rng.below(2) == 0 { part.offer(rng.below(3), "step {step}", 0) } else { part.merge(later) }
+
+    seen = Set.of(part.items.map(item => item.arrival))
+    expected = model.stretches_of(List.filled_by(part.end, at => seen.has(at)))
+    if not part.is_fixed or expected.size > 1 {
+      expect part.collector.report() fails _
+    } else {
+      expect part.collector.report().stretches == expected
+    }
+  }
+}
