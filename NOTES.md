@@ -21,13 +21,14 @@ None.
 11. In whatever order and grouping I gather reports, I get the same winners as if I had sorted all
     the covered items and then applied the category limit.
 12. A gatherer covers exactly the positions of the reports that it accepted, and none counts twice.
-13. A refused report changes nothing.
+13. A refused report changes nothing, whether a collector won't give it or a gatherer won't take it.
 14. No report, however it was made, causes a panic.
 15. No winner is at or below its collector's minimum.
 16. A refused minimum changes nothing.
 17. When a collector is merged into another or its report is gathered, the items that its minimum
     ruled out count as never offered, though their positions are covered. Rules 1, 6, 7, 9 and 11
     are then about the items that are left.
+18. A report never covers a position that nobody was offered.
 
 ## Other rules
 - A higher score is better.
@@ -48,7 +49,10 @@ None.
 - A merge is refused for the first of these that applies: `:fewer_winners`, `:different_limit`,
   `:different_page` and `:overlapping_pages`.
 - A collector that's given no `first_arrival` starts at 0, even if all that it holds came from parts
-  that start later. So to gather some parts and merge them into another, give it a `first_arrival`.
+  that start later, though its report starts with the first of those. So to gather some parts and
+  merge them into another, give it a `first_arrival`.
+- Positions that a merge skipped are only a gap once there are offered ones on both sides. If there
+  are several gaps, `GapInPositions` names one of them.
 - `offer_all` makes its items in order, and each at most once. It may ask for a category ahead of
   earlier items, and more than once. If the answers differ, winners can be lost with no warning.
 - A report whose stretches are listed out of order "runs backward", so it's damaged. So is one whose

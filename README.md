@@ -37,7 +37,7 @@ is a longer example, which pages through two merged shards.
 | `page()` | Returns the winners, and a cursor if the page is full. |
 | `Collector<Score, Item>.after(cursor, count)` | Makes a collector for the next page. |
 | `merge(later)` | Takes in another collector's stream, as though it had followed this one's. |
-| `report()` | Returns the winners so far as plain data, for a gatherer on another machine. It fails if the collector's positions aren't fixed. You can go on offering. |
+| `report()` | Returns the winners so far as plain data, for a gatherer on another machine. It fails with `PositionsNotFixed`, or with `GapInPositions` if a merge has left a gap, and then changes nothing. You can go on offering. |
 
 - **Pages.** Offer each page's collector the whole stream again, in the same order. The category
   limit counts across all the pages, so a cursor holds a count for each category shown so far.
@@ -170,8 +170,11 @@ and not for another, winners can be missed, and nothing is refused. So compare e
 | `report()` | Returns a report that keeps its gaps. So you can gather each rack and then the racks, and a late shard can still fill a gap. |
 
 - **A report** has a `count`, a `per_category`, a `cursor`, its `stretches` and its `winners`, which
-  are in the order of their positions. A collector covers the stretch from its `first_arrival` up to
-  its `next_arrival`, with any NaNs and any gaps that a merge skipped.
+  are in the order of their positions. A collector's covers just the positions that it, or a part
+  that it took in, was offered. Those include NaNs, and items that a minimum ruled out.
+- **To send parts that have gaps between them,** don't merge them, since a collector whose positions
+  have a gap can't give a report. Send each part's own report, or `add` those to a gatherer and send
+  its report, which keeps the gaps.
 - **A damaged report fails when it's read,** so a gatherer never sees one. It's damaged if a score
   is NaN, a winner lies outside its stretches or shares a position, its stretches overlap or run
   backward, or its winners break its own count, limit or cursor. The fields are read-only for that
@@ -253,8 +256,9 @@ For a collector:
   items. With an item that owns memory, such as a Text, `merge` and `add` allocate to copy it.
 
 For reports and gatherers:
-- **A collector's report has just its winners,** and covers just the positions from its
-  `first_arrival` up to its `next_arrival`. `report` fails just if the positions aren't fixed.
+- **A collector's report has just its winners,** and covers just the positions that it, or a part
+  that it took in, was offered. `report` fails just if the positions aren't fixed or have a gap,
+  says which, and then changes nothing.
 - **A gatherer's winners are those of a full sort of the covered items and then the category
   limit,** in any order and grouping. Its cursor leads to exactly what its page left of those items.
 - **A gatherer covers exactly the positions of the reports that it accepted,** and none counts
@@ -266,10 +270,10 @@ For reports and gatherers:
 
 ### Where the proofs stop
 - **Items that don't count as offered.** A merge or a gatherer knows nothing of the items that a
-  part's minimum ruled out, or of those in a gap that a merge skipped, though a report covers their
-  positions. What's proved of winners and pages is about the other items. So one of these can be
-  missing from every page, even if it beats a winner. The proofs also take it that a shard doesn't
-  make up its scores or leave out winners.
+  part's minimum ruled out, though a report covers their positions. Nor does a merge know of those
+  in a gap that it skipped. What's proved of winners and pages is about the other items. So one of
+  these can be missing from every page, even if it beats a winner. The proofs also take it that a
+  shard doesn't make up its scores or leave out winners.
 - **Batches.** The proofs take it that `item_at` and `category_at` return, change nothing, and give
   the same answer if they're asked again. A batch's winners are proved for the inner function that
   does all of `offer_all`'s work. That `offer_all` passes it those two unchanged is only tested.

@@ -20,6 +20,7 @@ import ./ordering
 import ./rank { Entry, Rank }
 import ./rows
 import ./scanning { Hits }
+import ./spans { Positions, Span }
 import ./splitting { Split }
 import ./stretches { Coverage, are_joined, covers }
 import ./winning { Rules, exceeds, is_in, is_part, is_stream, wins, wins_above, within }
@@ -121,6 +122,10 @@ pub type Collector<Score: Number, Item: Owned> {
   // Whether a merge has to keep its positions. It does if they came from the caller, or have been
   // compared with a cursor's, or if it has taken in any such positions.
   internal readonly has_fixed_positions: Bool,
+  // It has seen every position from `unbroken_from` up to `next_arrival`, and `seen_before` sums up
+  // those before that. So an offer needn't touch either.
+  unbroken_from: Arrival,
+  seen_before: Span,
   // The score that every winner has to exceed, if it has been given one.
   pub readonly minimum: Score?,
   // The cutoff, if there is one. It's the minimum, or else `count` winners are at or above it. This
@@ -168,7 +173,9 @@ pub type Collector<Score: Number, Item: Owned> {
   claim every method { @first_arrival == old @first_arrival }
   claim every method except [set_minimum] { identical(@minimum, old @minimum) }
   claim every method except [merge] {
-    @has_fixed_positions == old @has_fixed_positions and identical(@jumped, old @jumped)
+    @has_fixed_positions == old @has_fixed_positions
+      and identical(@jumped, old @jumped)
+      and (@seen_before, @unbroken_from) == (old @seen_before, old @unbroken_from)
   }
 
   // The cutoff never gets looser.
@@ -191,11 +198,13 @@ internal spec fn Collector.not_ruled_out(self) -> [Entry<Score, Item>] {
   winning.above(@offered, @minimum)
 }
 
-// Whether it, or a part that it took in, was offered the item at a position. That may have been a
-// NaN, or been ruled out by a minimum.
-internal spec fn Collector.has_seen(self, position: Int) -> Bool {
-  @first_arrival <= position < @next_arrival and not covers(@jumped, position)
+// The positions that it, or a part that it took in, was offered. They include those of NaNs, and of
+// items that a minimum ruled out.
+internal spec fn Collector.seen(self) -> Positions {
+  Positions { start: @first_arrival, end: @next_arrival, jumped: @jumped }
 }
+
+internal spec fn Collector.has_seen(self, position: Int) -> Bool { @seen().has(position) }
 
 // Whether all that it has seen since then is the next `count` positions.
 internal spec fn Collector.has_seen_more(self, was: Collector<Score, Item>, count: Int) -> Bool {
@@ -262,6 +271,8 @@ fn Collector.empty(
     first_arrival,
     next_arrival: first_arrival,
     has_fixed_positions: fixed_start is not none,
+    unbroken_from: first_arrival,
+    seen_before: :empty,
     minimum: none,
     threshold: 0,
     has_cutoff: false,
@@ -804,8 +815,13 @@ pub fn Collector.merge<Score: Number, Item: Owned + Copy>(edit self, later: Coll
   spec is_sound = @is_valid() and later.is_valid()
   shift = max(@next_arrival - later.first_arrival, 0)
   if later.has_fixed_positions {
+    (ours, theirs) = (@span(), later.span())
+    (@seen_before, @unbroken_from) = (ours.then(theirs), later.next_arrival)
     spec jump = Stretch { start: @next_arrival, end: later.first_arrival }
     @jumped = proof_only(@jumped + [jump] + later.jumped)
+    proof if is_sound {
+      spans.sums_up_both(ours, (old self).seen(), theirs, later.seen(), @seen_earlier())
+    }
   }
 
   @next_arrival = later.next_arrival + shift
@@ -826,6 +842,19 @@ pub fn Collector.merge<Score: Number, Item: Owned + Copy>(edit self, later: Coll
   }
 
   @settle(proof_only(@next_arrival))
+}
+
+// Sums up all the positions that it has seen.
+fn Collector.span(self) -> Span {
+  claim if @is_valid() { result.sums_up(@seen()) }
+
+  latest = spans.between(@unbroken_from, @next_arrival)
+  proof if @is_valid() {
+    unbroken = Positions { start: @unbroken_from, end: @next_arrival, jumped: [] }
+    spans.sums_up_both(@seen_before, @seen_earlier(), latest, unbroken, @seen())
+  }
+
+  @seen_before.then(latest)
 }
 
 // Whether the two have the same limit and cursor, the later keeps no fewer winners, and its

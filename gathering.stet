@@ -87,7 +87,7 @@ fn Gatherer.around(take best: Collector<Score, Item>, room: Size) -> Gatherer<Sc
   claim result.room() == room, identical(result.rules(), was.rules())
   claim if was.is_valid()
       and was.minimum is none
-      and was.first_arrival == 0
+      and was.next_arrival == 0
       and was.offered.is_empty() {
     result.is_new()
   }
@@ -99,7 +99,7 @@ fn Gatherer.around(take best: Collector<Score, Item>, room: Size) -> Gatherer<Sc
 // Counts every position as passed, so that an item can be taken in at any of them.
 fn Collector.skip_to_the_end(edit self) {
   claim identical(@offered, old @offered)
-  claim if (old self).is_valid() and @minimum is none and @first_arrival == 0 { @is_open() }
+  claim if (old self).is_valid() and @minimum is none and @unbroken_from == 0 { @is_open() }
 
   @next_arrival = Int.max_value()
   @settle(proof_only(@next_arrival))

@@ -41,13 +41,25 @@ PositionsNotFixed is Shown {
   fn text(self) -> Text { "a collector needs a first_arrival to give a report" }
 }
 
-// Returns the winners so far, for a `Gatherer`. The report covers the positions from
-// `first_arrival` up to `next_arrival`. More items can be offered afterward.
+// A collector was asked for a report, but a merge has left a gap among the positions that it was
+// offered. If there are several gaps, this is one of them.
+pub data GapInPositions { gap: Stretch }
+
+GapInPositions is Shown {
+  fn text(self) -> Text {
+    "a collector can't give a report, since it lacks the positions from {@gap.start} up to {@gap.end}"
+  }
+}
+
+// Returns the winners so far, for a `Gatherer`. The report covers just the positions that this
+// collector, or a part that it took in, was offered. More items can be offered afterward. A report
+// that's refused changes nothing.
 pub fn Collector.report<Score: Number, Item: Owned + Copy>(edit self) -> Report<Score, Item>
-    fails PositionsNotFixed {
+    fails PositionsNotFixed | GapInPositions {
   spec is_sound = (old self).is_valid()
   claim terminates
-  claim fails == not @has_fixed_positions
+  claim (fails PositionsNotFixed) == not @has_fixed_positions
+  claim if is_sound and fails GapInPositions { gap } { @seen().has_gap(gap) }
   claim if fails { identical(self, old self) }
   claim identical(@offered, old @offered), @next_arrival == old @next_arrival
   claim if is_sound { @is_valid() }
@@ -60,8 +72,13 @@ pub fn Collector.report<Score: Number, Item: Owned + Copy>(edit self) -> Report<
 
   if not @has_fixed_positions { fail PositionsNotFixed {} }
 
-  covered = Stretch { start: @first_arrival, end: @next_arrival }
-  @report_of(if covered.start < covered.end { [covered] } else { [] })
+  covered: List<Stretch> = match @span() {
+    :empty => []
+    :unbroken(only) => [only]
+    :broken(gap) => fail GapInPositions { gap }
+  }
+
+  @report_of(covered)
 }
 
 // Whether a report has the same rules, and just the winners of all that isn't ruled out.

@@ -1,6 +1,6 @@
 // Merges parts in any order and any grouping, as shards that finish late or are retried would be.
 
-import bestfew { Cursor }
+import bestfew { Cursor, GapInPositions, PositionsNotFixed }
 import random { Rng }
 import ./model { Offer, TestCollector, TestWinner }
 import ./streams { SmallCount, offer_each, stream_of }
@@ -137,8 +137,10 @@ test "a report covers just the positions that were offered, or is refused" (seed
 
     seen = Set.of(part.items.map(item => item.arrival))
     expected = model.stretches_of(List.filled_by(part.end, at => seen.has(at)))
-    if not part.is_fixed or expected.size > 1 {
-      expect part.collector.report() fails _
+    if not part.is_fixed {
+      expect part.collector.report() fails PositionsNotFixed {}
+    } else if expected.size > 1 {
+      expect part.collector.report() fails GapInPositions { .. }
     } else {
       expect part.collector.report().stretches == expected
     }

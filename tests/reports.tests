@@ -25,20 +25,20 @@ test "a report has just the winners so far, and the collector goes on" (
   }
 }
 
-test "a report covers NaNs, and the gaps that a merge skipped" {
+test "a report covers NaNs, but not the positions that a merge skipped" {
   var best = Collector<F64, Text>.new(3, first_arrival: 10)
   expect best.report().stretches.is_empty()
   expect best.offer(0.0 / 0.0, "NaN") fails bestfew.NotANumber { arrival: 10 }
   expect best.report().stretches == [Stretch { start: 10, end: 11 }]
   best.merge(Collector<F64, Text>.new(3, first_arrival: 20))
-  expect best.report().stretches == [Stretch { start: 10, end: 20 }]
+  expect best.report().stretches == [Stretch { start: 10, end: 11 }]
 }
 
 test "a collector that has taken in fixed positions gives a report" {
   var best = TestCollector.new(3), later = TestCollector.new(3, first_arrival: 4)
   offer_each(edit later, with_scores([1]))
   best.merge(later)
-  expect best.report().stretches == [Stretch { start: 0, end: 5 }]
+  expect best.report().stretches == [Stretch { start: 4, end: 5 }]
 }
 
 test "a later page's report has the cursor that its collector was made from" {
