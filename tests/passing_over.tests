@@ -1,7 +1,8 @@
 // A caller that doesn't make the items that are at or below the cutoff, as README.md suggests.
 
+import random
 import ./model { Offer, TestCollector, TestWinner }
-import ./streams { with_scores }
+import ./streams { Shape, SmallCount, stream_of, with_scores }
 
 fn offer_or_skip(edit best: TestCollector, arrival: Int, offer: Offer) {
   if best.cutoff() is some(cutoff) and offer.score <= cutoff { return }
@@ -22,4 +23,32 @@ test "skipping the items at or below the cutoff leaves the pages of a sort" {
   expect pages.map(page => page.map(winner => winner.score)) == [[5, 4], [3, 2], [1, 1], []]
   expect pages.flatten().map(winner => winner.arrival) == [3, 5, 2, 0, 1, 4]
   expect ends == [6, 6, 6, 6]
+}
+
+test "a caller who skips gets the pages and reports of one who offers everything" (
+  seed: Int,
+  shape: Shape,
+  count: SmallCount,
+  per_category: SmallCount?,
+) {
+  var rng = random.new(seed)
+  stream = stream_of(shape, rng.below(80), seed, category_count: 6)
+  var fresh = TestCollector.new(count, per_category, first_arrival: 0)
+  for _ in 0..4 {
+    var offering = copy fresh, skipping = copy fresh
+    for arrival, offer in stream {
+      offering.offer(offer.score, model.item_at(arrival), offer.category)
+      offer_or_skip(edit skipping, arrival, offer)
+
+      // Each of these can raise the cutoff.
+      if rng.below(20) == 0 { expect skipping.winners() == offering.winners() }
+      if rng.below(100) == 0 and offering.minimum is none {
+        offering.set_minimum(offer.score)
+        skipping.set_minimum(offer.score)
+      }
+    }
+
+    expect skipping.page() == offering.page() and skipping.report() == offering.report()
+    fresh = TestCollector.after(skipping.page().next else break, count)
+  }
 }
