@@ -28,7 +28,9 @@ None.
 17. When a collector is merged into another or its report is gathered, the items that its minimum
     ruled out count as never offered, though their positions are covered. Rules 1, 6, 7, 9 and 11
     are then about the items that are left.
-18. A report never covers a position that nobody was offered.
+18. A report never covers a position that nobody was offered or told to pass over.
+19. Passing over items that are at or below the cutoff gives the same winners, positions and pages
+    as offering them. Any others that are passed over count as never offered, as in rule 17.
 
 ## Other rules
 - A higher score is better.
@@ -51,8 +53,8 @@ None.
 - A collector that's given no `first_arrival` starts at 0, even if all that it holds came from parts
   that start later, though its report starts with the first of those. So to gather some parts and
   merge them into another, give it a `first_arrival`.
-- Positions that a merge skipped are only a gap once there are offered ones on both sides. If there
-  are several gaps, `GapInPositions` names one of them.
+- Positions that a merge skipped are only a gap once some on each side have been offered or passed
+  over. If there are several gaps, `GapInPositions` names one of them.
 - `offer_all` makes its items in order, and each at most once. It may ask for a category ahead of
   earlier items, and more than once. If the answers differ, winners can be lost with no warning.
 - A report whose stretches are listed out of order "runs backward", so it's damaged. So is one whose

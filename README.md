@@ -31,6 +31,7 @@ is a longer example, which pages through two merged shards.
 | `Collector<Score, Item>.new(count)` | Makes a collector for the best `count`. It can also take `per_category`, `first_arrival` and `hash_seed`. |
 | `offer(score, item, category)` | Offers the next item. The category is 0 if it's left out. It fails if the score is NaN. |
 | `offer_all(scores, item_at, category_at)` | Offers a slice of scores with a vector scan, and only asks for the items that might win. It may ask for a category several times, and needs the same answer each time. It stops at a NaN, and you can offer the rest again. |
+| `pass_over(count)` | Passes over the next `count` items, which take up their positions but can't win. See "Skipping items" below. |
 | `set_minimum(score)` | Sets a score that every winner has to exceed. See "A minimum score" below. |
 | `cutoff()` | Returns the score that a new item has to exceed, once there is one. It's never below the minimum. |
 | `winners()` | Returns a new list of the winners so far, best first. You can go on offering. |
@@ -39,8 +40,9 @@ is a longer example, which pages through two merged shards.
 | `merge(later)` | Takes in another collector's stream, as though it had followed this one's. |
 | `report()` | Returns the winners so far as plain data, for a gatherer on another machine. It fails with `PositionsNotFixed`, or with `GapInPositions` if a merge has left a gap, and then changes nothing. You can go on offering. |
 
-- **Pages.** Offer each page's collector the whole stream again, in the same order. The category
-  limit counts across all the pages, so a cursor holds a count for each category shown so far.
+- **Pages.** Give each page's collector the whole stream again, in the same order, and offer or pass
+  over every item. The category limit counts across all the pages, so a cursor holds a count for
+  each category shown so far.
 - **A cursor is trusted.** It holds the limit too, so a client that can edit its cursor can lift
   that. If your clients mustn't, keep the cursor on your server, or sign it and check the signature
   when it comes back.
@@ -63,6 +65,34 @@ is a longer example, which pages through two merged shards.
   `page` allocate their results.
 - **Untrusted categories.** If other people choose them, pass a random `hash_seed`. Categories that
   are made to collide can slow a collector down, though they can't change its winners.
+
+## Skipping items
+An item that's at or below the cutoff can't win, so you needn't make it. Pass over it instead, and
+you get the same winners, positions and pages as if you had offered it.
+
+```stet
+import local/bestfew { Collector }
+
+fn main() {
+  var best = Collector<Int, Text>.new(1)
+  for at, score in [2, 1, 3, 5, 1, 4, 9] {
+    if best.cutoff() is some(cutoff) and score <= cutoff {
+      best.pass_over(1)
+    } else {
+      best.offer(score, "item {at}")
+    }
+  }
+
+  // This prints "item 6 at 6".
+  for winner in best.winners() { Console.print("{winner.item} at {winner.arrival}") }
+}
+```
+
+- **Don't just leave an item out,** as with `continue`. That shifts the positions of the later ones,
+  and differently on each page, so a page can repeat a winner or miss one with no warning.
+- **`pass_over` takes any number from 0 up,** in the same time. A report covers those positions, and
+  passing over them doesn't fix a collector's positions.
+- **It never sees their scores.** An item that you pass over can't win even if it's the best.
 
 ## A minimum score
 With a minimum, you get just those of the usual winners that exceed it, in the same order and at the
@@ -165,13 +195,14 @@ and not for another, winners can be missed, and nothing is refused. So compare e
 | `Gatherer<Score, Item>.new(count, room)` | Makes a gatherer for the best `count`, with room for that many separate stretches. One for each shard is always enough. It can also take `per_category` and `hash_seed`. |
 | `Gatherer<Score, Item>.after(cursor, count, room)` | Makes one for the next page. Any cursor serves both collectors and gatherers. |
 | `add(report)` | Takes in a report. One that's refused says why, and changes nothing. |
-| `winners()`, `page()` | Return what one collector would, if it had been offered all the covered items at their true positions, apart from any that a shard's minimum ruled out. You can go on adding. |
+| `winners()`, `page()` | Return what one collector would, if it had been offered all the covered items at their true positions, apart from any that a shard passed over or its minimum ruled out. You can go on adding. |
 | `stretches()` | Lists the positions that it covers, in order, with those that touch joined. A stretch includes its `start` and not its `end`. |
 | `report()` | Returns a report that keeps its gaps. So you can gather each rack and then the racks, and a late shard can still fill a gap. |
 
 - **A report** has a `count`, a `per_category`, a `cursor`, its `stretches` and its `winners`, which
   are in the order of their positions. A collector's covers just the positions that it, or a part
-  that it took in, was offered. Those include NaNs, and items that a minimum ruled out.
+  that it took in, was offered or told to pass over. Those include NaNs, and items that a minimum
+  ruled out.
 - **To send parts that have gaps between them,** don't merge them, since a collector whose positions
   have a gap can't give a report. Send each part's own report, or `add` those to a gatherer and send
   its report, which keeps the gaps.
@@ -243,22 +274,25 @@ For a collector:
 - **There are never more than `count` winners,** and no category has more than its limit, counting
   those of earlier pages.
 - **The cutoff never gets looser,** and is never below the minimum. A new item that's at or below
-  the cutoff can't win, so it's safe to skip the work of making one.
+  the cutoff can't win.
+- **Passing over items that are at or below the cutoff** gives the winners, positions and pages that
+  offering them would.
 - **Pages miss no winner and repeat none,** if each is offered the same stream. A cursor leads to
   exactly what its page left, and a page that isn't full leaves nothing that exceeds its minimum.
 - **A merge gives the winners of the two streams joined.** It's refused only for the reasons under
   "Merging" and "Parts with fixed positions", and then changes nothing.
 - **Once a collector's positions are fixed, its items keep them,** whatever merges follow.
 - **An offer fails just if its score is NaN.** `offer_all` stops at the first.
-- **`offer`, `offer_all`, `set_minimum`, `merge`, `winners` and `page` always end.**
+- **`offer`, `offer_all`, `pass_over`, `set_minimum`, `merge`, `winners` and `page` always end.**
 - **The buffer stays at twice the count,** or is empty if the limit is 0. The compiler checks that
-  `offer`, `offer_all`, `set_minimum`, `merge` and a gatherer's `add` allocate nothing with Int
-  items. With an item that owns memory, such as a Text, `merge` and `add` allocate to copy it.
+  `offer`, `offer_all`, `pass_over`, `set_minimum`, `merge` and a gatherer's `add` allocate nothing
+  with Int items. With an item that owns memory, such as a Text, `merge` and `add` allocate to copy
+  it.
 
 For reports and gatherers:
 - **A collector's report has just its winners,** and covers just the positions that it, or a part
-  that it took in, was offered. `report` fails just if the positions aren't fixed or have a gap,
-  says which, and then changes nothing.
+  that it took in, was offered or told to pass over. `report` fails just if the positions aren't
+  fixed or have a gap, says which, and then changes nothing.
 - **A gatherer's winners are those of a full sort of the covered items and then the category
   limit,** in any order and grouping. Its cursor leads to exactly what its page left of those items.
 - **A gatherer covers exactly the positions of the reports that it accepted,** and none counts
@@ -270,13 +304,16 @@ For reports and gatherers:
 
 ### Where the proofs stop
 - **Items that don't count as offered.** A merge or a gatherer knows nothing of the items that a
-  part's minimum ruled out, though a report covers their positions. Nor does a merge know of those
-  in a gap that it skipped. What's proved of winners and pages is about the other items. So one of
-  these can be missing from every page, even if it beats a winner. The proofs also take it that a
-  shard doesn't make up its scores or leave out winners.
+  part's minimum ruled out, or of those above the cutoff that were passed over, though a report
+  covers their positions. Nor does a merge know of those in a gap that it skipped. What's proved of
+  winners and pages is about the other items. So one of these can be missing from every page, even
+  if it beats a winner. The proofs also take it that a shard doesn't make up its scores or leave out
+  winners.
 - **Batches.** The proofs take it that `item_at` and `category_at` return, change nothing, and give
   the same answer if they're asked again. A batch's winners are proved for the inner function that
   does all of `offer_all`'s work. That `offer_all` passes it those two unchanged is only tested.
+- **Passing over.** That it's the same as offering is proved for the inner function that does all of
+  `pass_over`'s work, and tested for `pass_over` itself.
 - **Panics.** The rules above are about calls that don't panic. It's proved that `set_minimum`,
   `add` and the check for damage never do. In the other calls, some indexes and sums are checked at
   run time, and it isn't proved that those checks pass. They can fail if a collector's position

@@ -198,8 +198,8 @@ internal spec fn Collector.not_ruled_out(self) -> [Entry<Score, Item>] {
   winning.above(@offered, @minimum)
 }
 
-// The positions that it, or a part that it took in, was offered. They include those of NaNs, and of
-// items that a minimum ruled out.
+// The positions that it, or a part that it took in, was offered or told to pass over. They include
+// those of NaNs, and of items that a minimum ruled out.
 internal spec fn Collector.seen(self) -> Positions {
   Positions { start: @first_arrival, end: @next_arrival, jumped: @jumped }
 }
@@ -417,6 +417,41 @@ fn Collector.end_round(edit self) {
   @is_skipping = @has_cutoff and not is_busy
   @busy_until = if is_busy { @next_arrival + 4 * @count } else { Int.max_value() }
   @round_start = @next_arrival
+}
+
+// Passes over the stream's next `count` items, which take up their positions but can't win. For
+// items that are at or below the cutoff, that's the same as offering them.
+pub inline fn Collector.pass_over(edit self, count: Int) {
+  require count >= 0
+  claim never allocates
+  claim terminates
+  claim identical(@offered, old @offered), @next_arrival == old @next_arrival + count
+  claim identical(@cutoff(), (old self).cutoff())
+  claim if (old self).is_valid() { @is_valid() and @has_seen_more(old self, count) }
+
+  @pass_over_losers(count, proof_only([]))
+}
+
+// All the work of `pass_over`. Proofs may count any of the items as offered, so long as those are
+// at or below the cutoff. `losers` doesn't exist when the program runs, so it changes no winner.
+internal inline fn Collector.pass_over_losers(
+  edit self,
+  count: Int,
+  losers: ProofOnly<List<Entry<Score, Item>>>,
+) {
+  require count >= 0
+  spec was = old self
+  spec is_sound = was.is_valid() and is_stream(losers) and every entry in losers {
+    0 <= entry.arrival - was.next_arrival < count and not exceeds(entry.score, was.cutoff())
+  }
+
+  claim identical(@offered, was.offered + losers), @next_arrival == was.next_arrival + count
+  claim if is_sound { @is_valid() }
+
+  @next_arrival += count
+  @note_offers(losers)
+  proof if is_sound { winners_get_in(self) }
+  @settle(proof_only(@next_arrival))
 }
 
 // Offers a run of items, with the winners that `offer` would give one by one, but compares many

@@ -1,7 +1,7 @@
 // This file is only here for its proofs. A generic function's claims are proved for the types that
 // it's used with, so this uses every call with whole-number scores and with floats.
 
-import ./bestfew { Collector, Cursor, Gatherer, Report, Winner }
+import ./bestfew { Collector, Cursor, Gatherer, Page, Report, Winner }
 import ./rank { Entry }
 import ./stretches { Stretch }
 import ./winning { Rules, within }
@@ -14,6 +14,7 @@ fn use_every_call<Score: Number>(scores: [Score], cursor: Cursor<Score>) {
   var first = Collector<Score, Int>.new(10), second = Collector<Score, Int>.after(cursor, 10)
   for at, score in scores { first.offer(score, at) }
   second.set_minimum(cursor.score)
+  second.pass_over(scores.size)
   second.offer_all(scores, at => at)
   first.merge(second)
   _ = first.page()
@@ -215,6 +216,51 @@ fn rank_with_minimums<Score: Number>(
   best.merge(later)
   prove identical(best.offered, stream)
   best.winners()
+}
+
+pub fn skip_ints(count: Size, limit: Size?, cursor: Cursor<Int>?, run: Run<Int>) {
+  _ = page_by_skipping(count, limit, cursor, run)
+}
+
+pub fn skip_f32s(count: Size, limit: Size?, cursor: Cursor<F32>?, run: Run<F32>) {
+  _ = page_by_skipping(count, limit, cursor, run)
+}
+
+pub fn skip_f64s(count: Size, limit: Size?, cursor: Cursor<F64>?, run: Run<F64>) {
+  _ = page_by_skipping(count, limit, cursor, run)
+}
+
+// A caller who passes over each item that's at or below the cutoff gets the page of the whole run.
+fn page_by_skipping<Score: Number>(
+  count: Size,
+  per_category: Size?,
+  cursor: Cursor<Score>?,
+  run: Run<Score>,
+) -> Page<Score, Int> {
+  spec rules = bestfew.rules_of(count, per_category, cursor)
+  spec stream = run.entries(0)
+  claim fails == (stream.size < run.scores.size)
+  claim if succeeds { result.is_page_of(rules, stream) }
+
+  var best = if cursor is some(last) {
+    Collector<Score, Int>.after(last, count)
+  } else {
+    Collector<Score, Int>.new(count, per_category)
+  }
+
+  for at, score in run.scores {
+    invariant best.is_valid() and best.next_arrival == at and at <= stream.size
+    invariant identical(best.offered, stream[..at]) and identical(best.rules(), rules)
+    invariant best.minimum is none
+
+    if best.cutoff() is some(cutoff) and score <= cutoff {
+      best.pass_over_losers(1, proof_only([stream[at]]))
+    } else {
+      best.offer(score, run.items[at], run.categories[at])
+    }
+  }
+
+  best.page()
 }
 
 pub fn gather_ints(count: Size, limit: Size?, all: Run<Int>, answers: [Answer], room: Size) {

@@ -41,8 +41,8 @@ PositionsNotFixed is Shown {
   fn text(self) -> Text { "a collector needs a first_arrival to give a report" }
 }
 
-// A collector was asked for a report, but a merge has left a gap among the positions that it was
-// offered. If there are several gaps, this is one of them.
+// A collector was asked for a report, but a merge has left a gap among the positions that it has
+// seen. If there are several gaps, this is one of them.
 pub data GapInPositions { gap: Stretch }
 
 GapInPositions is Shown {
@@ -52,8 +52,8 @@ GapInPositions is Shown {
 }
 
 // Returns the winners so far, for a `Gatherer`. The report covers just the positions that this
-// collector, or a part that it took in, was offered. More items can be offered afterward. A report
-// that's refused changes nothing.
+// collector, or a part that it took in, was offered or told to pass over. More items can be offered
+// afterward. A report that's refused changes nothing.
 pub fn Collector.report<Score: Number, Item: Owned + Copy>(edit self) -> Report<Score, Item>
     fails PositionsNotFixed | GapInPositions {
   spec is_sound = (old self).is_valid()

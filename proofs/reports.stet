@@ -2,7 +2,7 @@
 
 part of bestfew
 
-spec fn rules_of<Score: Number>(
+internal spec fn rules_of<Score: Number>(
   count: Int,
   per_category: Size?,
   cursor: Cursor<Score>?,

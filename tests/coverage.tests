@@ -80,3 +80,18 @@ test "parts with a gap between them can be sent by way of a gatherer, and the ga
   all.add(sent(late.report()))
   expect placed(all.winners()) == "E4 B1 C2"
 }
+
+test "a position that's passed over leaves no gap" {
+  var best = letters(0, 1)
+  best.pass_over(1)
+  best.merge(letters(2, 6))
+  report = sent(best.report())
+  expect report.stretches == [Stretch { start: 0, end: 6 }] and placed(report.winners) == "C2 E4 F5"
+}
+
+test "a report covers what was passed over, even if nothing was offered" {
+  var best = Letters.new(3, first_arrival: 3)
+  best.pass_over(3)
+  report = sent(best.report())
+  expect report.stretches == [Stretch { start: 3, end: 6 }] and report.winners.is_empty()
+}

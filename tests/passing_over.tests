@@ -1,11 +1,12 @@
 // A caller that doesn't make the items that are at or below the cutoff, as README.md suggests.
 
+import bestfew { PositionsNotFixed }
 import random
 import ./model { Offer, TestCollector, TestWinner }
 import ./streams { Shape, SmallCount, stream_of, with_scores }
 
 fn offer_or_skip(edit best: TestCollector, arrival: Int, offer: Offer) {
-  if best.cutoff() is some(cutoff) and offer.score <= cutoff { return }
+  if best.cutoff() is some(cutoff) and offer.score <= cutoff { return best.pass_over(1) }
   best.offer(offer.score, model.item_at(arrival), offer.category)
 }
 
@@ -51,4 +52,15 @@ test "a caller who skips gets the pages and reports of one who offers everything
     expect skipping.page() == offering.page() and skipping.report() == offering.report()
     fresh = TestCollector.after(skipping.page().next else break, count)
   }
+}
+
+test "passing over any number of items sets no cutoff, and doesn't fix the positions" {
+  var best = TestCollector.new(3)
+  far = each(1 << 40, 1 << 62)
+  best.pass_over(0)
+  best.pass_over(far)
+  best.offer(4, "A")
+  expect best.cutoff() is none
+  expect best.winners() == [TestWinner { score: 4, item: "A", category: 0, arrival: far }]
+  expect best.report() fails PositionsNotFixed {}
 }

@@ -59,7 +59,13 @@ test "if parts have their true positions and no merge is refused, the pages are 
 }
 
 // A collector, beside all that it has been offered and where each of those items should be.
-type Tracked { collector: TestCollector, items: List<TestWinner>, end: Int, is_fixed: Bool }
+type Tracked {
+  collector: TestCollector,
+  items: List<TestWinner>,
+  passed_over: List<Int> = [],
+  end: Int,
+  is_fixed: Bool,
+}
 
 fn Tracked.new(count: Size, per_category: Size?, start: Size?) -> Tracked {
   collector = if start is some(given) {
@@ -77,6 +83,12 @@ fn Tracked.offer(edit self, score: Int, item: Str, category: Int) {
   @end += 1
 }
 
+fn Tracked.pass_over(edit self, count: Size) {
+  @collector.pass_over(count)
+  @passed_over.append(List.filled_by(count, at => @end + at))
+  @end += count
+}
+
 fn Tracked.merge(edit self, later: Tracked) {
   if later.is_fixed and later.collector.first_arrival < @end {
     expect @collector.merge(later.collector) fails :overlapping_pages
@@ -89,6 +101,7 @@ fn Tracked.merge(edit self, later: Tracked) {
     @items.push(TestWinner { ..winner, arrival: winner.arrival + shift })
   }
 
+  @passed_over.append(later.passed_over.map(position => position + shift))
   @end = later.end + shift
   @is_fixed = @is_fixed or later.is_fixed
 }
@@ -123,7 +136,9 @@ test "fixed positions are kept or refused, and any others follow on" (
   }
 }
 
-test "a report covers just the positions that were offered, or is refused" (seed: Int) {
+test "a report covers just the positions that were offered or passed over, or is refused" (
+  seed: Int,
+) {
   var rng = random.new(seed)
   var parts = List.filled_by(5, _ => {
     start: Size? = if rng.below(3) > 0 { rng.below(6) } else { none }
@@ -133,10 +148,17 @@ test "a report covers just the positions that were offered, or is refused" (seed
   for step in 0..16 {
     later = copy parts[rng.below(parts.size)]
     edit part = parts[rng.below(parts.size)]
-    if rng.below(2) == 0 { part.offer(rng.below(3), "step {step}", 0) } else { part.merge(later) }
+    match rng.below(5) {
+      0 | 1 => part.offer(rng.below(3), "step {step}", 0)
+      2 => part.pass_over(rng.below(3))
+      else => part.merge(later)
+    }
 
-    seen = Set.of(part.items.map(item => item.arrival))
-    expected = model.stretches_of(List.filled_by(part.end, at => seen.has(at)))
+    expect part.collector.winners() == part.ranking(none).first_items(2)
+    var is_seen = List.filled(part.end, false)
+    for item in part.items { is_seen[item.arrival] = true }
+    for position in part.passed_over { is_seen[position] = true }
+    expected = model.stretches_of(is_seen)
     if not part.is_fixed {
       expect part.collector.report() fails PositionsNotFixed {}
     } else if expected.size > 1 {
