@@ -77,3 +77,9 @@ test "a count is only sure of as many as the limit allows, less those that have 
   expect [7, 8, 9, 7, 9, 7, 9, 9].map(category => limiter.count(category))
     == [true, false, true, true, true, false, true, false]
 }
+
+test "categories are hashed as bench/collisions.stet expects" (category: Int, seed: u64) {
+  limiter = Limiter<Int>.new(1, Map(), 4, seed)
+  product = u64.wrap(category) *% (splitmix.increment ^ (splitmix.mix(seed) <<% 1))
+  expect hash(category, limiter.multiplier, 32) == Int(product >> 32)
+}
