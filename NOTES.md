@@ -31,14 +31,14 @@ None.
 18. A report never covers a position that nobody was offered or told to pass over.
 19. Passing over items that are at or below the cutoff gives the same winners, positions and pages
     as offering them. Any others that are passed over count as never offered, as in rule 17.
+20. No choice of categories makes the time grow with the square of the count, whatever the seed.
 
 ## Other rules
 - A higher score is better.
 - The category limit counts across all pages. The pages, joined, are the fully sorted stream with
   the limit applied once.
 - A merged collector's stream comes after that of the one that takes it in.
-- The default `hash_seed` is a constant. A caller whose categories are chosen by others passes a
-  random one, as README.md warns.
+- The default `hash_seed` is a constant.
 - A cursor is trusted, along with the limit and the counts that it holds.
 - Items that can't be copied, such as open files, aren't supported.
 - A collector for 0 items, or with a category limit of 0, is allowed. It has no winners and no next page.

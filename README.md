@@ -63,8 +63,9 @@ is a longer example, which pages through two merged shards.
   does, and a limit takes at least 2 KB. A copy of the cursor's counts is extra, and so is what an
   item owns, such as a Text's bytes. `merge` copies the items that pass its cutoff. `winners` and
   `page` allocate their results.
-- **Untrusted categories.** If other people choose them, pass a random `hash_seed`. Categories that
-  are made to collide can slow a collector down, though they can't change its winners.
+- **Untrusted categories** can't change the winners or make the time quadratic, even if whoever
+  chose them knows the `hash_seed`. If many collide, a selection sorts them instead, so the best
+  100,000 of 200,000 take under 0.2 s. That's several times the usual, which a random seed avoids.
 
 ## Skipping items
 An item that's at or below the cutoff can't win, so you needn't make it. Pass over it instead, and
@@ -340,7 +341,8 @@ For reports and gatherers:
 - How long anything takes. test/cutoff.sh checks that `offer` and `offer_all` turn items away in at
   most three times what it takes to compare their scores. test/refusals.sh checks that a batch
   doesn't pay much for the scores after a NaN, and test/gathering.sh that 1,000 reports of 1,000
-  winners take at most half a second.
+  winners take at most half a second. test/collisions.sh checks that the best 100,000 of 200,000
+  take at most 2 s, with categories that are made to collide.
 - The optimized build. test/optimized.sh runs the tests on this processor's vector instructions,
   test/billion.sh compares it with a heap on a billion scores, and test/ranking.sh checks the
   benchmark's winners with AVX-512 and without.

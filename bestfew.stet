@@ -217,8 +217,8 @@ internal spec fn Collector.has_seen_more(self, was: Collector<Score, Item>, coun
 // - `per_category` is the most winners that may share a category.
 // - `first_arrival` is where its items start in the whole stream, if it only gets a part of that.
 //   Giving one, even 0, fixes its positions, so that no merge renumbers them.
-// - `hash_seed` never changes the winners. If other people choose the categories, pass a random
-//   one, so that they can't slow the collector down with categories that collide.
+// - `hash_seed` never changes the winners. Categories that are made to collide under it only cost
+//   a sort at each selection, and a random one keeps anyone from choosing those.
 pub fn Collector.new(
   count: Size,
   per_category: Size? = none,

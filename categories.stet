@@ -1,12 +1,14 @@
 // Limits how many candidates share a category, in fixed memory however many categories there are.
 //
 // Most categories are nowhere near their limit, so the candidates are only counted by their hashes,
-// and categories are told apart just in the few buckets that are crowded.
+// and categories are told apart just in the few buckets that are crowded. If so many collide that
+// this gets slow, they're sorted instead.
 
 part proofs/categories
 
 import splitmix
 import ./counting { has_no_nan }
+import ./heapsort
 import ./marks { is_marked, is_packed, marked }
 import ./rank { Category }
 import ./rows { row_size }
@@ -14,6 +16,10 @@ import ./splitting { Split }
 
 // A bucket's low byte counts its candidates, and stops at this. The rest is a link to the first.
 const max_tally = 255
+
+// A chain is walked once for each category on it. Unless they're made to collide, that comes to far
+// fewer steps than this for each candidate.
+const max_walks = 8
 
 inline fn tally_of(bucket: Int) -> Int { bucket & max_tally }
 inline fn link_of(bucket: Int) -> Int { bucket >> 8 }
@@ -52,6 +58,7 @@ pub type Limiter<Score: Number> {
   where cutoffs.size == 1 << (64 - cutoff_shift),
     buckets.size == 1 << (64 - bucket_shift),
     head_starts.size == buckets.size,
+    links.size < buckets.size,
     positions.size == links.size + row_size,
     member_scores.size == rows.padded(links.size)
   claim links_lead_on(@links)
@@ -241,25 +248,18 @@ pub simd fn Limiter.find_excess(
   // A category only gets a cutoff that its quota of candidates reach.
   claim if is_sound { @has_fair_cutoffs(was, scores, categories) }
 
-  var excess = 0
+  var excess = 0, steps_left = max_walks * scores.size
   crowded_count = @fill_buckets(categories)
   spec filled = self
   spec var keys = @buckets_of(categories)
   for number in 0..crowded_count {
-    invariant links_lead_on(@links)
-    invariant 0 <= excess <= keys.count_of(-1)
-    invariant excess <= scores.size
-      and every nth in 0..excess { 0 <= @positions[nth] < scores.size }
-    invariant filled.are_keys(keys, categories) and is_chained(@links, keys)
+    invariant links_lead_on(@links) and steps_left >= 0
+    invariant @is_partway(was, excess, keys, scores, categories)
+    invariant filled.are_keys(keys, categories)
     invariant every later in number..crowded_count {
       is_next(keys, @crowded[later], 0, filled.first_link(@crowded[later]))
     }
 
-    invariant if is_sound {
-      was.lists_excess(@positions[..excess], keys, scores, categories)
-    }
-
-    invariant if is_sound { @has_fair_cutoffs(was, scores, categories) }
     invariant every bucket in 0..@buckets.size {
       if filled.is_crowded(keys, bucket) {
         any later in number..crowded_count { @crowded[later] == bucket }
@@ -270,55 +270,35 @@ pub simd fn Limiter.find_excess(
     var link = link_of(@buckets[bucket])
     spec first_keys = keys
     while link != 0 {
-      invariant 0 <= excess <= keys.count_of(-1)
-      invariant excess <= scores.size
-        and every nth in 0..excess { 0 <= @positions[nth] < scores.size }
-      invariant filled.are_keys(keys, categories) and is_chained(@links, keys)
-      invariant links_lead_on(@links)
-      invariant only_takes_from(bucket, keys, first_keys)
+      invariant links_lead_on(@links) and steps_left >= 0
+      invariant @is_partway(was, excess, keys, scores, categories)
+      invariant filled.are_keys(keys, categories) and only_takes_from(bucket, keys, first_keys)
       invariant if link == 0 {
         not filled.is_crowded(keys, bucket)
       } else {
         is_next(keys, bucket, 0, link)
       }
 
-      invariant if is_sound {
-        was.lists_excess(@positions[..excess], keys, scores, categories)
-      }
-
-      invariant if is_sound { @has_fair_cutoffs(was, scores, categories) }
       decreases if link == 0 { 0 } else { categories.size + 1 - link }
 
-      category = categories[link - 1]
-      proof counts_taken(keys, categories, category)
-      spec (before, listed) = (self, @positions[..excess])
-      chain = @take_members(scores, categories, link, excess, proof_only(keys), proof_only(bucket))
-      prove @positions[..excess] == listed
-      excess = @trim_members(
-        category,
-        chain.member_count,
-        excess,
+      chain = @trim_first_category(
+        scores,
+        categories,
+        link,
+        edit excess,
         edit scratch,
-        proof_only(scores),
-        proof_only(categories),
+        proof_only(was),
+        proof_only(keys),
+        proof_only(bucket),
       )
-      proof if is_sound {
-        lists_more_excess(
-          was,
-          listed,
-          @positions[listed.size..excess],
-          @positions[..excess],
-          keys,
-          scores,
-          categories,
-          category,
-        )
-      }
-
       proof keys_stay_right(filled, keys, first_keys, categories, link - 1)
-      spec keys = keys_without(keys, categories, category)
+      spec keys = keys_without(keys, categories, categories[link - 1])
       is_still_crowded = chain.other_count + Int(@head_starts[bucket]) >= crowded_at(@limit)
       link = if is_still_crowded { chain.first_other } else { 0 }
+      steps_left -= chain.other_count
+      if steps_left < 0 {
+        return @find_excess_by_sorting(scores, categories, edit scratch)
+      }
     }
 
     proof other_buckets_stay(bucket, keys, first_keys)
@@ -329,6 +309,145 @@ pub simd fn Limiter.find_excess(
   }
 
   excess
+}
+
+// Does all the work of `find_excess` again, in n log n time whatever the categories are.
+simd fn Limiter.find_excess_by_sorting(
+  edit self,
+  scores: [Score],
+  categories: [Category],
+  edit scratch: [Score],
+) -> Size {
+  require scores.size == categories.size,
+    scores.size <= @capacity(),
+    rows.padded(scores.size) <= scratch.size
+  spec was = old self
+  spec is_sound = has_no_nan(scores)
+  claim never panics
+  claim terminates
+  claim result <= scores.size, every nth in 0..result { 0 <= @positions[nth] < scores.size }
+  claim if is_sound { was.is_excess(@excess(result), scores, categories) }
+  claim if is_sound { @has_fair_cutoffs(was, scores, categories) }
+
+  for at, category in categories { @positions[at] = category }
+  heapsort.sort_first(edit @positions, categories.size)
+  spec var keys = ranks(@positions[..categories.size], categories)
+  chain_by_rank(@positions[..categories.size], categories, edit @buckets, edit @links)
+
+  var excess = 0
+  for bucket in 0..categories.size + 1 {
+    invariant links_lead_on(@links) and @is_partway(was, excess, keys, scores, categories)
+    invariant are_left_from(bucket, keys)
+    invariant every later in bucket..categories.size + 1 {
+      is_next(keys, later, 0, @buckets[later])
+    }
+
+    // Each chain has just one category. But with this loop, only speed depends on the sort.
+    var link = @buckets[bucket]
+    spec first_keys = keys
+    while link != 0 {
+      invariant links_lead_on(@links) and @is_partway(was, excess, keys, scores, categories)
+      invariant only_takes_from(bucket, keys, first_keys) and is_next(keys, bucket, 0, link)
+      decreases if link == 0 { 0 } else { categories.size + 1 - link }
+
+      chain = @trim_first_category(
+        scores,
+        categories,
+        link,
+        edit excess,
+        edit scratch,
+        proof_only(was),
+        proof_only(keys),
+        proof_only(bucket),
+      )
+      spec keys = keys_without(keys, categories, categories[link - 1])
+      link = chain.first_other
+    }
+  }
+
+  excess
+}
+
+// Gives each category a bucket of its own, which holds a link to the first of its candidates.
+fn chain_by_rank(
+  sorted: [Category],
+  categories: [Category],
+  edit buckets: [Int],
+  edit links: [Int],
+) {
+  require sorted.size < buckets.size, categories.size <= links.size
+  spec keys = ranks(sorted, categories)
+  claim is_chained(links, keys)
+  claim every bucket in 0..buckets.size { is_next(keys, bucket, 0, buckets[bucket]) }
+  claim if links_lead_on(old links) { links_lead_on(links) }
+
+  buckets.fill(0)
+  for at, category in reverse categories {
+    invariant if links_lead_on(old links) { links_lead_on(links) }
+    invariant every bucket in 0..buckets.size { is_next(keys, bucket, at, buckets[bucket]) }
+    invariant every done in at..keys.size { is_next(keys, keys[done], done + 1, links[done]) }
+
+    links[at] = replace(edit buckets[rank_in(sorted, category)], at + 1)
+  }
+}
+
+fn rank_in(sorted: [Category], category: Category) -> Int {
+  claim 0 <= result <= sorted.size
+
+  sorted.partition_point(other => other < category)
+}
+
+// Takes a chain's first category off it, and adds the members that are over the limit to the
+// `excess` that are in `positions`.
+inline fn Limiter.trim_first_category(
+  edit self,
+  scores: [Score],
+  categories: [Category],
+  first: Int,
+  edit excess: Int,
+  edit scratch: [Score],
+  was: ProofOnly<Limiter<Score>>,
+  keys: ProofOnly<List<Int>>,
+  bucket: ProofOnly<Int>,
+) -> Chain {
+  require scores.size == categories.size, 1 <= first <= categories.size
+  require 0 <= excess <= @positions.size
+  spec rest = keys_without(keys, categories, categories[first - 1])
+  spec is_sound = bucket >= 0
+    and (old self).is_partway(was, old excess, keys, scores, categories)
+    and is_next(keys, bucket, 0, first)
+  claim if is_sound { @is_partway(was, excess, rest, scores, categories) }
+  claim if is_sound {
+    is_next(rest, bucket, 0, result.first_other) and result.other_count == rest.count_of(bucket)
+  }
+
+  category = categories[first - 1]
+  proof if is_sound { counts_taken(keys, categories, category) }
+  spec listed = @positions[..excess]
+  chain = @take_members(scores, categories, first, excess, keys, bucket)
+  prove @positions[..excess] == listed
+  excess = @trim_members(
+    category,
+    chain.member_count,
+    excess,
+    edit scratch,
+    proof_only(scores),
+    proof_only(categories),
+  )
+  proof if is_sound and has_no_nan(scores) {
+    lists_more_excess(
+      was,
+      listed,
+      @positions[listed.size..excess],
+      @positions[..excess],
+      keys,
+      scores,
+      categories,
+      category,
+    )
+  }
+
+  chain
 }
 
 // What was taken off a bucket's chain, and what's left on it.

@@ -1,3 +1,5 @@
+import random
+
 // Each pair is a score and a category. Returns the positions of those that are over the limit.
 fn excess_of(edit limiter: Limiter<Int>, pairs: [(Int, Int)]) -> List<Int> {
   var scratch = List.filled(rows.padded(pairs.size), 0)
@@ -5,13 +7,30 @@ fn excess_of(edit limiter: Limiter<Int>, pairs: [(Int, Int)]) -> List<Int> {
   limiter.excess(count).sorted()
 }
 
+// Does the same by counting who is ahead of each.
+fn over_the_limit(limiter: Limiter<Int>, pairs: [(Int, Int)]) -> List<Int> {
+  var over = List<Int>()
+  for at, (score, category) in pairs {
+    ahead = pairs[..at].count(other => other.1 == category and other.0 >= score)
+      + pairs[at..].count(other => other.1 == category and other.0 > score)
+    if (limiter.shown.get(category) else 0) + ahead >= limiter.limit { over.push(at) }
+  }
+
+  over
+}
+
 // Returns categories that share the last bucket.
-fn colliding_in(limiter: Limiter<Int>) -> List<Int> {
-  List
-    .filled_by(500, category => category)
-    .filter(
-      each => hash(each, limiter.multiplier, limiter.bucket_shift) == limiter.buckets.size - 1
-    )
+fn colliding_in(limiter: Limiter<Int>, count: Size = 5) -> List<Int> {
+  var found = List<Int>(), category = 0
+  while found.size < count {
+    if hash(category, limiter.multiplier, limiter.bucket_shift) == limiter.buckets.size - 1 {
+      found.push(category)
+    }
+
+    category += 1
+  }
+
+  found
 }
 
 test "the best of each category are within the limit, and a tie goes to the first" {
@@ -53,14 +72,20 @@ test "categories that collide each get their own limit, less what they've been s
   ids = colliding_in(Limiter<Int>.new(limit, Map(), 30, 0))
   pairs = picks.first_items(30).map(pick => (Int(pick.0), ids[pick.1]))
   seen = Map.of(List.filled_by(4, at => at), at => (ids[at], Size(shown[at])))
-  var limiter = Limiter<Int>.new(limit, seen, 30, 0), expected = List<Int>()
-  for at, (score, category) in pairs {
-    ahead = pairs[..at].count(other => other.1 == category and other.0 >= score)
-      + pairs[at..].count(other => other.1 == category and other.0 > score)
-    if seen[category] + ahead >= limit { expected.push(at) }
-  }
+  var limiter = Limiter<Int>.new(limit, seen, 30, 0)
+  expect excess_of(edit limiter, pairs) == over_the_limit(limiter, pairs)
+}
 
-  expect excess_of(edit limiter, pairs) == expected
+test "so do categories that have to be sorted, because so many collide" (limit: Few, seed: Int) {
+  var rng = random.new(seed)
+  ids = colliding_in(Limiter<Int>.new(limit, Map(), 100, 0), 40)
+  ids_and_others = ids + [0, 1, Int.min_value(), Int.max_value()]
+  shown = Map.of(ids_and_others.filter(_ => rng.below(4) == 0), id => (id, Size(rng.below(4))))
+  var limiter = Limiter<Int>.new(limit, shown, 100, 0)
+  for size in [100, rng.below(100)] {
+    pairs = List.filled_by(size, _ => (rng.below(4), ids_and_others[rng.below(44)]))
+    expect excess_of(edit limiter, pairs) == over_the_limit(limiter, pairs)
+  }
 }
 
 test "a limit can be more than a bucket counts up to" {

@@ -1,5 +1,6 @@
-// A sort that allocates nothing, for the rare selection whose samples keep misleading it. It's used
-// in place of `sorted.sort_unstable`, which can't be proved to lose none of a list of floats.
+// A sort that allocates nothing, for the rare selection whose samples keep misleading it, or whose
+// categories collide. It's used in place of `sorted.sort_unstable`, which can't be proved to lose
+// none of a list of floats.
 
 // Puts the first `size` scores in rising order. Only speed depends on that order.
 pub fn sort_first<Score: Number>(edit scores: [Score], size: Size) {

@@ -16,16 +16,55 @@ spec fn hashes(categories: [Category], multiplier: u64, shift: Shift) -> [Int] {
   categories.map(category => hash(category, multiplier, shift))
 }
 
-spec fn Limiter.are_keys(self, keys: [Int], categories: [Category]) -> Bool {
-  keys.size == categories.size
-    and (every at in 0..keys.size {
-      -1 <= keys[at] < @buckets.size and (keys[at] == -1 or keys[at] == @buckets_of(categories)[at])
-    })
-    and every a in 0..keys.size {
-      every b in 0..keys.size {
-        if categories[a] == categories[b] { keys[a] == keys[b] }
-      }
+spec fn ranks(sorted: [Category], categories: [Category]) -> [Int] {
+  opaque
+
+  claim result.size == categories.size
+  claim every at in 0..result.size { result[at] == rank_in(sorted, categories[at]) }
+
+  categories.map(category => rank_in(sorted, category))
+}
+
+// Whether the ranks before `first` have all been dealt with.
+spec fn are_left_from(first: Int, keys: [Int]) -> Bool {
+  every key in keys { key == -1 or first <= key <= keys.size }
+}
+
+// Whether the candidates that are left are chained, and the first `excess` positions are right for
+// those that have been dealt with.
+spec fn Limiter.is_partway(
+  self,
+  was: Limiter<Score>,
+  excess: Int,
+  keys: [Int],
+  scores: [Score],
+  categories: [Category],
+) -> Bool {
+  @limit == was.limit
+    and identical(@shown, was.shown)
+    and keeps_together(keys, categories)
+    and is_chained(@links, keys)
+    and 0 <= excess <= keys.count_of(-1) <= keys.size
+    and (every nth in 0..excess { 0 <= @positions[nth] < keys.size })
+    and if has_no_nan(scores) {
+      was.lists_excess(@positions[..excess], keys, scores, categories)
+        and @has_fair_cutoffs(was, scores, categories)
     }
+}
+
+// Whether the members of each category share a key.
+spec fn keeps_together(keys: [Int], categories: [Category]) -> Bool {
+  keys.size == categories.size and every a in 0..keys.size {
+    every b in 0..keys.size {
+      if categories[a] == categories[b] { keys[a] == keys[b] }
+    }
+  }
+}
+
+spec fn Limiter.are_keys(self, keys: [Int], categories: [Category]) -> Bool {
+  keeps_together(keys, categories) and every at in 0..keys.size {
+    -1 <= keys[at] < @buckets.size and (keys[at] == -1 or keys[at] == @buckets_of(categories)[at])
+  }
 }
 
 spec fn keys_without(keys: [Int], categories: [Int], category: Int) -> [Int] {
