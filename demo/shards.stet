@@ -1,18 +1,16 @@
 // Searches three shards a page at a time, as README.md shows. Only JSON goes between the machines.
 
 import bestfew { Collector, Cursor, Gatherer, Report, Stretch }
-import json { Json }
+import json
 
 const page_size = 3
 const shard_count = 3
 const shard_size = 2
 const scores: List<F64> = [5.0, 7.0, 5.0, 5.0, 9.0, 5.0]
 
-data Query is Json { cursor: Cursor<F64>? }
-
 // This runs on each shard's machine. `start` is where its items begin in the whole index.
 fn search_shard(start: Size, request: Str) -> Text {
-  var best = if json.decode<Query>(request).cursor is some(cursor) {
+  var best = if json.decode<Cursor<F64>?>(request) is some(cursor) {
     Collector<F64, Text>.after(cursor, page_size, first_arrival: start)
   } else {
     Collector<F64, Text>.new(page_size, first_arrival: start)
@@ -23,9 +21,9 @@ fn search_shard(start: Size, request: Str) -> Text {
 }
 
 fn main() {
-  var query = Query { cursor: none }
+  var next: Cursor<F64>? = none
   loop {
-    var all = if query.cursor is some(cursor) {
+    var all = if next is some(cursor) {
       Gatherer<F64, Text>.after(cursor, page_size, room: shard_count)
     } else {
       Gatherer<F64, Text>.new(page_size, room: shard_count)
@@ -33,7 +31,7 @@ fn main() {
 
     // The shards answer in any order, and one answers twice. Any other refusal ends the search.
     for shard in [2, 0, 2, 1] {
-      reply = search_shard(shard * shard_size, json.encode(query))
+      reply = search_shard(shard * shard_size, json.encode(next))
       report = json.decode<Report<F64, Text>>(reply)
       all.add(report) catch :overlapping {}
     }
@@ -46,6 +44,6 @@ fn main() {
     page = all.page()
     for winner in page.winners { Console.print("{winner.score} {winner.item}") }
     if page.next is none { return }
-    query.cursor = page.next
+    next = page.next
   }
 }

@@ -29,3 +29,27 @@ test "a cursor whose score is NaN fails when it's read" {
     ..,
   }
 }
+
+fn expect_to_survive<Score: Number + json.Json>(cursor: Cursor<Score>) {
+  text = json.encode(cursor)
+  expect json.decode<Cursor<Score>>(text) == cursor
+
+  // A report only keeps the counts if there's a limit.
+  if cursor.per_category is none and not cursor.shown.is_empty() { return }
+  var best = Collector<Score, Text>.after(cursor, 1)
+  expect json.encode(best.report()).contains(`"cursor":` + text)
+}
+
+type Price = Decimal(2)
+
+test "any cursor survives JSON by itself, in the form that it has inside a report" (
+  whole: Cursor<Int>,
+  narrow: Cursor<F32>,
+  wide: Cursor<F64>,
+  exact: Cursor<Price>,
+) {
+  expect_to_survive(whole)
+  expect_to_survive(narrow)
+  expect_to_survive(wide)
+  expect_to_survive(exact)
+}
