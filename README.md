@@ -43,6 +43,8 @@ is a longer example, which pages through two merged shards.
 - **Pages.** Give each page's collector the whole stream again, in the same order, and offer or pass
   over every item. The category limit counts across all the pages, so a cursor holds a count for
   each category shown so far.
+- **To send a cursor,** write it with `json.encode(cursor)`, and read it with
+  `json.decode<Cursor<F64>>(text)`, which fails if its score is NaN. A report holds the same form.
 - **A cursor is trusted.** It holds the limit too, so a client that can edit its cursor can lift
   that. If your clients mustn't, keep the cursor on your server, or sign it and check the signature
   when it comes back.
@@ -341,6 +343,7 @@ For reports and gatherers:
   doesn't pay much for the scores after a NaN, and test/gathering.sh that 1,000 reports of 1,000
   winners take at most half a second. test/collisions.sh checks that the best 100,000 of 200,000
   take at most 2 s, with categories that are made to collide.
+- That the programs on this page compile and run, in test/readme.sh.
 - The optimized build. test/optimized.sh runs the tests on this processor's vector instructions,
   test/billion.sh compares it with a heap on a billion scores, and test/ranking.sh checks the
   benchmark's winners with AVX-512 and without.

@@ -61,6 +61,8 @@ pub data Cursor<Score: Number> {
   shown: Map<Category, Size>,
 } where score == score, "a cursor's score can't be NaN"
 
+pub Cursor<Score: Number + Json> is Json
+
 fn Cursor.rank(self) -> Rank<Score> { Rank { score: @score, arrival: @arrival } }
 
 // The rules of the page that follows.
