@@ -22,9 +22,14 @@ fn main() {
 ```
 
 The winners are those that you'd get by sorting everything and then applying the category limit. A
-higher score is better, and a tie goes to the earlier arrival. A score is any kind of number, an
-item is any value that can be copied and holds no borrow, and a category is an Int. demo/main.stet
-is a longer example, which pages through two merged shards.
+higher score is better, and a tie goes to the earlier arrival. An item is any value that can be
+copied and holds no borrow, and a category is an Int. demo/main.stet is a longer example, which
+pages through two merged shards.
+
+A score is an integer, a float, a Decimal or a distinct number, whose type has no range. One with a
+`where`, such as `Size` or `type Stars = Int where 1 <= it <= 5`, is refused. For those, make the
+collector for the plain type, as in `Collector<Int, Text>`, offer `Int(stars)`, and convert back with
+`Stars(winner.score)`. A Duration isn't a number, so offer its `micros()`.
 
 | Call | What it does |
 |-|-|
@@ -325,8 +330,8 @@ For reports and gatherers:
 
 ### What's only tested
 - Other types of score and item. tests/score_types.tests compares mixed offers, batches, merges,
-  minimums and pages with a plain sort, for F64, F32, Int, u64, i8 and Decimal scores, with Text
-  items.
+  minimums and pages with a plain sort, for F64, F32, Int, u64, i8, Decimal and distinct scores,
+  with Text items.
 - Paging through parts that are merged in any order and grouping, from end to end, in
   tests/positions.tests. Each merge and each page is proved by itself.
 - That `offer_all` makes its items in order and at most once, which position a `NotANumber` names,

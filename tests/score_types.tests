@@ -204,3 +204,30 @@ test "Decimal scores give the pages of a full sort" (seed: Int) {
   levels = List.filled_by(500, at => Price.units(at - 250))
   expect_a_sort(seed, levels, [Price.units(Int.max_value())])
 }
+
+type Day = distinct i32
+
+test "distinct scores give the pages of a full sort" (seed: Int) {
+  expect_a_sort(seed, List.filled_by(500, at => Day(at - 250)), [Day(i32.max_value())])
+}
+
+type Stars = Int where 1 <= it <= 5
+type Share = F64 where 0.0 <= it <= 1.0
+type Fare = Price where it > 0
+type Grade = distinct Int where 0 <= it <= 100
+
+test "a score with a range goes in as its plain type, and is converted back" (
+  stars: Stars,
+  share: Share,
+  fare: Fare,
+  grade: Grade,
+) {
+  var by_stars = Collector<Int, Text>.new(1), by_share = Collector<F64, Text>.new(1)
+  var by_fare = Collector<Price, Text>.new(1), by_grade = Collector<Int, Text>.new(1)
+  by_stars.offer(stars, "A")
+  by_share.offer(share, "A")
+  by_fare.offer(fare, "A")
+  by_grade.offer(Int(grade), "A")
+  expect Stars(by_stars.winners()[0].score) == stars and Share(by_share.winners()[0].score) == share
+  expect Fare(by_fare.winners()[0].score) == fare and Grade(by_grade.winners()[0].score) == grade
+}
