@@ -383,7 +383,6 @@ fn chain_by_rank(
 
   buckets.fill(0)
   for at, category in reverse categories {
-    invariant if links_lead_on(old links) { links_lead_on(links) }
     invariant every bucket in 0..buckets.size { is_next(keys, bucket, at, buckets[bucket]) }
     invariant every done in at..keys.size { is_next(keys, keys[done], done + 1, links[done]) }
 

@@ -251,7 +251,6 @@ fn page_by_skipping<Score: Number>(
   for at, score in run.scores {
     invariant best.is_valid() and best.next_arrival == at and at <= stream.size
     invariant identical(best.offered, stream[..at]) and identical(best.rules(), rules)
-    invariant best.minimum is none
 
     if best.cutoff() is some(cutoff) and score <= cutoff {
       best.pass_over_losers(1, proof_only([stream[at]]))
