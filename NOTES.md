@@ -55,6 +55,7 @@ None.
   merge them into another, give it a `first_arrival`.
 - Positions that a merge skipped are only a gap once some on each side have been offered or passed
   over. If there are several gaps, `GapInPositions` names one of them.
+- `pass_over` panics if its count is negative, or would take the position past the largest Int.
 - `offer_all` makes its items in order, and each at most once. It may ask for a category ahead of
   earlier items, and more than once. If the answers differ, winners can be lost with no warning.
 - A report whose stretches are listed out of order "runs backward", so it's damaged. So is one whose

@@ -28,8 +28,8 @@ pages through two merged shards.
 
 A score is an integer, a float, a Decimal or a distinct number, whose type has no range. One with a
 `where`, such as `Size` or `type Stars = Int where 1 <= it <= 5`, is refused. For those, make the
-collector for the plain type, as in `Collector<Int, Text>`, offer `Int(stars)`, and convert back with
-`Stars(winner.score)`. A Duration isn't a number, so offer its `micros()`.
+collector for the plain type, as in `Collector<Int, Text>`, offer `Int(stars)`, and convert back
+with `Stars(winner.score)`. A Duration isn't a number, so offer its `micros()`.
 
 | Call | What it does |
 |-|-|
@@ -59,8 +59,8 @@ collector for the plain type, as in `Collector<Int, Text>`, offer `Int(stars)`, 
   `first_arrival`, even 0, if it was made from a cursor, or if it has taken in one whose positions
   are fixed. A merge never renumbers those. If such a part starts before the `next_arrival` of the
   collector that would take it in, it's refused with `:overlapping_pages`, even if it's empty. A gap
-  is allowed, but can't be filled later. So give each part its `first_arrival`, which is where it
-  starts in the whole stream, and merge them in that order.
+  is allowed, but can't be filled later, and rules out a report. So give each part its
+  `first_arrival`, which is where it starts in the whole stream, and merge them in that order.
 - **Other parts** are renumbered to follow on, so on a first page you can give no positions and
   merge the parts as they finish. Ties then follow the order of the merges, and a part that's merged
   twice counts twice. Paging needs the stream's own order, or the next page can miss or repeat an
@@ -70,9 +70,9 @@ collector for the plain type, as in `Collector<Int, Text>`, offer `Int(stars)`, 
   does, and a limit takes at least 2 KB. A copy of the cursor's counts is extra, and so is what an
   item owns, such as a Text's bytes. `merge` copies the items that pass its cutoff. `winners` and
   `page` allocate their results.
-- **Untrusted categories** can't change the winners or make the time quadratic, even if whoever
-  chose them knows the `hash_seed`. If many collide, a selection sorts them instead, so the best
-  100,000 of 200,000 take under 0.2 s. That's several times the usual, which a random seed avoids.
+- **Untrusted categories** can't make the time quadratic, even if whoever chose them knows the
+  `hash_seed`. If many collide, a selection sorts them instead, and the best 100,000 of 200,000
+  still take under 0.2 s. A random seed avoids that sort, and no seed changes the winners.
 
 ## Skipping items
 An item that's at or below the cutoff can't win, so you needn't make it. Pass over it instead, and
@@ -324,7 +324,7 @@ For reports and gatherers:
   `add` and the check for damage never do. In the other calls, some indexes and sums are checked at
   run time, and it isn't proved that those checks pass. They can fail if a collector's position
   nears 2^63, and making a collector or a gatherer panics if its `count` or its `room` is too large
-  for memory. `stet add` reports 61 such checks, and 3 loops that may not end, since it doesn't use
+  for memory. `stet add` reports 63 such checks, and 4 loops that may not end, since it doesn't use
   the claims that cover those loops and many of those checks.
 - **Libraries.** The proofs assume the claims of std and of `sorted`, including their sorts.
 

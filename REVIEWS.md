@@ -93,3 +93,6 @@ These follow from what README.md says, so none counts as a bug. The worst comes 
 14. **Two things that the README suggests don't compile.** It says "a score is any kind of number",
     but one with a range, such as `Size`, is refused. And `json.encode(page.next)` is refused: a
     cursor has to go inside a record of the caller's, as in the README's `Query`.
+
+## Since those reviews
+Numbers 1, 4, 11 and 14 have been mended, and the owner has settled number 7 as it stands.

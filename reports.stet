@@ -47,7 +47,7 @@ pub data GapInPositions { gap: Stretch }
 
 GapInPositions is Shown {
   fn text(self) -> Text {
-    "a collector can't give a report, since it lacks the positions from {@gap.start} up to {@gap.end}"
+    "the collector's positions have a gap, from {@gap.start} up to {@gap.end}"
   }
 }
 

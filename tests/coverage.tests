@@ -66,7 +66,7 @@ test "a batch that stops at a NaN is covered up to there, though a minimum rules
 
 test "the refusal names the gap" {
   expect "{GapInPositions { gap: Stretch { start: 1, end: 2 } }}"
-    == "a collector can't give a report, since it lacks the positions from 1 up to 2"
+    == "the collector's positions have a gap, from 1 up to 2"
 }
 
 test "parts with a gap between them can be sent by way of a gatherer, and the gap filled" {
