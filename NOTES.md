@@ -11,43 +11,32 @@ None.
 3. The cutoff never gets looser.
 4. A collector or a gatherer takes all its memory when I make it, however long the stream is.
 5. No category has more winners than its limit.
-6. When I page through a stream, no winner is shown twice and none is missed. With gatherers, that
+6. When I page through a stream, no winner is shown twice and none is missed. With merges, that
+   needs every part to be given its true position and every merge to be accepted. With gatherers, it
    needs every page to cover the same stretches.
-7. Splitting a stream among collectors and merging them in its order doesn't change the winners.
+7. Splitting a stream among collectors doesn't change the winners, if I merge them in its order. In
+   whatever order and grouping I gather their reports, I get the winners of all the covered items.
 8. An item keeps the position that I gave it, whatever merges follow.
-9. If I give every part its true position and every merge is accepted, the pages miss no winner and
-   repeat none.
-10. A refused merge changes nothing.
-11. In whatever order and grouping I gather reports, I get the same winners as if I had sorted all
-    the covered items and then applied the category limit.
-12. A gatherer covers exactly the positions of the reports that it accepted, and none counts twice.
-13. A refused report changes nothing, whether a collector won't give it or a gatherer won't take it.
-14. No report, however it was made, causes a panic.
-15. No winner is at or below its collector's minimum.
-16. A refused minimum changes nothing.
-17. When a collector is merged into another or its report is gathered, the items that its minimum
-    ruled out count as never offered, though their positions are covered. Rules 1, 6, 7, 9 and 11
-    are then about the items that are left.
-18. A report never covers a position that nobody was offered or told to pass over.
-19. Passing over items that are at or below the cutoff gives the same winners, positions and pages
-    as offering them. Any others that are passed over count as never offered, as in rule 17.
-20. No choice of categories makes the time grow with the square of the count, whatever the seed.
+9. A report never covers a position that nobody was offered or told to pass over. A gatherer covers
+   exactly the positions of the reports that it accepted, and none counts twice.
+10. A merge, a minimum or a report that's refused changes nothing, whether it's a collector that
+    won't give the report or a gatherer that won't take it.
+11. No report, however it was made, causes a panic.
+12. Passing over items that are at or below the cutoff gives the same winners, positions and pages
+    as offering them.
+13. Any other items that are passed over count as never offered. So do those that a collector's
+    minimum ruled out, once it's merged into another or its report is gathered. Their positions are
+    still covered, and rules 1, 6 and 7 are about the items that are left.
+14. No choice of categories makes the time grow with the square of the count, whatever the seed.
 
 ## Other rules
-- A higher score is better.
-- The category limit counts across all pages. The pages, joined, are the fully sorted stream with
-  the limit applied once.
-- A merged collector's stream comes after that of the one that takes it in.
 - The default `hash_seed` is a constant.
-- A cursor is trusted, along with the limit and the counts that it holds.
-- Items that can't be copied, such as open files, aren't supported.
-- A collector for 0 items, or with a category limit of 0, is allowed. It has no winners and no next page.
+- A collector for 0 items, or with a category limit of 0, is allowed. It has no winners and no next
+  page.
 - 0.0 and -0.0 tie, and an infinite score is ranked like any other.
 - When the cutoff rises isn't fixed, and depends on how the stream is batched and merged. After
   `winners` or `page` it's the last winner's score, if there are `count` winners.
-- Any score but NaN can be a minimum, and it can't be removed. One that equals the present minimum
-  isn't lower, so it's accepted.
-- The cutoff is never below the minimum, even if the count or the category limit is 0.
+- A minimum can't be removed. One that equals the present minimum isn't lower, so it's accepted.
 - A merge is refused for the first of these that applies: `:fewer_winners`, `:different_limit`,
   `:different_page` and `:overlapping_pages`.
 - A collector that's given no `first_arrival` starts at 0, even if all that it holds came from parts
