@@ -2,17 +2,12 @@
 
 import bestfew { Collector, Cursor }
 import json
-
-type Letters = Collector<F64, Text>
-
-const names: List<Text> = ["A", "B", "C", "D", "E", "F"]
-const scores: List<F64> = [4.0, 8.0, 6.0, 5.0, 9.0, 6.0]
-const categories: List<Int> = [2, 1, 1, 2, 1, 2]
+import ./letters { Letters, names, usual }
 
 test "each page can follow a cursor that was sent by itself" {
   var best = Letters.new(2, per_category: 2), pages = List<Text>()
   for _ in names {
-    best.offer_all(scores, at => names[at], at => categories[at])
+    best.offer_all(usual.scores, at => names[at], at => usual.categories[at])
     page = best.page()
     pages.push(page.winners.map(winner => winner.item).join(" "))
     text = json.encode(page.next else break)

@@ -1,14 +1,9 @@
-// The stream is A to F, at the positions 0 to 5. Shard X has A and B, Y has C and D, and Z has E
-// and F. Every report goes through JSON.
+// Worked examples of gathering, on the letters whose scores tie. Shard X has A and B, Y has C and
+// D, and Z has E and F. Every report goes through JSON.
 
-import bestfew { Collector, Cursor, Gatherer, Report, Stretch, Winner }
+import bestfew { Cursor, Report }
 import json
-
-type Letters = Gatherer<F64, Text>
-
-const names: List<Text> = ["A", "B", "C", "D", "E", "F"]
-const scores: List<F64> = [5.0, 7.0, 5.0, 5.0, 9.0, 5.0]
-const categories: List<Int> = [1, 1, 2, 2, 1, 3]
+import ./letters { LetterGatherer, Letters, covered, offered, placed, sent }
 
 table Shard | start: Size {
   x         | 0
@@ -25,54 +20,39 @@ const orders: List<List<Shard>> = [
   [:z, :y, :x],
 ]
 
-fn sent(report: Report<F64, Text>) -> Report<F64, Text> {
-  json.decode<Report<F64, Text>>(json.encode(report)) catch _ { panic("a report reads back") }
-}
-
 // Offers a collector its next two items.
-fn report_from(take best: Collector<F64, Text>) -> Report<F64, Text> {
-  for at in best.first_arrival..best.first_arrival + 2 {
-    best.offer(scores[at], names[at], categories[at])
-  }
-
-  sent(best.report())
+fn report_from(best: Letters) -> Report<F64, Text> {
+  var shard = offered(best, best.first_arrival + 2, letters.tied)
+  sent(shard.report())
 }
 
 fn Shard.first_page(self, count: Size = 3, per_category: Size? = none) -> Report<F64, Text> {
-  report_from(Collector<F64, Text>.new(count, per_category, @start))
+  report_from(Letters.new(count, per_category, @start))
 }
 
 fn Shard.after(self, cursor: Cursor<F64>, count: Size = 3) -> Report<F64, Text> {
-  report_from(Collector<F64, Text>.after(cursor, count, @start))
-}
-
-fn placed(winners: [Winner<F64, Text>]) -> Text {
-  winners.map(winner => "{winner.item}{winner.arrival}").join(" ")
-}
-
-fn covered(gatherer: Letters) -> Text {
-  gatherer.stretches().map(stretch => "{stretch.start}-{stretch.end}").join(" ")
+  report_from(Letters.after(cursor, count, @start))
 }
 
 test "the pages are the same in whatever order the shards answer" {
-  var first = Letters.new(3, room: 3)
+  var first = LetterGatherer.new(3, room: 3)
   for shard in orders[each(0..6)] { first.add(shard.first_page()) }
   expect placed(first.page().winners) == "E4 B1 A0" and covered(first) == "0-6"
 
   order = orders[each(0..6)]
   cursor = first.page().next else panic("the page is full")
-  var second = Letters.after(cursor, 3, room: 3)
+  var second = LetterGatherer.after(cursor, 3, room: 3)
   for shard in order { second.add(shard.after(cursor)) }
   expect placed(second.page().winners) == "C2 D3 F5"
 
   last = second.page().next else panic("the page is full")
-  var third = Letters.after(last, 3, room: 3)
+  var third = LetterGatherer.after(last, 3, room: 3)
   for shard in order { third.add(shard.after(last)) }
   expect third.page().winners.is_empty() and third.page().next is none
 }
 
 test "a late shard wins its tie with the last winner" {
-  var all = Letters.new(3, room: 3)
+  var all = LetterGatherer.new(3, room: 3)
   all.add(Shard.z.first_page())
   all.add(Shard.y.first_page())
   expect placed(all.winners()) == "E4 C2 D3" and covered(all) == "2-6"
@@ -81,16 +61,16 @@ test "a late shard wins its tie with the last winner" {
 }
 
 test "a report that overlaps is refused, but not one that covers nothing" {
-  var all = Letters.new(3, room: 3), idle = Collector<F64, Text>.new(3, first_arrival: 5)
+  var all = LetterGatherer.new(3, room: 3), idle = Letters.new(3, first_arrival: 5)
   all.add(Shard.z.first_page())
   expect all.add(Shard.z.first_page()) fails :overlapping
-  expect all.add(report_from(Collector<F64, Text>.new(3, first_arrival: 3))) fails :overlapping
+  expect all.add(report_from(Letters.new(3, first_arrival: 3))) fails :overlapping
   all.add(sent(idle.report()))
   expect placed(all.winners()) == "E4 F5" and covered(all) == "4-6"
 }
 
 test "the category limit counts across shards and pages" {
-  var first = Letters.new(2, room: 3, per_category: 1)
+  var first = LetterGatherer.new(2, room: 3, per_category: 1)
   first.add(Shard.y.first_page(2, per_category: 1))
   first.add(Shard.x.first_page(2, per_category: 1))
   expect placed(first.winners()) == "B1 C2"
@@ -98,13 +78,13 @@ test "the category limit counts across shards and pages" {
   expect placed(first.page().winners) == "E4 C2"
 
   cursor = first.page().next else panic("the page is full")
-  var second = Letters.after(cursor, 2, room: 3)
+  var second = LetterGatherer.after(cursor, 2, room: 3)
   for shard in Shard.all { second.add(shard.after(cursor, 2)) }
   expect placed(second.page().winners) == "F5" and second.page().next is none
 }
 
 test "a gatherer's report keeps its gaps, for a late shard to fill" {
-  var rack = Letters.new(3, room: 3), all = Letters.new(3, room: 3)
+  var rack = LetterGatherer.new(3, room: 3), all = LetterGatherer.new(3, room: 3)
   rack.add(Shard.z.first_page())
   rack.add(Shard.x.first_page())
   expect covered(rack) == "0-2 4-6"
@@ -116,7 +96,7 @@ test "a gatherer's report keeps its gaps, for a late shard to fill" {
 }
 
 test "a report that there's no room for is accepted once its gap is filled" {
-  var all = Letters.new(3, room: 1)
+  var all = LetterGatherer.new(3, room: 1)
   all.add(Shard.x.first_page())
   expect all.add(Shard.z.first_page()) fails :no_room
   expect placed(all.winners()) == "B1 A0"
@@ -126,7 +106,7 @@ test "a report that there's no room for is accepted once its gap is filled" {
 }
 
 test "a report that doesn't match is refused for the first reason that applies" {
-  var all = Letters.new(3, room: 3)
+  var all = LetterGatherer.new(3, room: 3)
   all.add(Shard.x.first_page())
   expect all.add(Shard.x.first_page(2)) fails :fewer_winners
   expect all.add(Shard.y.first_page(per_category: 1)) fails :different_limit
@@ -145,20 +125,20 @@ test "a report that doesn't match is refused for the first reason that applies" 
 
 test "a cursor's counts are part of which page it is, if there's a limit" {
   cursor = Cursor { score: 5.0, arrival: 0, per_category: 2, shown: Map.of_pairs([(1, 1)]) }
-  var all = Letters.after(cursor, 3, room: 3)
+  var all = LetterGatherer.after(cursor, 3, room: 3)
   expect all.add(Shard.y.after(Cursor { ..cursor, shown: Map() })) fails :different_page
   expect all.add(Shard.y.after(Cursor { ..cursor, arrival: 1 })) fails :different_page
   expect all.add(Shard.y.first_page(per_category: 2)) fails :different_page
 
-  var unlimited = Letters.after(Cursor { ..cursor, per_category: none }, 3, room: 3)
+  var unlimited = LetterGatherer.after(Cursor { ..cursor, per_category: none }, 3, room: 3)
   unlimited.add(Shard.y.after(Cursor { ..cursor, per_category: none, shown: Map() }))
   expect placed(unlimited.winners()) == "C2 D3"
 }
 
 test "a report that covers nothing needs no room, but has to match" {
-  var all = Letters.new(3, room: 0)
-  var idle = Collector<F64, Text>.new(3, first_arrival: 5)
-  var small = Collector<F64, Text>.new(2, first_arrival: 5)
+  var all = LetterGatherer.new(3, room: 0)
+  var idle = Letters.new(3, first_arrival: 5)
+  var small = Letters.new(2, first_arrival: 5)
   all.add(sent(idle.report()))
   expect all.add(sent(small.report())) fails :fewer_winners
   expect all.add(Shard.x.first_page()) fails :no_room
@@ -166,7 +146,7 @@ test "a report that covers nothing needs no room, but has to match" {
 }
 
 test "a collector's later report overlaps its earlier one, and infinities are ranked" {
-  var best = Collector<F64, Text>.new(3, first_arrival: 10)
+  var best = Letters.new(3, first_arrival: 10)
   best.offer(-F64.infinity(), "P")
   expect best.offer(0.0 / 0.0, "NaN") fails bestfew.NotANumber { arrival: 11 }
   best.offer(F64.infinity(), "Q")
@@ -174,7 +154,7 @@ test "a collector's later report overlaps its earlier one, and infinities are ra
   best.offer(1.0, "R")
   later = sent(best.report())
 
-  var first = Letters.new(3, room: 3), second = Letters.new(3, room: 3)
+  var first = LetterGatherer.new(3, room: 3), second = LetterGatherer.new(3, room: 3)
   first.add(earlier)
   expect placed(first.winners()) == "Q12 P10" and covered(first) == "10-13"
   expect first.add(later) fails :overlapping

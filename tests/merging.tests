@@ -1,4 +1,5 @@
 import bestfew { Collector, Cursor, MergeError }
+import ./letters { placed }
 import ./model { Offer, TestCollector, TestWinner }
 import ./streams { Shape, SmallCount, SmallOffer, offer_each, offers_of, stream_of, with_scores }
 
@@ -157,15 +158,11 @@ fn tied_part(name: Str, position: Size, count: Size = 2) -> TestCollector {
   part
 }
 
-fn places(winners: [TestWinner]) -> List<Text> {
-  winners.map(winner => "{winner.item} at {winner.arrival}")
-}
-
 test "a part that's merged after one that follows it is refused" {
   var best = tied_part("A", 0)
   best.merge(tied_part("C", 2))
   expect best.merge(tied_part("B", 1)) fails :overlapping_pages
-  expect places(best.winners()) == ["A at 0", "C at 2"]
+  expect placed(best.winners()) == "A0 C2"
   expect best.next_arrival == 3
 }
 
@@ -174,19 +171,19 @@ test "parts that are merged in order have pages that miss nothing" {
   best.merge(tied_part("B", 1))
   best.merge(tied_part("C", 2))
   page = best.page()
-  expect places(page.winners) == ["A at 0", "B at 1"]
+  expect placed(page.winners) == "A0 B1"
 
   var next = TestCollector.after(page.next else panic("the page is full"), 2)
   for name in ["A", "B", "C"] { next.offer(5, name) }
   last = next.page()
-  expect places(last.winners) == ["C at 2"]
+  expect placed(last.winners) == "C2"
   expect last.next is none
 }
 
 test "a first_arrival of 0 fixes a part's positions too" {
   var best = tied_part("B", 1)
   expect best.merge(tied_part("A", 0)) fails :overlapping_pages
-  expect places(best.winners()) == ["B at 1"]
+  expect placed(best.winners()) == "B1"
 }
 
 test "a part that's merged twice is refused the second time" {
@@ -194,7 +191,7 @@ test "a part that's merged twice is refused the second time" {
   retried = tied_part("B", 1, count: 3)
   best.merge(retried)
   expect best.merge(retried) fails :overlapping_pages
-  expect places(best.winners()) == ["A at 0", "B at 1"]
+  expect placed(best.winners()) == "A0 B1"
 }
 
 test "parts with no first_arrival are numbered in the order of the merges" {
@@ -204,16 +201,16 @@ test "parts with no first_arrival are numbered in the order of the merges" {
   c.offer(5, "C")
   a.merge(c)
   a.merge(b)
-  expect places(a.winners()) == ["A at 0", "C at 1"]
+  expect placed(a.winners()) == "A0 C1"
   expect a.next_arrival == 3
 }
 
 test "taking in a part whose positions are fixed fixes a collector's own" {
   var best = tied_part("A", 0), gathered = TestCollector.new(2)
   gathered.merge(tied_part("B", 1))
-  expect places(gathered.winners()) == ["B at 1"]
+  expect placed(gathered.winners()) == "B1"
   expect best.merge(gathered) fails :overlapping_pages
-  expect places(best.winners()) == ["A at 0"]
+  expect placed(best.winners()) == "A0"
 }
 
 test "an empty part that starts too early is refused, unless another reason comes first" {
@@ -224,7 +221,7 @@ test "an empty part that starts too early is refused, unless another reason come
   cursor = Cursor { score: 9, arrival: 0, per_category: none, shown: Map() }
   expect best.merge(TestCollector.after(cursor, 2)) fails :different_page
   best.merge(TestCollector.new(2, first_arrival: 1))
-  expect places(best.winners()) == ["A at 0"]
+  expect placed(best.winners()) == "A0"
   expect best.next_arrival == 1
 }
 

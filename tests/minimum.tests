@@ -1,31 +1,15 @@
-// The stream is A to F, at the positions 0 to 5. Part X has A, B and C, and part Y has D, E and F.
+// Worked examples of a minimum. changing_minimums.tests compares generated ones with the plain
+// sort.
 
-import bestfew { Collector, Gatherer, NotANumber, Report, Stretch, Winner }
-import json
+import bestfew { NotANumber, Stretch }
+import ./letters { LetterGatherer, Letters, Stream, names, offered, placed, sent, usual }
 
-type Letters = Collector<F64, Text>
-
-const names: List<Text> = ["A", "B", "C", "D", "E", "F"]
-const scores: List<F64> = [4.0, 8.0, 6.0, 5.0, 9.0, 6.0]
-const categories: List<Int> = [2, 1, 2, 2, 1, 2]
+// In this stream C is the best of its category, so it wins under a limit of 1.
+const regrouped = Stream { ..usual, categories: [2, 1, 2, 2, 1, 2] }
 
 fn with_minimum(take best: Letters, minimum: F64) -> Letters {
   best.set_minimum(minimum)
   best
-}
-
-// Offers the letters from the collector's next position up to `end`.
-fn offered(take best: Letters, end: Size = 6) -> Letters {
-  for at in best.next_arrival..end { best.offer(scores[at], names[at], categories[at]) }
-  best
-}
-
-fn placed(winners: [Winner<F64, Text>]) -> Text {
-  winners.map(winner => "{winner.item}{winner.arrival}").join(" ")
-}
-
-fn sent(report: Report<F64, Text>) -> Report<F64, Text> {
-  json.decode<Report<F64, Text>>(json.encode(report))
 }
 
 test "a minimum is the cutoff at once, and what it rules out still takes up its position" {
@@ -38,7 +22,7 @@ test "a minimum is the cutoff at once, and what it rules out still takes up its 
 
 test "a batch is only asked to make the items that exceed the minimum" {
   var best = with_minimum(Letters.new(3), 6.0), made = ""
-  best.offer_all(scores, at => {
+  best.offer_all(usual.scores, at => {
     made.add(names[at])
     names[at]
   })
@@ -74,8 +58,8 @@ test "a minimum that's below the cutoff leaves it as it is" {
 }
 
 test "a minimum and a category limit both apply" {
-  var above_five = offered(with_minimum(Letters.new(3, per_category: 1), 5.0))
-  var above_six = offered(with_minimum(Letters.new(3, per_category: 1), 6.0))
+  var above_five = offered(with_minimum(Letters.new(3, per_category: 1), 5.0), stream: regrouped)
+  var above_six = offered(with_minimum(Letters.new(3, per_category: 1), 6.0), stream: regrouped)
   expect placed(above_five.winners()) == "E4 C2" and placed(above_six.winners()) == "E4"
 }
 
@@ -108,7 +92,7 @@ test "a collector doesn't take on the minimum of one that it takes in" {
 }
 
 test "a report leaves out what the minimum ruled out, but covers its positions" {
-  var all = Gatherer<F64, Text>.new(2, room: 2), x = offered(Letters.new(2, first_arrival: 0), 3)
+  var all = LetterGatherer.new(2, room: 2), x = offered(Letters.new(2, first_arrival: 0), 3)
   all.add(sent(x.report()))
   expect placed(all.winners()) == "B1 C2"
 
@@ -147,7 +131,7 @@ test "a lower minimum is refused while the page is short, and changes nothing" {
 }
 
 test "candidates that are over the limit don't make a page full enough to lower the minimum" {
-  var best = offered(with_minimum(Letters.new(3, per_category: 1), 4.0))
+  var best = offered(with_minimum(Letters.new(3, per_category: 1), 4.0), stream: regrouped)
   expect best.set_minimum(3.0) fails :looser
   expect best.cutoff() == 4.0 and placed(best.winners()) == "E4 C2"
 }
