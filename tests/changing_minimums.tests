@@ -1,6 +1,7 @@
 // Compares collectors that have minimums with the plain sort, through merges, reports and pages.
 
 import bestfew { Cursor, Gatherer }
+import ./any_page { collector_for }
 import ./model { Offer, TestCollector, TestWinner }
 import ./streams { FewScores, Shape, SmallCount, SmallOffer, offer_each, offers_of, stream_of }
 
@@ -141,12 +142,7 @@ test "a minimum from a full page of the earlier shards changes no page" (
   loop {
     var start = 0
     for shard in shards {
-      var best = if cursor is some(last) {
-        TestCollector.after(last, count + 1, start)
-      } else {
-        TestCollector.new(count + 1, per_category, start)
-      }
-
+      var best = collector_for(cursor, count + 1, per_category, start)
       if all.page().next is some(last) { best.set_minimum(last.score) }
       offer_each(edit best, offers_of(shard))
       all.add(best.report())

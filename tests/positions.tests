@@ -2,6 +2,7 @@
 
 import bestfew { Cursor, GapInPositions, PositionsNotFixed }
 import random { Rng }
+import ./any_page { collector_for }
 import ./model { Offer, TestCollector, TestWinner }
 import ./streams { SmallCount, offer_each, stream_of }
 
@@ -42,10 +43,7 @@ test "if parts have their true positions and no merge is refused, the pages are 
   count = 1 + rng.below(4)
   expected = model.ranking(stream, per_category)
   while shown.size <= stream.size {
-    parts = parts_of(edit rng, stream, start => {
-      if cursor is some(last) { return TestCollector.after(last, count, start) }
-      TestCollector.new(count, per_category, start)
-    })
+    parts = parts_of(edit rng, stream, start => collector_for(cursor, count, per_category, start))
 
     // A caller whose merge is refused starts the page again.
     var best = merge_somehow(edit rng, parts) else continue

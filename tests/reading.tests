@@ -1,9 +1,10 @@
 // Sends reports through JSON, whole and damaged.
 
-import bestfew { Collector, Cursor, Gatherer, RawReport, Report, Stretch, Winner }
+import bestfew { Collector, Cursor, RawReport, Report, Stretch, Winner }
 import bytes
 import json
 import random
+import ./any_page { gatherer_for }
 
 // Checks the reports of a first page and a second, with the largest positions and categories.
 fn expect_to_survive<Score: Number + json.Json>(scores: [Score]) {
@@ -58,7 +59,7 @@ fn sound_fields() -> RawReport<F64, Int> {
   }
 }
 
-fn sent(raw: RawReport<F64, Int>) -> Report<F64, Int> {
+fn read_back(raw: RawReport<F64, Int>) -> Report<F64, Int> {
   json.decode<Report<F64, Int>>(json.encode(raw))
 }
 
@@ -80,7 +81,7 @@ type Damage =
 
 test "a damaged report fails when it's read" {
   var raw = sound_fields()
-  expect sent(raw).stand_in() == raw
+  expect read_back(raw).stand_in() == raw
   match each(Damage.all) {
     :nan => raw.winners[1].score = 0.0 / 0.0
     :before_a_stretch => raw.winners[1].arrival = 1
@@ -102,7 +103,7 @@ test "a damaged report fails when it's read" {
   }
 
   expect Report<F64, Int>.from_stand_in(raw) is none
-  expect sent(raw) fails json.Error { cause: :invalid, .. }
+  expect read_back(raw) fails json.Error { cause: :invalid, .. }
 }
 
 test "a report's winners may come in any order, and its stretches may touch or be empty" {
@@ -110,7 +111,7 @@ test "a report's winners may come in any order, and its stretches may touch or b
   raw.winners.reverse()
   raw.stretches =
     [(2, 3), (3, 4), (0, 0), (6, 9), (7, 7)].map(((start, end)) => Stretch { start, end })
-  expect sent(raw).stand_in() == sound_fields()
+  expect read_back(raw).stand_in() == sound_fields()
 }
 
 // Whether a report is free of damage, done the slow and obvious way.
@@ -142,16 +143,11 @@ fn expect_no_panic(raw: RawReport<F64, Int>) {
   expect (checked is not none) == is_sound(raw)
   report = checked else return
   (count, room) = (min(report.count, 2), report.stretches.size)
-  var all = if report.cursor is some(cursor) {
-    Gatherer<F64, Int>.after(cursor, count, room)
-  } else {
-    Gatherer<F64, Int>.new(count, room, report.per_category)
-  }
-
+  var all = gatherer_for<F64, Int>(report.cursor, count, report.per_category, room)
   all.add(report)
   best_first = raw.winners.sorted_by(winner => (-winner.score + 0.0, winner.arrival))
   expect all.page().winners == best_first.first_items(count)
-  expect sent(all.report().stand_in()) == all.report()
+  expect read_back(all.report().stand_in()) == all.report()
 }
 
 test "a report that's made up causes no panic" (raw: RawReport<F64, Int>) { expect_no_panic(raw) }

@@ -4,6 +4,7 @@
 
 import bestfew { Collector, Cursor }
 import random { Rng }
+import ./any_page { collector_for }
 import ./model { OfferOf }
 
 type Trend = shuffled | rising | falling | level
@@ -110,7 +111,7 @@ fn expect_pages_of_a_sort<Score: Number>(seed: Int, levels: [Score], oddities: [
       edit rng,
       edit best,
       stream,
-      start => collector_for(cursor, count, per_category, start),
+      start => collector_for(cursor, count, per_category, start, hash_seed: u64(start)),
     )
     page = best.page()
     expect page.winners == expected[shown..].first_items(count)
@@ -146,25 +147,12 @@ fn expect_winners_above_minimums<Score: Number>(seed: Int, levels: [Score], oddi
       edit rng,
       edit best,
       stream[..end],
-      start => collector_for<Score>(none, count, per_category, start),
+      start => collector_for<Score>(none, count, per_category, start, hash_seed: u64(start)),
     )
   }
 
   usual = model.ranking(stream, per_category)
   expect best.winners() == model.exceeding(usual.first_items(count), minimum)
-}
-
-fn collector_for<Score: Number>(
-  cursor: Cursor<Score>?,
-  count: Size,
-  per_category: Size?,
-  start: Size,
-) -> Collector<Score, Text> {
-  if cursor is some(last) {
-    return Collector<Score, Text>.after(last, count, start, hash_seed: u64(start))
-  }
-
-  Collector<Score, Text>.new(count, per_category, start, hash_seed: u64(start))
 }
 
 fn expect_a_sort<Score: Number>(seed: Int, levels: [Score], oddities: [Score]) {

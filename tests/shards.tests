@@ -1,8 +1,9 @@
 // Gathers shards that answer in any order, twice or never, and compares that with the plain sort.
 
 import bestfew { Cursor, GatherError, Gatherer, Report }
-import json
 import random { Rng }
+import ./any_page { collector_for, gatherer_for }
+import ./letters { sent }
 import ./model { Offer, TestCollector, TestWinner }
 import ./streams { Shape, offer_each, stream_of }
 
@@ -17,25 +18,20 @@ type Search {
 }
 
 fn Search.collector(self, count: Size, start: Size) -> TestCollector {
-  if @cursor is some(last) { return TestCollector.after(last, count, start) }
-  TestCollector.new(count, @per_category, start)
+  collector_for(@cursor, count, @per_category, start)
 }
 
 fn Search.gatherer(self, count: Size, room: Size) -> TestGatherer {
-  if @cursor is some(last) {
-    return TestGatherer.after(last, count, room, hash_seed: u64(room))
-  }
-
-  TestGatherer.new(count, room, @per_category, hash_seed: u64(room))
+  gatherer_for<Int, Text>(@cursor, count, @per_category, room, hash_seed: u64(room))
 }
 
 // A report that has been through JSON, beside what it should cover.
 type Answer { report: Report<Int, Text>, is_covered: List<Bool> }
 
 fn Answer.new(report: Report<Int, Text>, take is_covered: List<Bool>) -> Answer {
-  sent = json.decode<Report<Int, Text>>(json.encode(report))
-  expect sent == report
-  Answer { report: sent, is_covered }
+  received = sent(report)
+  expect received == report
+  Answer { report: received, is_covered }
 }
 
 fn Search.ask(self, count: Size, start: Size, end: Size) -> Answer {
