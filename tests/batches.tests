@@ -1,3 +1,5 @@
+// Offering many items at once, with `offer_all`.
+
 import bestfew { Collector, Cursor, NotANumber }
 import ./model { Offer, TestCollector }
 import ./streams { Shape, offer_batch, stream_of }

@@ -1,3 +1,5 @@
+// The category limit, on one collector's first page.
+
 import bestfew { Collector }
 import ./model { Offer, TestCollector }
 import ./streams { Shape, offer_each, stream_of }

@@ -1,3 +1,5 @@
+// Offering items one at a time, and reading the winners and the cutoff.
+
 import bestfew { Collector, NotANumber }
 import ./model { Offer, TestCollector }
 import ./streams { Shape, SmallCount, SmallOffer, offer_each, offers_of, stream_of, with_scores }

@@ -1,7 +1,11 @@
 // Which positions a collector's report covers, and when it's refused for them.
 
-import bestfew { GapInPositions, Stretch }
+import bestfew { Collector, GapInPositions, PositionsNotFixed, Stretch }
+import random
 import ./letters { LetterGatherer, Letters, names, offered, placed, sent }
+import ./model { TestCollector }
+import ./streams { offer_each, with_scores }
+import ./tracked { Tracked }
 
 // A collector for the best 3 that has been offered the letters from `start` up to `end`.
 fn part_of(start: Size, end: Size) -> Letters { offered(Letters.new(3, first_arrival: start), end) }
@@ -77,4 +81,60 @@ test "a report covers what was passed over, even if nothing was offered" {
   best.pass_over(3)
   report = sent(best.report())
   expect report.stretches == [Stretch { start: 3, end: 6 }] and report.winners.is_empty()
+}
+
+test "a collector that was given no first position refuses to give a report" {
+  var best = TestCollector.new(3)
+  best.offer(5, "A")
+  expect best.report() fails PositionsNotFixed {}
+  expect best.winners().map(winner => winner.item) == ["A"]
+}
+
+test "a report covers NaNs, but not the positions that a merge skipped" {
+  var best = Collector<F64, Text>.new(3, first_arrival: 10)
+  expect best.report().stretches.is_empty()
+  expect best.offer(0.0 / 0.0, "NaN") fails bestfew.NotANumber { arrival: 10 }
+  expect best.report().stretches == [Stretch { start: 10, end: 11 }]
+  best.merge(Collector<F64, Text>.new(3, first_arrival: 20))
+  expect best.report().stretches == [Stretch { start: 10, end: 11 }]
+}
+
+test "a collector that has taken in fixed positions gives a report" {
+  var best = TestCollector.new(3), later = TestCollector.new(3, first_arrival: 4)
+  offer_each(edit later, with_scores([1]))
+  best.merge(later)
+  expect best.report().stretches == [Stretch { start: 4, end: 5 }]
+}
+
+test "a report covers just the positions that were offered or passed over, or is refused" (
+  seed: Int,
+) {
+  var rng = random.new(seed)
+  var parts = List.filled_by(5, _ => {
+    start: Size? = if rng.below(3) > 0 { rng.below(6) } else { none }
+    Tracked.new(2, none, start)
+  })
+
+  for step in 0..16 {
+    later = copy parts[rng.below(parts.size)]
+    edit part = parts[rng.below(parts.size)]
+    match rng.below(5) {
+      0 | 1 => part.offer(rng.below(3), "step {step}", 0)
+      2 => part.pass_over(rng.below(3))
+      else => part.merge(later)
+    }
+
+    expect part.collector.winners() == part.ranking(none).first_items(2)
+    var is_seen = List.filled(part.end, false)
+    for item in part.items { is_seen[item.arrival] = true }
+    for position in part.passed_over { is_seen[position] = true }
+    expected = model.stretches_of(is_seen)
+    if not part.is_fixed {
+      expect part.collector.report() fails PositionsNotFixed {}
+    } else if expected.size > 1 {
+      expect part.collector.report() fails GapInPositions { .. }
+    } else {
+      expect part.collector.report().stretches == expected
+    }
+  }
 }

@@ -1,8 +1,10 @@
-// Sends cursors through JSON by themselves.
+// Cursors that go to a client and come back, and those that a client has made up.
 
 import bestfew { Collector, Cursor }
 import json
 import ./letters { Letters, names, usual }
+import ./model { TestCollector }
+import ./streams { SmallOffer, offer_each, offers_of, stream_of, with_scores }
 
 test "each page can follow a cursor that was sent by itself" {
   var best = Letters.new(2, per_category: 2), pages = List<Text>()
@@ -47,4 +49,42 @@ test "any cursor survives JSON by itself, in the form that it has inside a repor
   expect_to_survive(narrow)
   expect_to_survive(wide)
   expect_to_survive(exact)
+}
+
+test "a cursor can go to a client and come back, for a page of another size" {
+  stream = stream_of(:few_scores, 100, 4, category_count: 9)
+  var first = TestCollector.new(5, per_category: 2)
+  offer_each(edit first, stream)
+  cursor = first.page().next else panic("the page is full")
+
+  var second = TestCollector.after(json.decode<Cursor<Int>>(json.encode(cursor)), 3)
+  offer_each(edit second, stream)
+  expect second.winners() == model.ranking(stream, 2)[5..8]
+}
+
+test "a cursor that a client has made up is safe to continue from" (
+  cursor: Cursor<Int>,
+  small: List<SmallOffer>,
+) {
+  var best = TestCollector.after(cursor, 2)
+  offer_each(edit best, offers_of(small))
+  expect best.page().winners.all(winner => winner.score <= cursor.score)
+}
+
+test "a cursor's counts can be as large as a Size" {
+  most = Size.largest()
+  room = each(0, 1)
+  shown: Map<Int, Size> = Map.of_pairs([(0, most - room)])
+  var best = TestCollector.after(Cursor { score: 9, arrival: 0, per_category: most, shown }, 1)
+  offer_each(edit best, with_scores([1, 2, 3]))
+  page = best.page()
+  expect page.winners.size == room
+  expect page.next?.shown.get(0) == if room == 1 { some(most) } else { none }
+}
+
+test "a category that has had more than its limit gets no more" {
+  cursor = Cursor { score: 9, arrival: 0, per_category: 1, shown: Map.of_pairs([(0, 5)]) }
+  var best = TestCollector.after(cursor, 2)
+  offer_each(edit best, with_scores([1, 2, 3, 4, 5]))
+  expect best.winners().is_empty()
 }

@@ -1,3 +1,5 @@
+// What a merge gives, and when it's refused.
+
 import bestfew { Collector, Cursor, MergeError }
 import ./letters { placed }
 import ./model { Offer, TestCollector, TestWinner }
@@ -97,7 +99,8 @@ test "each page can be collected in different parts" {
   expect winners + best.winners() == model.ranking(stream, per_category)[..48]
 }
 
-// A selection leaves the later buffer out of order, so the cutoff can pass a tie that came earlier.
+// A merge turns away a tie with the cutoff, so it relies on the later collector's candidates being
+// in the order that they arrived in, even after a selection.
 test "an item that ties with a cutoff from the same merge wins if it came first" {
   var first = TestCollector.new(1), later = TestCollector.new(40, first_arrival: 1)
   offer_each(edit first, with_scores([0]))

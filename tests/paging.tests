@@ -1,5 +1,5 @@
-import bestfew { Collector, Cursor }
-import json { Json }
+// Which winners each page has. Tests of the cursor itself are in cursors.tests.
+
 import ./model { Offer, TestCollector, TestWinner }
 import ./streams { Shape, SmallCount, SmallOffer, offer_each, offers_of, stream_of, with_scores }
 
@@ -48,46 +48,4 @@ test "a long stream's pages miss no winner and repeat none" {
   stream = stream_of(each(Shape.all), 500, 3, category_count: 40)
   per_category: Size? = each(none, 6)
   expect all_pages(stream, 70, per_category).flatten() == model.ranking(stream, per_category)
-}
-
-data Link { cursor: Cursor<Int> }
-
-Link is Json
-
-test "a cursor can go to a client and come back, for a page of another size" {
-  stream = stream_of(:few_scores, 100, 4, category_count: 9)
-  var first = TestCollector.new(5, per_category: 2)
-  offer_each(edit first, stream)
-  cursor = first.page().next else panic("the page is full")
-
-  var second = TestCollector.after(json.decode<Link>(json.encode(Link { cursor })).cursor, 3)
-  offer_each(edit second, stream)
-  expect second.winners() == model.ranking(stream, 2)[5..8]
-}
-
-test "a cursor that a client has made up is safe to continue from" (
-  cursor: Cursor<Int>,
-  small: List<SmallOffer>,
-) {
-  var best = TestCollector.after(cursor, 2)
-  offer_each(edit best, offers_of(small))
-  expect best.page().winners.all(winner => winner.score <= cursor.score)
-}
-
-test "a cursor's counts can be as large as a Size" {
-  most = Size.largest()
-  room = each(0, 1)
-  shown: Map<Int, Size> = Map.of_pairs([(0, most - room)])
-  var best = TestCollector.after(Cursor { score: 9, arrival: 0, per_category: most, shown }, 1)
-  offer_each(edit best, with_scores([1, 2, 3]))
-  page = best.page()
-  expect page.winners.size == room
-  expect page.next?.shown.get(0) == if room == 1 { some(most) } else { none }
-}
-
-test "a category that has had more than its limit gets no more" {
-  cursor = Cursor { score: 9, arrival: 0, per_category: 1, shown: Map.of_pairs([(0, 5)]) }
-  var best = TestCollector.after(cursor, 2)
-  offer_each(edit best, with_scores([1, 2, 3, 4, 5]))
-  expect best.winners().is_empty()
 }

@@ -1,13 +1,9 @@
-import bestfew { Collector, Cursor, PositionsNotFixed, Stretch }
+// The winners, the limit and the cursor that a collector's report holds. Its positions are tested
+// in coverage.tests, and its written form in reading.tests.
+
+import bestfew { Cursor }
 import ./model { TestCollector }
 import ./streams { SmallCount, SmallOffer, offer_each, offers_of, with_scores }
-
-test "a collector that was given no first position refuses to give a report" {
-  var best = TestCollector.new(3)
-  best.offer(5, "A")
-  expect best.report() fails PositionsNotFixed {}
-  expect best.winners().map(winner => winner.item) == ["A"]
-}
 
 test "a report has just the winners so far, and the collector goes on" (
   count: SmallCount,
@@ -23,22 +19,6 @@ test "a report has just the winners so far, and the collector goes on" (
     expect report.winners == expected.first_items(count).sorted_by(winner => winner.arrival)
     expect (report.count, report.per_category, report.cursor) == (count, per_category, none)
   }
-}
-
-test "a report covers NaNs, but not the positions that a merge skipped" {
-  var best = Collector<F64, Text>.new(3, first_arrival: 10)
-  expect best.report().stretches.is_empty()
-  expect best.offer(0.0 / 0.0, "NaN") fails bestfew.NotANumber { arrival: 10 }
-  expect best.report().stretches == [Stretch { start: 10, end: 11 }]
-  best.merge(Collector<F64, Text>.new(3, first_arrival: 20))
-  expect best.report().stretches == [Stretch { start: 10, end: 11 }]
-}
-
-test "a collector that has taken in fixed positions gives a report" {
-  var best = TestCollector.new(3), later = TestCollector.new(3, first_arrival: 4)
-  offer_each(edit later, with_scores([1]))
-  best.merge(later)
-  expect best.report().stretches == [Stretch { start: 4, end: 5 }]
 }
 
 test "a later page's report has the cursor that its collector was made from" {
