@@ -32,6 +32,16 @@ test "a gap that a merge skipped stops a report, and changes no winner" {
   expect relay.report() fails GapInPositions { gap: Stretch { start: 1, end: 2 } }
 }
 
+test "a refusal names one of several gaps, and passing over more items doesn't fill it" {
+  var best = part_of(0, 1)
+  best.merge(part_of(2, 3))
+  best.merge(part_of(4, 6))
+  expect best.report() fails GapInPositions { gap: Stretch { start: 1, end: 2 } }
+  best.pass_over(5)
+  expect best.report() fails GapInPositions { gap: Stretch { start: 1, end: 2 } }
+  expect placed(best.winners()) == "E4 C2 F5" and best.next_arrival == 11
+}
+
 test "an empty part only leaves a gap once something follows it" {
   var best = part_of(0, 3)
   best.merge(Letters.new(3, first_arrival: 10))

@@ -1,7 +1,7 @@
-// Worked examples of gathering, on the letters whose scores tie. Shard X has A and B, Y has C and
-// D, and Z has E and F. Every report goes through JSON.
+// Worked examples of gathering. Every report goes through JSON. The three shards have the letters
+// whose scores tie: X has A and B, Y has C and D, and Z has E and F.
 
-import bestfew { Cursor, Report }
+import bestfew { Cursor, GatherError, Report, Stretch }
 import json
 import ./letters { LetterGatherer, Letters, covered, offered, placed, sent }
 
@@ -160,4 +160,27 @@ test "a collector's later report overlaps its earlier one, and infinities are ra
   expect first.add(later) fails :overlapping
   second.add(later)
   expect placed(second.winners()) == "Q12 R13 P10" and covered(second) == "10-14"
+}
+
+test "a gatherer's report has its own count, so only one that's no larger accepts it" {
+  var early = offered(Letters.new(3, first_arrival: 0), 3)
+  var late = offered(Letters.new(3, first_arrival: 3))
+  var rack = LetterGatherer.new(2, room: 1)
+  rack.add(sent(late.report()))
+  rack.add(sent(early.report()))
+  report = sent(rack.report())
+  expect report.count == 2 and report.stretches == [Stretch { start: 0, end: 6 }]
+  expect placed(report.winners) == "B1 E4"
+
+  var larger = LetterGatherer.new(3, room: 1), smaller = LetterGatherer.new(1, room: 1)
+  expect larger.add(report) fails :fewer_winners
+  smaller.add(report)
+  expect covered(larger) == "" and placed(smaller.winners()) == "E4" and covered(smaller) == "0-6"
+}
+
+test "a gatherer has its own words for the refusals that it shares with a merge" {
+  expect "{GatherError.fewer_winners}"
+    == "the report keeps fewer winners, so it may have dropped some"
+  expect "{GatherError.different_limit}" == "the report has a different category limit"
+  expect "{GatherError.different_page}" == "the report is for a different page"
 }

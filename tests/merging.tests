@@ -1,7 +1,7 @@
 // What a merge gives, and when it's refused.
 
 import bestfew { Collector, Cursor, MergeError }
-import ./letters { placed }
+import ./letters { Letters, offered, placed }
 import ./model { Offer, TestCollector, TestWinner }
 import ./streams { Shape, SmallCount, SmallOffer, offer_each, offers_of, stream_of, with_scores }
 
@@ -231,4 +231,21 @@ test "an empty part that starts too early is refused, unless another reason come
 test "the reason for refusing an overlap makes sense without a cursor" {
   expect "{MergeError.overlapping_pages}"
     == "the other collector's positions are fixed, and it starts before this one's next_arrival"
+}
+
+test "a part with no first position follows on each time, along with what it passed over" {
+  var best = offered(Letters.new(3), 3), later = Letters.new(3)
+  later.pass_over(1)
+  later.offer(9.0, "E")
+  later.offer(6.0, "F")
+  best.merge(later)
+  best.merge(later)
+  expect placed(best.winners()) == "E4 E7 B1" and best.next_arrival == 9
+}
+
+test "a merge has its own words for the refusals that it shares with a gatherer" {
+  expect "{MergeError.fewer_winners}"
+    == "the other collector keeps fewer winners, so it may have dropped some"
+  expect "{MergeError.different_limit}" == "the collectors have different category limits"
+  expect "{MergeError.different_page}" == "the collectors are for different pages"
 }

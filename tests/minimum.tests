@@ -142,6 +142,16 @@ test "a lower minimum is accepted once the page is full, and the cutoff gets no 
   expect best.minimum == 1.0 and best.cutoff() == 6.0 and placed(best.winners()) == "E4 B1 C2"
 }
 
+test "a page of none is always full, and one with a category limit of 0 never is" {
+  var of_none = with_minimum(Letters.new(0), 6.0)
+  of_none.set_minimum(5.0)
+  expect of_none.cutoff() == 6.0
+
+  var limited = offered(with_minimum(Letters.new(3, per_category: 0), 6.0))
+  expect limited.set_minimum(5.0) fails :looser
+  expect limited.cutoff() == 6.0 and limited.winners().is_empty()
+}
+
 test "a refused minimum says why" {
   expect "{bestfew.MinimumError.not_a_number}" == "the minimum isn't a number"
   expect "{bestfew.MinimumError.looser}".starts_with("the minimum is lower than before")

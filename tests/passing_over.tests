@@ -1,7 +1,8 @@
-// A caller that doesn't make the items that are at or below the cutoff, as README.md suggests.
+// Passing over items, as README.md suggests for those that are at or below the cutoff.
 
 import bestfew { PositionsNotFixed }
 import random
+import ./letters { Letters, offered, placed }
 import ./model { Offer, TestCollector, TestWinner }
 import ./streams { Shape, SmallCount, stream_of, with_scores }
 
@@ -63,4 +64,14 @@ test "passing over any number of items sets no cutoff, and doesn't fix the posit
   expect best.cutoff() is none
   expect best.winners() == [TestWinner { score: 4, item: "A", category: 0, arrival: far }]
   expect best.report() fails PositionsNotFixed {}
+}
+
+test "a winner that's passed over on one page is too good for the next, so it's never shown" {
+  var first = offered(Letters.new(3), 4)
+  first.pass_over(1)
+  first = offered(first)
+  expect placed(first.page().winners) == "B1 C2 F5"
+
+  var second = offered(Letters.after(first.page().next else panic("the page is full"), 3))
+  expect placed(second.page().winners) == "D3 A0" and second.page().next is none
 }

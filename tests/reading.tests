@@ -5,6 +5,7 @@ import bytes
 import json
 import random
 import ./any_page { gatherer_for }
+import ./letters { Letters, offered, placed }
 
 // Checks the reports of a first page and a second, with the largest positions and categories.
 fn expect_to_survive<Score: Number + json.Json>(scores: [Score]) {
@@ -30,6 +31,20 @@ test "a report survives JSON exactly, whatever its scores" {
   expect_to_survive([Int.max_value(), Int.max_value() - 1, Int.min_value()])
   expect_to_survive([u64.max_value(), u64.max_value() - 1, 0])
   expect_to_survive([Price.units(Int.max_value()), Price.units(-1)])
+}
+
+test "a later page's report is written in just this form" {
+  var first = offered(Letters.new(2, per_category: 2))
+  expect placed(first.page().winners) == "E4 B1"
+  cursor = first.page().next else panic("the page is full")
+  var y = offered(Letters.after(cursor, 2, first_arrival: 3))
+  text = `{"count":2,"per_category":2,`
+    + `"cursor":{"score":8,"arrival":1,"per_category":2,"shown":[[1,2]]},`
+    + `"stretches":[{"start":3,"end":6}],`
+    + `"winners":[{"score":5,"item":"D","category":2,"arrival":3},`
+    + `{"score":6,"item":"F","category":2,"arrival":5}]}`
+  expect json.encode(y.report()) == text and json.decode<Report<F64, Text>>(text) == y.report()
+  expect json.encode(json.decode<Report<Int, Text>>(text)) == text
 }
 
 data Article { title: Text, pages: Int? }

@@ -29,3 +29,11 @@ test "a later page's report has the cursor that its collector was made from" {
   report = best.report()
   expect report.cursor == cursor and report.per_category == 3
 }
+
+test "a report leaves out its cursor's counts if there's no limit" {
+  cursor = Cursor { score: 9, arrival: 0, per_category: none, shown: Map.of_pairs([(0, 1)]) }
+  var best = TestCollector.after(cursor, 1)
+  offer_each(edit best, with_scores([9, 2]))
+  expect best.report().cursor == Cursor { ..cursor, shown: Map() }
+  expect best.page().next == Cursor { score: 2, arrival: 1, per_category: none, shown: Map() }
+}
