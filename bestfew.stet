@@ -6,7 +6,7 @@
 
 pub module
 
-part batches, gathering, reports
+part batches, gathering, merging, paging, reports
 part proofs/batches, proofs/collector, proofs/gathering, proofs/merging
 part proofs/reports, proofs/selection
 
@@ -51,57 +51,11 @@ internal spec fn entries_of<Score: Number, Item: Owned>(
   winners.map(winner => winner.entry())
 }
 
-// Where a page ended. It's plain data, so it can be saved or sent to a client.
-pub data Cursor<Score: Number> {
-  // The score and the position of the page's last winner.
-  score: Score,
-  arrival: Arrival,
-  per_category: Size?,
-  // With a limit, how many winners each category has had on this page and those before it.
-  shown: Map<Category, Size>,
-} where score == score, "a cursor's score can't be NaN"
-
-pub Cursor<Score: Number + Json> is Json
-
-fn Cursor.rank(self) -> Rank<Score> { Rank { score: @score, arrival: @arrival } }
-
-// The rules of the page that follows.
-internal spec fn Cursor.rules(self, count: Int) -> Rules<Score> {
-  limit = if @per_category is some(per_category) {
-    some(winning.Limit { per_category, shown: @shown })
-  } else {
-    none
-  }
-
-  Rules { count, limit, last_shown: Rank { score: @score, arrival: @arrival } }
-}
-
-// `next` is none if the page isn't full, which means that the stream has no more winners, or none
-// that exceed the minimum.
-pub data Page<Score: Number, Item: Owned> {
-  winners: List<Winner<Score, Item>>,
-  next: Cursor<Score>?,
-}
-
 // A score was NaN, which has no place in any order.
 pub data NotANumber { arrival: Arrival }
 
 NotANumber is Shown {
   fn text(self) -> Text { "the score of item {@arrival} isn't a number" }
-}
-
-pub type MergeError = fewer_winners | different_limit | different_page | overlapping_pages
-
-MergeError is Shown {
-  fn text(self) -> Text {
-    match self {
-      :fewer_winners => "the other collector keeps fewer winners, so it may have dropped some"
-      :different_limit => "the collectors have different category limits"
-      :different_page => "the collectors are for different pages"
-      :overlapping_pages =>
-        "the other collector's positions are fixed, and it starts before this one's next_arrival"
-    }
-  }
 }
 
 pub type MinimumError = not_a_number | looser
@@ -454,230 +408,6 @@ internal inline fn Collector.pass_over_losers(
   @note_offers(losers)
   proof if is_sound { winners_get_in(self) }
   @settle(proof_only(@next_arrival))
-}
-
-// Takes in another collector's stream, as though it had been offered after this one's. If its
-// positions are fixed, it has to start at or after `next_arrival`, and its items keep them, which
-// fixes this one's too. Otherwise they're renumbered to follow on. What its minimum ruled out
-// counts as never offered, and this one keeps its own minimum. A merge that fails changes nothing.
-pub fn Collector.merge<Score: Number, Item: Owned + Copy>(edit self, later: Collector<Score, Item>)
-    fails MergeError {
-  claim never allocates
-  claim terminates
-  claim if fails { identical(self, old self) }
-  claim fails == not (old self).can_merge(later)
-  claim if succeeds {
-    moved_by = max(old @next_arrival - later.first_arrival, 0)
-    identical(@offered, old @offered + winning.moved(later.not_ruled_out(), moved_by))
-      and @next_arrival == later.next_arrival + moved_by
-      and @has_fixed_positions == (old @has_fixed_positions or later.has_fixed_positions)
-  }
-
-  // An item keeps the position that its caller gave it.
-  claim if succeeds and later.has_fixed_positions {
-    identical(@offered, old @offered + later.not_ruled_out())
-      and @next_arrival == later.next_arrival
-  }
-
-  claim if (old self).is_valid() and later.is_valid() { @is_valid() }
-
-  // It has seen just what the two had, and nothing that lies between them.
-  claim if succeeds and (old self).is_valid() and later.is_valid() {
-    every position: Int {
-      @has_seen(position)
-        == ((old self).has_seen(position)
-          or later.has_seen(position - (@next_arrival - later.next_arrival)))
-    }
-  }
-
-  if @merge_error(later) is some(error) { fail error }
-
-  spec is_sound = @is_valid() and later.is_valid()
-  shift = max(@next_arrival - later.first_arrival, 0)
-  if later.has_fixed_positions {
-    (ours, theirs) = (@span(), later.span())
-    (@seen_before, @unbroken_from) = (ours.then(theirs), later.next_arrival)
-    spec jump = Stretch { start: @next_arrival, end: later.first_arrival }
-    @jumped = proof_only(@jumped + [jump] + later.jumped)
-    proof if is_sound {
-      spans.sums_up_both(ours, (old self).seen(), theirs, later.seen(), @seen_earlier())
-    }
-  }
-
-  @next_arrival = later.next_arrival + shift
-  @has_fixed_positions |= later.has_fixed_positions
-  proof if is_sound { has_its_winners(later) }
-  @note_offers(proof_only(winning.moved(later.not_ruled_out(), shift)))
-  spec coming = winning.moved(later.buffer.entries(), shift)
-  proof if is_sound { later_has_its_winners(@rules(), @offered, later, shift) }
-  for at, score in later.buffer.scores[..later.buffer.size] {
-    invariant identical(@rules(), (old self).rules())
-    invariant if is_sound { @is_ready() and @settled <= @next_arrival }
-    invariant if is_sound { @only_needs(coming, at) }
-
-    proof if is_sound { takes_the_next(self, coming, at) }
-    if @has_cutoff and score <= @threshold { continue }
-    arrival = later.buffer.arrivals[at] + shift
-    @consider(score, later.buffer.item(at), later.buffer.categories[at], arrival)
-  }
-
-  @settle(proof_only(@next_arrival))
-}
-
-// Sums up all the positions that it has seen.
-fn Collector.span(self) -> Span {
-  claim if @is_valid() { result.sums_up(@seen()) }
-
-  latest = spans.between(@unbroken_from, @next_arrival)
-  proof if @is_valid() {
-    unbroken = Positions { start: @unbroken_from, end: @next_arrival, jumped: [] }
-    spans.sums_up_both(@seen_before, @seen_earlier(), latest, unbroken, @seen())
-  }
-
-  @seen_before.then(latest)
-}
-
-// Whether the two have the same limit and cursor, the later keeps no fewer winners, and its
-// positions all come later if they're fixed.
-internal spec fn Collector.can_merge(self, later: Collector<Score, Item>) -> Bool {
-  later.rules().covers(@rules())
-    and (not later.has_fixed_positions or later.first_arrival >= @next_arrival)
-}
-
-fn Collector.merge_error(self, later: Collector<Score, Item>) -> MergeError? {
-  if later.count < @count { return :fewer_winners }
-  if later.limiter?.limit != @limiter?.limit { return :different_limit }
-  if later.last_shown != @last_shown { return :different_page }
-  if @limiter is some(ours) and later.limiter is some(theirs) and ours.shown != theirs.shown {
-    return :different_page
-  }
-
-  if later.has_fixed_positions and later.first_arrival < @next_arrival { return :overlapping_pages }
-  none
-}
-
-// Returns the winners so far, best first. More items can be offered afterward.
-pub fn Collector.winners<Score: Number, Item: Owned + Copy>(
-  edit self,
-) -> List<Winner<Score, Item>> {
-  claim terminates
-  claim identical(@offered, old @offered), @next_arrival == old @next_arrival
-  claim if (old self).is_valid() { @is_valid() }
-  claim if (old self).is_valid() {
-    winning.are_the_winners_above(@rules(), @offered, @minimum, entries_of(result))
-      and winning.are_the_winners(@rules(), @not_ruled_out(), entries_of(result))
-  }
-
-  // None is at or below the minimum.
-  claim if (old self).is_valid() and @minimum is some(least) {
-    every winner in result { winner.score > least }
-  }
-
-  // There are never too many, in all or from one category.
-  claim if (old self).is_valid() { winning.is_within_limits(@rules(), entries_of(result)) }
-
-  @drop_losers()
-  order = ordering.best_first(@buffer.scores[..@buffer.size])
-  winners = order.map(position => @winner_at(Int(position)))
-
-  proof if (old self).is_valid() {
-    lists_the_winners(self, old self, order, entries_of(winners))
-    winning.winners_keep_to_limits(@rules(), @not_ruled_out(), entries_of(winners))
-    winning.are_the_usual_winners(@rules(), @offered, @minimum, entries_of(winners))
-  }
-
-  winners
-}
-
-inline fn Collector.winner_at<Score: Number, Item: Owned + Copy>(
-  self,
-  at: Size,
-) -> Winner<Score, Item> {
-  require at < @buffer.size
-  claim identical(result.entry(), @buffer.entries()[at])
-
-  Winner<Score, Item> {
-    score: @buffer.scores[at],
-    item: @buffer.item(at),
-    category: @buffer.categories[at],
-    arrival: @buffer.arrivals[at],
-  }
-}
-
-// Returns the winners so far, with a cursor for `Collector.after` to continue from.
-pub fn Collector.page<Score: Number, Item: Owned + Copy>(edit self) -> Page<Score, Item> {
-  spec is_sound = (old self).is_valid()
-  claim if is_sound {
-    @is_valid()
-      and winning.are_the_winners_above(@rules(), @offered, @minimum, entries_of(result.winners))
-      and winning.are_the_winners(@rules(), @not_ruled_out(), entries_of(result.winners))
-  }
-
-  claim identical(@offered, old @offered), @next_arrival == old @next_arrival
-  claim terminates
-  claim (result.next is not none) == (result.winners.size == @count and @count > 0)
-
-  // The later pages have just what this one leaves, so no winner is shown twice and none is missed.
-  claim if is_sound and result.next is some(cursor) {
-    every count: Size {
-      winning.has_the_rest(cursor.rules(count), @rules(), @offered)
-    }
-  }
-
-  claim if result.next is some(cursor) {
-    winning.follows(cursor.rules(0), @rules(), entries_of(result.winners))
-  }
-
-  claim if is_sound and result.winners.size < @count {
-    winning.leaves_none(@rules(), @not_ruled_out())
-  }
-
-  winners = @winners()
-  next = if winners.size == @count { @cursor_after(winners) } else { none }
-  proof if is_sound {
-    if next is some(cursor) {
-      winning.full_page_is_usual(@rules(), @offered, @minimum, entries_of(winners))
-      prove every count: Size {
-        winning.has_the_rest(cursor.rules(count), @rules(), @offered)
-      } by {
-        winning.next_page_has_the_rest(cursor.rules(count), @rules(), @offered, entries_of(winners))
-      }
-    }
-
-    winning.above_has_the_exceeding(@offered, @minimum)
-    winning.short_page_is_last(@rules(), @not_ruled_out(), entries_of(winners))
-  }
-
-  Page { winners, next }
-}
-
-fn Collector.cursor_after(self, winners: [Winner<Score, Item>]) -> Cursor<Score>? {
-  claim (result is none) == winners.is_empty()
-  claim if result is some(cursor) {
-    winning.follows(cursor.rules(0), @rules(), entries_of(winners))
-  }
-
-  last = try winners.last()
-  var shown = Map<Category, Size>()
-  if @limiter is some(limiter) {
-    shown = limiter.shown
-    for done, winner in winners {
-      invariant every category: Category {
-        (shown.get(category) else 0)
-          == (limiter.shown.get(category) else 0)
-            + winning.number_in(category, entries_of(winners)[..done])
-      }
-
-      shown.get_or_insert(winner.category, 0) += 1
-    }
-  }
-
-  Cursor { score: last.score, arrival: last.arrival, per_category: @limiter?.limit, shown }
-}
-
-// Whether an item ranks with those of earlier pages.
-inline fn Collector.was_shown(self, score: Score, arrival: Arrival) -> Bool {
-  @last_shown is some(last) and not last.beats(Rank { score, arrival })
 }
 
 // Leaves only the winners so far in the buffer, and raises the cutoff if there are enough of them.
