@@ -61,7 +61,7 @@ internal fn Collector.offer_batch(
   prove if is_sound { is_last_batch(@offered, batch, scores, first) }
 
   // A few scores that all lose aren't worth starting a scan for.
-  if scores.size < 16 and @has_cutoff and scores.all(score => score <= @threshold) {
+  if scores.size < 16 and @gate.has_cutoff and scores.all(score => score <= @gate.threshold) {
     proof if is_sound { winners_get_in(self) }
     return @settle(proof_only(@next_arrival))
   }
@@ -133,12 +133,14 @@ fn Collector.look_ahead(
 
     floor =
       lookahead.find_floor(scores, @last_shown?.score, @reach, edit @scratch) else return false
-    if floor.above < @count or (@has_cutoff and floor.score <= @threshold) { return false }
+    if floor.above < @count or (@gate.has_cutoff and floor.score <= @gate.threshold) {
+      return false
+    }
+
     if @has_winners_above(floor.score, scores, category_at, coming) {
       spec was = self
       split = Split { score: floor.score, ties: 0 }
-      @buffer.partition(split)
-      (@threshold, @has_cutoff, @is_skipping) = (floor.score, true, true)
+      @gate.cut_at(split, edit @buffer)
       proof if is_sound {
         if @limiter is none {
           all_between_are_allowed(@rules(), @offered, coming, scores, floor.score)
@@ -349,7 +351,9 @@ inline fn Collector.stage_hits(
     done += 1
     spec end = at + 1
     if score != score { return Staged { count, done, is_at_nan: true } }
-    if room == 0 or (@has_cutoff and score <= @threshold) or @was_shown(score, first + at) {
+    if room == 0
+        or (@gate.has_cutoff and score <= @gate.threshold)
+        or @was_shown(score, first + at) {
       continue
     }
 

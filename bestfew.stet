@@ -21,6 +21,7 @@ import json { Json }
 import ./buffer { Buffer }
 import ./categories { Limiter }
 import ./counting { number_above, number_at_least }
+import ./gate { Gate }
 import ./lookahead
 import ./marks { is_marked, marked }
 import ./ordering
@@ -73,16 +74,8 @@ pub type Collector<Score: Number, Item: Owned> {
   seen_before: Span,
   // The score that every winner has to exceed, if it has been given one.
   pub readonly minimum: Score?,
-  // The cutoff, if there is one. It's the minimum, or else `count` winners are at or above it. This
-  // isn't an optional, so that the compiler can vectorize a caller's loop over `offer`.
-  threshold: Score,
-  has_cutoff: Bool,
-  // Whether `offer` branches on the cutoff. While so many items get in that the branch would be
-  // mispredicted, it writes every item to the buffer instead, until `busy_until` at the latest.
-  is_skipping: Bool,
-  busy_until: Arrival,
-  // Where the stream was when `offer` last chose between those.
-  round_start: Arrival,
+  // Its cutoff is the minimum, or else `count` winners are at or above it.
+  gate: Gate<Score>,
   // The last winner of the page before this one.
   last_shown: Rank<Score>?,
   buffer: Buffer<Score, Item>,
@@ -100,18 +93,16 @@ pub type Collector<Score: Number, Item: Owned> {
   claim @buffer.size + @buffer.room() == if @limiter?.limit == 0 { 0 } else { 2 * @count }
   claim @scratch.size == rows.padded(@buffer.capacity())
   claim if @limiter is some(limiter) { limiter.capacity() >= @buffer.capacity() }
-  claim @threshold == @threshold
-  claim @has_cutoff or not @is_skipping
   claim @buffer.has_none_struck()
   claim @has_fixed_positions or @last_shown is none
 
   // The cutoff takes account of the minimum.
-  claim if @minimum is some(least) { @has_cutoff and @threshold >= least }
+  claim if @minimum is some(least) { @gate.has_cutoff and @gate.threshold >= least }
 
   // No candidate is NaN, or below the cutoff.
   claim every at in 0..@buffer.size {
     @buffer.scores[at] == @buffer.scores[at]
-      and (not @has_cutoff or @buffer.scores[at] >= @threshold)
+      and (not @gate.has_cutoff or @buffer.scores[at] >= @gate.threshold)
   }
 
   claim every method { identical(@rules(), (old self).rules()) }
@@ -219,11 +210,7 @@ fn Collector.empty(
     unbroken_from: first_arrival,
     seen_before: :empty,
     minimum: none,
-    threshold: 0,
-    has_cutoff: false,
-    is_skipping: false,
-    busy_until: Int.max_value(),
-    round_start: first_arrival,
+    gate: Gate<Score>.new(first_arrival),
     last_shown,
     buffer: Buffer<Score, Item>.new(capacity),
     scratch: List.filled(rows.padded(capacity), 0),
@@ -237,5 +224,5 @@ fn Collector.empty(
 
 // The score that a new item has to exceed, or none if the collector hasn't found one yet.
 pub fn Collector.cutoff(self) -> Score? {
-  if @has_cutoff { @threshold } else { none }
+  if @gate.has_cutoff { @gate.threshold } else { none }
 }

@@ -76,7 +76,7 @@ pub fn Collector.merge<Score: Number, Item: Owned + Copy>(edit self, later: Coll
     invariant if is_sound { @only_needs(coming, at) }
 
     proof if is_sound { takes_the_next(self, coming, at) }
-    if @has_cutoff and score <= @threshold { continue }
+    if @gate.has_cutoff and score <= @gate.threshold { continue }
     arrival = later.buffer.arrivals[at] + shift
     @consider(score, later.buffer.item(at), later.buffer.categories[at], arrival)
   }

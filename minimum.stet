@@ -41,15 +41,14 @@ pub fn Collector.set_minimum(edit self, minimum: Score) fails MinimumError {
 
   spec before = self
   @minimum = minimum
-  if @has_cutoff and minimum < @threshold {
+  if @gate.has_cutoff and minimum < @gate.threshold {
     proof if was.is_valid() { needs_no_cut(self, before, minimum) }
     return
   }
 
   // A candidate may tie with the cutoff, but not with the minimum.
   split = Split { score: minimum, ties: 0 }
-  @buffer.partition(split)
-  (@threshold, @has_cutoff, @is_skipping) = (minimum, true, true)
+  @gate.cut_at(split, edit @buffer)
   proof if was.is_valid() { cuts_at_a_floor(self, before, split) }
 }
 

@@ -26,7 +26,7 @@ pub inline fn Collector.offer(edit self, score: Score, take item: Item, category
   proof if (old self).is_valid() { winners_get_in(self) }
 
   // A tie loses, since this item came later. A NaN passes this test, and is caught below.
-  if (score <= @threshold) & @is_skipping { return @settle(proof_only(arrival + 1)) }
+  if (score <= @gate.threshold) & @gate.is_branching { return @settle(proof_only(arrival + 1)) }
   if score != score {
     @settle(proof_only(arrival + 1))
     fail NotANumber { arrival }
@@ -60,7 +60,7 @@ simd fn Collector.consider(
   if @buffer.room() == 0 or @was_shown(score, arrival) { return @settle(proof_only(arrival + 1)) }
 
   var is_admitted = true
-  if @has_cutoff { is_admitted = score > @threshold }
+  if @gate.has_cutoff { is_admitted = score > @gate.threshold }
   if @limiter is some(limiter) { is_admitted &= limiter.admits(category, score) }
   @buffer.push_if(is_admitted, score, item, category, arrival)
   @settled = proof_only(arrival + 1)
@@ -68,21 +68,16 @@ simd fn Collector.consider(
     admits_the_winners(self, was, if is_admitted { [entry] } else { [] })
   }
 
-  if @buffer.room() == 0 or arrival >= @busy_until { @end_round() }
+  if @buffer.room() == 0 or arrival >= @gate.busy_until { @end_round() }
 }
 
-// Makes room if the buffer is full, and chooses how `offer` tests the next items. A branch is the
-// quicker way when fewer than about one in three gets in.
+// Makes room if the buffer is full, and chooses how `offer` tests the next items.
 fn Collector.end_round(edit self) {
   claim if (old self).is_on_track() { @is_ready() }
 
   is_full = @buffer.room() == 0
   if is_full { @drop_losers() }
-
-  is_busy = is_full and @next_arrival - @round_start < 3 * @count
-  @is_skipping = @has_cutoff and not is_busy
-  @busy_until = if is_busy { @next_arrival + 4 * @count } else { Int.max_value() }
-  @round_start = @next_arrival
+  @gate.start_round(@next_arrival, @count, is_full)
 }
 
 // Passes over the stream's next `count` items, which take up their positions but can't win. For

@@ -20,8 +20,8 @@ simd fn Collector.drop_losers(edit self) {
 
   size = @buffer.size
   if size == 0 { return }
-  lowest = if @has_cutoff {
-    @threshold
+  lowest = if @gate.has_cutoff {
+    @gate.threshold
   } else {
     @buffer.scores[..size].min() else panic("not empty")
   }
@@ -44,8 +44,7 @@ simd fn Collector.drop_losers(edit self) {
 
   split = splitting.split(@buffer.scores, size, @count, edit @scratch)
   proof splitting.picks_a_score(split, scores, @count)
-  @buffer.partition(split)
-  (@threshold, @has_cutoff, @is_skipping) = (split.score, true, true)
+  @gate.cut_at(split, edit @buffer)
   proof if is_sound {
     best_allowed_win(was.rules(), candidates, struck, lowest, split)
     keeps_the_winners(was.rules(), candidates, struck, lowest, split, @buffer)

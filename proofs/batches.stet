@@ -168,7 +168,8 @@ proof fn admits_the_staged<Score: Number, Item: Owned>(
   require identical(now.rules(), was.rules()),
     identical(now.offered, was.offered),
     identical(now.limiter, was.limiter)
-  require now.has_cutoff == was.has_cutoff, identical(now.threshold, was.threshold)
+  require now.gate.has_cutoff == was.gate.has_cutoff,
+    identical(now.gate.threshold, was.gate.threshold)
   require identical(now.minimum, was.minimum)
   require every at in size..now.buffer.size { exceeds(now.buffer.scores[at], was.minimum) }
   require has_staged(
@@ -312,7 +313,7 @@ proof fn cuts_at_a_floor<Score: Number, Item: Owned>(
     now.settled == was.settled,
     identical(now.rules(), rules),
     identical(now.offered, was.offered)
-  require identical(now.limiter, was.limiter), identical(now.threshold, split.score)
+  require identical(now.limiter, was.limiter), identical(now.gate.threshold, split.score)
   require split.ties == 0, reaches(split.score, was.cutoff())
   require identical(now.minimum, some(split.score))
     or (identical(now.minimum, was.minimum)
@@ -334,7 +335,7 @@ proof fn cuts_at_a_floor<Score: Number, Item: Owned>(
 }
 
 spec fn Collector.is_as_strict_as(self, was: Collector<Score, Item>) -> Bool {
-  not was.has_cutoff or (@has_cutoff and @threshold >= was.threshold)
+  not was.gate.has_cutoff or (@gate.has_cutoff and @gate.threshold >= was.gate.threshold)
 }
 
 proof fn same_cutoffs<Score: Number, Item: Owned>(

@@ -25,9 +25,9 @@ spec fn Collector.is_ready(self) -> Bool {
 // reach the cutoff unless that's the minimum, and a category's quota of items reach its own.
 spec fn Collector.is_on_track(self) -> Bool {
   has_the_winners(@rules(), @offered, @minimum, @buffer.entries(), @settled)
-    and (not @has_cutoff
-      or not exceeds(@threshold, @minimum)
-      or winning.allowed_ahead(@rules(), @offered, @threshold, @settled) >= @count)
+    and (not @gate.has_cutoff
+      or not exceeds(@gate.threshold, @minimum)
+      or winning.allowed_ahead(@rules(), @offered, @gate.threshold, @settled) >= @count)
     and are_categories_full(@rules(), @offered, @limiter, @settled)
 }
 
@@ -105,7 +105,7 @@ inline fn Collector.note_offers(edit self, entries: ProofOnly<List<Entry<Score, 
   @offered = proof_only(@offered + entries)
   proof if is_sound {
     winning.losers_stay_losers(@rules(), was.offered, @offered)
-    winning.more_ahead(@rules(), was.offered, @offered, @threshold, @settled)
+    winning.more_ahead(@rules(), was.offered, @offered, @gate.threshold, @settled)
     categories_stay_full(@rules(), was.offered, @offered, @limiter, @settled, @settled)
   }
 }
@@ -148,12 +148,12 @@ proof fn winners_get_in<Score: Number, Item: Owned>(best: Collector<Score, Item>
   claim every entry in best.offered {
     if entry.arrival >= best.settled and best.has_winner(entry) { best.would_admit(entry) }
   } by {
-    if entry.score <= best.threshold {
+    if entry.score <= best.gate.threshold {
       winning.more_ahead_of_worse(
         best.rules(),
         best.offered,
         entry.category,
-        best.threshold,
+        best.gate.threshold,
         best.settled,
         entry.score,
         entry.arrival,
@@ -174,7 +174,7 @@ proof fn winners_get_in<Score: Number, Item: Owned>(best: Collector<Score, Item>
 spec fn Collector.would_admit(self, entry: Entry<Score, Item>) -> Bool {
   @buffer.capacity() > 0
     and winning.is_new(@rules(), entry)
-    and (not @has_cutoff or entry.score > @threshold)
+    and (not @gate.has_cutoff or entry.score > @gate.threshold)
     and if @limiter is some(limiter) {
       every category: Category {
         every bar: Score {
@@ -196,7 +196,8 @@ proof fn admits_the_winners<Score: Number, Item: Owned>(
   require identical(now.rules(), was.rules()),
     identical(now.offered, was.offered),
     identical(now.limiter, was.limiter)
-  require now.has_cutoff == was.has_cutoff, identical(now.threshold, was.threshold)
+  require now.gate.has_cutoff == was.gate.has_cutoff,
+    identical(now.gate.threshold, was.gate.threshold)
   require identical(now.minimum, was.minimum)
   require identical(now.buffer.entries(), was.buffer.entries() + added),
     are_candidates(was.rules(), added)
@@ -250,7 +251,10 @@ proof fn needs_no_cut<Score: Number, Item: Owned>(
   was: Collector<Score, Item>,
   minimum: Score,
 ) {
-  require was.is_valid(), was.refusal(minimum) is none, was.has_cutoff, minimum < was.threshold
+  require was.is_valid(),
+    was.refusal(minimum) is none,
+    was.gate.has_cutoff,
+    minimum < was.gate.threshold
   require identical(now, Collector { ..was, minimum })
 
   claim now.is_on_track()

@@ -194,14 +194,15 @@ proof fn takes_the_run<Score: Number, Item: Owned>(
   winning.filter_is_stream(run, entry => reaches(entry.score, was.cutoff()))
   woven_has_both(was.buffer.entries(), added)
   winning.losers_stay_losers(rules, was.offered, now.offered)
-  winning.more_ahead(rules, was.offered, now.offered, was.threshold, was.settled)
+  winning.more_ahead(rules, was.offered, now.offered, was.gate.threshold, was.settled)
   categories_stay_full(rules, was.offered, now.offered, was.limiter, was.settled, was.settled)
   prove every entry in run {
     if wins(rules, now.offered, entry) { is_in(entry, added) }
   } by {
-    if entry.score < was.threshold {
+    if entry.score < was.gate.threshold {
       winning.more_ahead_of_worse(
-        rules, now.offered, entry.category, was.threshold, was.settled, entry.score, entry.arrival,
+        rules, now.offered, entry.category, was.gate.threshold, was.settled, entry.score,
+        entry.arrival,
       )
     }
   }

@@ -21,7 +21,7 @@ proof fn takes_the_next<Score: Number, Item: Owned>(
 ) {
   require best.is_ready(), best.only_needs(coming, at), at < coming.size
   claim is_in(coming[at], best.offered), best.has_no_winner_before(coming[at].arrival)
-  claim if best.has_cutoff and coming[at].score <= best.threshold {
+  claim if best.gate.has_cutoff and coming[at].score <= best.gate.threshold {
     best.only_needs(coming, at + 1)
   }
 

@@ -249,14 +249,15 @@ proof fn stays_on_track<Score: Number, Item: Owned>(
     identical(now.minimum, was.minimum)
   require has_just_winners(rules, candidates, now.buffer.entries()),
     has_only_fair_cutoffs(now.limiter, was.limiter, was.buffer)
-  require (now.has_cutoff == was.has_cutoff and identical(now.threshold, was.threshold))
-    or winning.allowed_ahead(rules, candidates, now.threshold, now.settled) >= rules.count
+  require (now.gate.has_cutoff == was.gate.has_cutoff
+      and identical(now.gate.threshold, was.gate.threshold))
+    or winning.allowed_ahead(rules, candidates, now.gate.threshold, now.settled) >= rules.count
 
   claim now.is_ready()
 
   winning.losers_stay_losers(rules, candidates, was.offered)
   winning.few_win(rules, candidates, now.buffer.entries())
-  winning.more_ahead(rules, candidates, was.offered, now.threshold, now.settled)
+  winning.more_ahead(rules, candidates, was.offered, now.gate.threshold, now.settled)
   new_cutoffs_are_full(rules, was.offered, now.limiter, was.limiter, was.buffer, was.settled)
 }
 
