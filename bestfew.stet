@@ -13,7 +13,7 @@
 
 pub module
 
-part batches, gathering, merging, minimum, offering, paging, reports, selection
+part batches, gathering, merging, minimum, offering, paging, reports, selection, terms
 part proofs/batches, proofs/collector, proofs/gathering, proofs/merging
 part proofs/reports, proofs/selection
 

@@ -138,7 +138,7 @@ pub fn Gatherer.add<Score: Number, Item: Owned + Copy>(edit self, report: Report
     if was.is_true_to(stream) and (fails or report.is_true_to(stream)) { @is_true_to(stream) }
   }
 
-  if @best.mismatch(report) is some(error) { fail error }
+  if @best.terms().mismatch(report.terms()) is some(mismatch) { fail mismatch.gather_error }
   @coverage.add(report.stretches) catch obstacle {
     fail if obstacle is :overlapping { GatherError.overlapping } else { GatherError.no_room }
   }
@@ -159,17 +159,6 @@ internal spec fn Gatherer.refusal(self, report: Report<Score, Item>) -> GatherEr
   if not theirs.covers(ours) { return :different_page }
   if not stretches.are_apart(@covered(), report.stretches) { return :overlapping }
   if stretches.number_joined(@covered(), report.stretches) > @room() { return :no_room }
-  none
-}
-
-fn Collector.mismatch(self, report: Report<Score, Item>) -> GatherError? {
-  if report.count < @count { return :fewer_winners }
-  if report.per_category != @limiter?.limit { return :different_limit }
-  if report.cursor?.rank() != @last_shown { return :different_page }
-  if @limiter is some(ours) and report.cursor is some(theirs) and ours.shown != theirs.shown {
-    return :different_page
-  }
-
   none
 }
 

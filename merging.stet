@@ -50,7 +50,8 @@ pub fn Collector.merge<Score: Number, Item: Owned + Copy>(edit self, later: Coll
     }
   }
 
-  if @merge_error(later) is some(error) { fail error }
+  if @terms().mismatch(later.terms()) is some(mismatch) { fail mismatch.merge_error }
+  if later.has_fixed_positions and later.first_arrival < @next_arrival { fail :overlapping_pages }
 
   spec is_sound = @is_valid() and later.is_valid()
   shift = max(@next_arrival - later.first_arrival, 0)
@@ -102,16 +103,4 @@ fn Collector.span(self) -> Span {
 internal spec fn Collector.can_merge(self, later: Collector<Score, Item>) -> Bool {
   later.rules().covers(@rules())
     and (not later.has_fixed_positions or later.first_arrival >= @next_arrival)
-}
-
-fn Collector.merge_error(self, later: Collector<Score, Item>) -> MergeError? {
-  if later.count < @count { return :fewer_winners }
-  if later.limiter?.limit != @limiter?.limit { return :different_limit }
-  if later.last_shown != @last_shown { return :different_page }
-  if @limiter is some(ours) and later.limiter is some(theirs) and ours.shown != theirs.shown {
-    return :different_page
-  }
-
-  if later.has_fixed_positions and later.first_arrival < @next_arrival { return :overlapping_pages }
-  none
 }

@@ -129,6 +129,7 @@ pub fn Collector.page<Score: Number, Item: Owned + Copy>(edit self) -> Page<Scor
   Page { winners, next }
 }
 
+// The cursor that leads on from a page with these winners.
 fn Collector.cursor_after(self, winners: [Winner<Score, Item>]) -> Cursor<Score>? {
   claim (result is none) == winners.is_empty()
   claim if result is some(cursor) {
@@ -136,9 +137,9 @@ fn Collector.cursor_after(self, winners: [Winner<Score, Item>]) -> Cursor<Score>
   }
 
   last = try winners.last()
-  var shown = Map<Category, Size>()
+  var cursor = @terms().cursor_at(Rank { score: last.score, arrival: last.arrival })
   if @limiter is some(limiter) {
-    shown = limiter.shown
+    edit shown = cursor.shown
     for done, winner in winners {
       invariant every category: Category {
         (shown.get(category) else 0)
@@ -150,7 +151,7 @@ fn Collector.cursor_after(self, winners: [Winner<Score, Item>]) -> Cursor<Score>
     }
   }
 
-  Cursor { score: last.score, arrival: last.arrival, per_category: @limiter?.limit, shown }
+  cursor
 }
 
 // Whether an item ranks with those of earlier pages.

@@ -122,9 +122,7 @@ fn Collector.cursor_before(self) -> Cursor<Score>? {
     identical(rules_of(@count, @limiter?.limit, result), @rules())
   }
 
-  last = try @last_shown
-  shown = if @limiter is some(limiter) { limiter.shown } else { Map<Category, Size>() }
-  Cursor { score: last.score, arrival: last.arrival, per_category: @limiter?.limit, shown }
+  @terms().cursor_at(try @last_shown)
 }
 
 // A report's fields as they're sent, which nothing has checked. For a format of your own, get them
