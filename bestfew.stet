@@ -28,9 +28,9 @@ import ./ordering
 import ./rank { Entry, Rank }
 import ./rows
 import ./scanning { Hits }
-import ./spans { Positions, Span }
+import ./seen { SeenPositions, SeenTracker }
 import ./splitting { Split }
-import ./stretches { Coverage, are_joined, covers }
+import ./stretches { StretchSet, are_joined, covers }
 import ./winning { Rules, exceeds, is_in, is_part, is_stream, wins, wins_above, within }
 
 pub type Arrival = rank.Arrival
@@ -62,16 +62,16 @@ internal spec fn entries_of<Score: Number, Item: Owned>(
 pub type Collector<Score: Number, Item: Owned> {
   // How many winners are wanted.
   pub readonly count: Size,
-  // The positions in the stream of its first item, and of the next that it will be offered.
+  // The position that it was made to start at, or 0 if it was given none. Its first item comes
+  // later than that if it starts by passing over some, or by taking in a part that starts later.
   pub readonly first_arrival: Arrival,
+  // The position that the next item will have.
   pub readonly next_arrival: Arrival,
   // Whether a merge has to keep its positions. It does if they came from the caller, or have been
   // compared with a cursor's, or if it has taken in any such positions.
   internal readonly has_fixed_positions: Bool,
-  // It has seen every position from `unbroken_from` up to `next_arrival`, and `seen_before` sums up
-  // those before that. So an offer needn't touch either.
-  unbroken_from: Arrival,
-  seen_before: Span,
+  // Which of the positions from `first_arrival` up to `next_arrival` it has seen.
+  tracker: SeenTracker,
   // The score that every winner has to exceed, if it has been given one.
   pub readonly minimum: Score?,
   // Its cutoff is the minimum, or else `count` winners are at or above it.
@@ -87,8 +87,6 @@ pub type Collector<Score: Number, Item: Owned> {
   // as soon as it starts, and the items before the position `settled` have been dealt with.
   internal readonly offered: ProofOnly<List<Entry<Score, Item>>>,
   settled: ProofOnly<Int>,
-  // For proofs, the positions that merges have jumped over.
-  jumped: ProofOnly<List<Stretch>>,
 }
   claim @buffer.size + @buffer.room() == if @limiter?.limit == 0 { 0 } else { 2 * @count }
   claim @scratch.size == rows.padded(@buffer.capacity())
@@ -109,9 +107,7 @@ pub type Collector<Score: Number, Item: Owned> {
   claim every method { @first_arrival == old @first_arrival }
   claim every method except [set_minimum] { identical(@minimum, old @minimum) }
   claim every method except [merge] {
-    @has_fixed_positions == old @has_fixed_positions
-      and identical(@jumped, old @jumped)
-      and (@seen_before, @unbroken_from) == (old @seen_before, old @unbroken_from)
+    @has_fixed_positions == old @has_fixed_positions and identical(@tracker, old @tracker)
   }
 
   // The cutoff never gets looser.
@@ -134,11 +130,13 @@ internal spec fn Collector.not_ruled_out(self) -> [Entry<Score, Item>] {
   winning.above(@offered, @minimum)
 }
 
+inline fn Collector.extent(self) -> Stretch {
+  Stretch { start: @first_arrival, end: @next_arrival }
+}
+
 // The positions that it, or a part that it took in, was offered or told to pass over. They include
 // those of NaNs, and of items that a minimum ruled out.
-internal spec fn Collector.seen(self) -> Positions {
-  Positions { start: @first_arrival, end: @next_arrival, jumped: @jumped }
-}
+internal spec fn Collector.seen(self) -> SeenPositions { @tracker.positions(@extent()) }
 
 internal spec fn Collector.has_seen(self, position: Int) -> Bool { @seen().has(position) }
 
@@ -207,8 +205,7 @@ fn Collector.empty(
     first_arrival,
     next_arrival: first_arrival,
     has_fixed_positions: fixed_start is not none,
-    unbroken_from: first_arrival,
-    seen_before: :empty,
+    tracker: SeenTracker.new(first_arrival),
     minimum: none,
     gate: Gate<Score>.new(first_arrival),
     last_shown,
@@ -218,7 +215,6 @@ fn Collector.empty(
     limiter,
     offered: proof_only([]),
     settled: proof_only(first_arrival),
-    jumped: proof_only([]),
   }
 }
 

@@ -20,7 +20,7 @@ GatherError is Shown {
   }
 }
 
-pub type Gatherer<Score: Number, Item: Owned> { best: Collector<Score, Item>, coverage: Coverage }
+pub type Gatherer<Score: Number, Item: Owned> { best: Collector<Score, Item>, coverage: StretchSet }
   claim every method {
     identical(@rules(), (old self).rules()) and @room() == (old self).room()
   }
@@ -92,14 +92,16 @@ fn Gatherer.around(take best: Collector<Score, Item>, room: Size) -> Gatherer<Sc
     result.is_new()
   }
 
-  best.skip_to_the_end()
-  Gatherer { best, coverage: Coverage.new(room) }
+  best.see_all_for_proofs()
+  Gatherer { best, coverage: StretchSet.new(room) }
 }
 
-// Counts every position as passed, so that an item can be taken in at any of them.
-fn Collector.skip_to_the_end(edit self) {
+// Has a gatherer's collector say that it has seen every position. Only the proofs need this, since
+// they let a collector hold no item from a position that it hasn't seen. A gatherer's code never
+// reads its collector's positions, and goes by `coverage`.
+fn Collector.see_all_for_proofs(edit self) {
   claim identical(@offered, old @offered)
-  claim if (old self).is_valid() and @minimum is none and @unbroken_from == 0 { @is_open() }
+  claim if (old self).is_valid() and @minimum is none and @tracker.unbroken_from == 0 { @is_open() }
 
   @next_arrival = Int.max_value()
   @settle(proof_only(@next_arrival))

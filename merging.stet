@@ -55,18 +55,10 @@ pub fn Collector.merge<Score: Number, Item: Owned + Copy>(edit self, later: Coll
 
   spec is_sound = @is_valid() and later.is_valid()
   shift = max(@next_arrival - later.first_arrival, 0)
-  if later.has_fixed_positions {
-    (ours, theirs) = (@span(), later.span())
-    (@seen_before, @unbroken_from) = (ours.then(theirs), later.next_arrival)
-    spec jump = Stretch { start: @next_arrival, end: later.first_arrival }
-    @jumped = proof_only(@jumped + [jump] + later.jumped)
-    proof if is_sound {
-      spans.sums_up_both(ours, (old self).seen(), theirs, later.seen(), @seen_earlier())
-    }
-  }
-
+  if later.has_fixed_positions { @tracker.join(@extent(), later.tracker, later.extent()) }
   @next_arrival = later.next_arrival + shift
   @has_fixed_positions |= later.has_fixed_positions
+
   proof if is_sound { has_its_winners(later) }
   @note_offers(proof_only(winning.moved(later.not_ruled_out(), shift)))
   spec coming = winning.moved(later.buffer.entries(), shift)
@@ -83,19 +75,6 @@ pub fn Collector.merge<Score: Number, Item: Owned + Copy>(edit self, later: Coll
   }
 
   @settle(proof_only(@next_arrival))
-}
-
-// Sums up all the positions that it has seen.
-fn Collector.span(self) -> Span {
-  claim if @is_valid() { result.sums_up(@seen()) }
-
-  latest = spans.between(@unbroken_from, @next_arrival)
-  proof if @is_valid() {
-    unbroken = Positions { start: @unbroken_from, end: @next_arrival, jumped: [] }
-    spans.sums_up_both(@seen_before, @seen_earlier(), latest, unbroken, @seen())
-  }
-
-  @seen_before.then(latest)
 }
 
 // Whether the two have the same limit and cursor, the later keeps no fewer winners, and its

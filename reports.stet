@@ -72,10 +72,10 @@ pub fn Collector.report<Score: Number, Item: Owned + Copy>(edit self) -> Report<
 
   if not @has_fixed_positions { fail PositionsNotFixed {} }
 
-  covered: List<Stretch> = match @span() {
+  covered: List<Stretch> = match @tracker.summary(@extent()) {
     :empty => []
     :unbroken(only) => [only]
-    :broken(gap) => fail GapInPositions { gap }
+    :has_gap(gap) => fail GapInPositions { gap }
   }
 
   @report_of(covered)

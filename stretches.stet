@@ -1,4 +1,5 @@
-// Keeps track of which positions of a stream are covered, in fixed memory.
+// Stretches of a stream's positions, and the set of them that a gatherer covers. A collector has no
+// room for such a set, and keeps less, in seen.stet.
 
 part proofs/stretches
 
@@ -51,7 +52,8 @@ spec fn number_separate(these: [Stretch], others: [Stretch]) -> Int {
 
 pub type Obstacle = overlapping | no_room
 
-pub type Coverage {
+// Any positions that make up no more than a fixed number of separate stretches.
+pub type StretchSet {
   // The first `size` are in order, with none empty and a gap after each.
   slots: List<Stretch>,
   size: Size,
@@ -60,18 +62,18 @@ pub type Coverage {
 } where size <= slots.size, spare.size == slots.size
 
 // `room` is the most separate stretches that it can hold.
-pub fn Coverage.new(room: Size) -> Coverage {
+pub fn StretchSet.new(room: Size) -> StretchSet {
   slots = List.filled(room, Stretch { start: 0, end: 0 })
-  Coverage { slots, size: 0, spare: slots }
+  StretchSet { slots, size: 0, spare: slots }
 }
 
-pub spec fn Coverage.room(self) -> Int { @slots.size }
+pub spec fn StretchSet.room(self) -> Int { @slots.size }
 
-pub fn Coverage.stretches(self) -> [Stretch] { @slots[..@size] }
+pub fn StretchSet.stretches(self) -> [Stretch] { @slots[..@size] }
 
 // Covers more stretches, each of which has to end after it starts, and joins any that touch. Two
 // that are out of order count as overlapping. If it fails, it covers what it did before.
-pub fn Coverage.add(edit self, more: [Stretch]) fails Obstacle {
+pub fn StretchSet.add(edit self, more: [Stretch]) fails Obstacle {
   spec had = (old self).stretches()
   spec is_sound = are_joined(had) and every stretch in more { stretch.start < stretch.end }
   spec is_orderly = is_sound and are_joined(more)
@@ -144,7 +146,7 @@ pub fn joined(given: [Stretch]) -> List<Stretch>? {
 
   if given.any(stretch => stretch.end < stretch.start) { return none }
 
-  var coverage = Coverage.new(given.size)
+  var coverage = StretchSet.new(given.size)
   coverage.add(given.filter(stretch => stretch.start < stretch.end)) catch _ { return none }
   copy coverage.stretches()
 }

@@ -3,14 +3,14 @@ fn listed(pairs: [(Size, Size)]) -> List<Stretch> {
 }
 
 test "stretches that touch are joined, and only then counted" {
-  var coverage = Coverage.new(2)
+  var coverage = StretchSet.new(2)
   coverage.add(listed([(2, 4), (6, 8)]))
   coverage.add(listed([(0, 1), (4, 6)]))
   expect coverage.stretches() == listed([(0, 1), (2, 8)])
 }
 
 test "an overlap is found even after the room has run out" {
-  var coverage = Coverage.new(1)
+  var coverage = StretchSet.new(1)
   coverage.add(listed([(8, 9)]))
   expect coverage.add(listed([(0, 1), (2, 3)])) fails :no_room
   expect coverage.add(listed([(0, 1), (2, 3), (7, 9)])) fails :overlapping
@@ -35,7 +35,7 @@ fn runs_of(mask: u8) -> List<Stretch> {
 test "every two sets of eight positions are joined or refused as their masks would be" {
   room = each(0..=4)
   for first in 0..256 {
-    var before = Coverage.new(room)
+    var before = StretchSet.new(room)
     before.add(runs_of(u8(first))) catch _ { continue }
     for second in 0..256 {
       var coverage = copy before

@@ -6,16 +6,12 @@ part of bestfew
 internal spec fn Collector.is_valid(self) -> Bool {
   @is_ready()
     and @settled == @next_arrival
-    and @first_arrival <= @unbroken_from <= @next_arrival
-    and (every jump in @jumped { @first_arrival <= jump.start and jump.end <= @unbroken_from })
-    and @seen_before.sums_up(@seen_earlier())
-    and (@has_fixed_positions or (@first_arrival == 0 and @jumped.is_empty()))
+    and @tracker.fits(@extent())
+    and (@has_fixed_positions or (@first_arrival == 0 and @tracker.jumped.is_empty()))
     and (@last_shown is not none
       or identical(@rules(), Rules<Score>.first_page(@count, @limiter?.limit)))
     and every entry in @offered { @has_seen(entry.arrival) }
 }
-
-spec fn Collector.seen_earlier(self) -> Positions { Positions { ..@seen(), end: @unbroken_from } }
 
 spec fn Collector.is_ready(self) -> Bool {
   @is_on_track() and (@buffer.size < @buffer.capacity() or @buffer.capacity() == 0)

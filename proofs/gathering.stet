@@ -5,7 +5,10 @@ part of bestfew
 // True of a gatherer's collector between calls. Every position counts as dealt with, so its cutoff
 // only rules out the scores that are below it.
 spec fn Collector.is_open(self) -> Bool {
-  @is_valid() and @minimum is none and @unbroken_from == 0 and @next_arrival == Int.max_value()
+  @is_valid()
+    and @minimum is none
+    and @tracker.unbroken_from == 0
+    and @next_arrival == Int.max_value()
 }
 
 spec fn Collector.can_take_in(self, entries: [Entry<Score, Item>]) -> Bool {
