@@ -14,7 +14,7 @@ import ./rank { Category }
 import ./rows { row_size }
 import ./splitting { Split }
 
-// A bucket's low byte counts its candidates, and stops at this. The rest is a link to the first.
+// A bucket is a tally in its low byte, which stops at this, and a link in the rest.
 const max_tally = 255
 
 // A chain is walked once for each category on it. Unless they're made to collide, that comes to far
@@ -46,13 +46,19 @@ pub type Limiter<Score: Number> {
   cutoff_shift: Shift,
   // For each bucket, the most that any of its categories has been shown.
   head_starts: List<u8>,
+  // This and the lists below are working space, which means nothing once its result has been read.
+  // A bucket has a tally of its head start and its candidates, and a link to the first of those.
+  // `chain_by_category` only needs the links and `count` the tallies, so they leave the other at 0.
   buckets: List<Int>,
   bucket_shift: Shift,
   // For each candidate, a link to the next in its bucket. A link is a position plus 1, or else 0.
   links: List<Int>,
+  // The buckets that may have a category that's over the limit.
   crowded: List<Int>,
   // The positions of the candidates found to be over the limit, and then of one category's members.
+  // Before it has any of those, `find_excess_by_sorting` borrows it to sort the categories in.
   positions: List<Int>,
+  // The scores of those members.
   member_scores: List<Score>,
 }
   where cutoffs.size == 1 << (64 - cutoff_shift),
@@ -329,21 +335,22 @@ simd fn Limiter.find_excess_by_sorting(
   claim if is_sound { was.is_excess(@excess(result), scores, categories) }
   claim if is_sound { @has_fair_cutoffs(was, scores, categories) }
 
+  // The sorted categories are only needed until they're chained, so they go in `positions`.
   for at, category in categories { @positions[at] = category }
   heapsort.sort_first(edit @positions, categories.size)
-  spec var keys = ranks(@positions[..categories.size], categories)
-  chain_by_rank(@positions[..categories.size], categories, edit @buckets, edit @links)
+  spec var keys = sorted_buckets(@positions[..categories.size], categories)
+  chain_by_category(@positions[..categories.size], categories, edit @buckets, edit @links)
 
   var excess = 0
   for bucket in 0..categories.size + 1 {
     invariant links_lead_on(@links) and @is_partway(was, excess, keys, scores, categories)
     invariant are_left_from(bucket, keys)
     invariant every later in bucket..categories.size + 1 {
-      is_next(keys, later, 0, @buckets[later])
+      is_next(keys, later, 0, @first_link(later))
     }
 
     // Each chain has just one category. But with this loop, only speed depends on the sort.
-    var link = @buckets[bucket]
+    var link = link_of(@buckets[bucket])
     spec first_keys = keys
     while link != 0 {
       invariant links_lead_on(@links) and @is_partway(was, excess, keys, scores, categories)
@@ -369,28 +376,34 @@ simd fn Limiter.find_excess_by_sorting(
 }
 
 // Gives each category a bucket of its own, which holds a link to the first of its candidates.
-fn chain_by_rank(
+fn chain_by_category(
   sorted: [Category],
   categories: [Category],
   edit buckets: [Int],
   edit links: [Int],
 ) {
   require sorted.size < buckets.size, categories.size <= links.size
-  spec keys = ranks(sorted, categories)
+  spec keys = sorted_buckets(sorted, categories)
   claim is_chained(links, keys)
-  claim every bucket in 0..buckets.size { is_next(keys, bucket, 0, buckets[bucket]) }
+  claim every bucket in 0..buckets.size { is_next(keys, bucket, 0, link_of(buckets[bucket])) }
   claim if links_lead_on(old links) { links_lead_on(links) }
 
   buckets.fill(0)
   for at, category in reverse categories {
-    invariant every bucket in 0..buckets.size { is_next(keys, bucket, at, buckets[bucket]) }
+    invariant every bucket in 0..buckets.size {
+      is_next(keys, bucket, at, link_of(buckets[bucket]))
+    }
+
     invariant every done in at..keys.size { is_next(keys, keys[done], done + 1, links[done]) }
 
-    links[at] = replace(edit buckets[rank_in(sorted, category)], at + 1)
+    edit bucket = buckets[sorted_bucket(sorted, category)]
+    links[at] = link_of(bucket)
+    bucket = bucket_with(at + 1, 0)
   }
 }
 
-fn rank_in(sorted: [Category], category: Category) -> Int {
+// A category's bucket is the place where it first appears among the sorted ones.
+fn sorted_bucket(sorted: [Category], category: Category) -> Int {
   claim 0 <= result <= sorted.size
 
   sorted.partition_point(other => other < category)
@@ -553,7 +566,7 @@ inline fn Limiter.take_members(
 // The positions of the `count` candidates that `find_excess` has just found.
 pub fn Limiter.excess(self, count: Size) -> [Int] { @positions[..count] }
 
-// Starts a count of how many items are sure to be within their limits. See `Limiter.count`.
+// Empties the buckets, so that each has just its head start, for `count` or `fill_buckets`.
 pub simd fn Limiter.start_count(edit self) {
   claim every bucket in 0..@buckets.size { @buckets[bucket] == @head_starts[bucket] }
 
@@ -566,16 +579,17 @@ pub spec fn Limiter.has_counted(self, counted: [Int]) -> Bool {
   every category: Category {
     bucket = hash(category, @multiplier, @bucket_shift)
     counted.count_of(category)
-      <= min(@buckets[bucket] - Int(@head_starts[bucket]), max(@quota(category), 0))
+      <= min(tally_of(@buckets[bucket]) - Int(@head_starts[bucket]), max(@quota(category), 0))
   }
 }
 
-// Counts one more item, and returns whether it's sure that the limit has room for it. Categories
-// that share a bucket are counted as one, which can only make that less likely.
+// Returns whether it's sure that the limit has room for one more item, and if so counts it.
+// Categories that share a bucket are counted as one, which can only make that less likely.
 pub inline fn Limiter.count(edit self, category: Category) -> Bool {
-  edit tally = @buckets[hash(category, @multiplier, @bucket_shift)]
-  tally += 1
-  tally < crowded_at(@limit)
+  edit bucket = @buckets[hash(category, @multiplier, @bucket_shift)]
+  has_room = tally_of(bucket) + 1 < crowded_at(@limit)
+  bucket = bucket_with(0, tally_of(bucket) + Int(has_room))
+  has_room
 }
 
 // Chains the candidates of each bucket in order, lists the crowded buckets, and returns how many.

@@ -1,31 +1,31 @@
-// A sort that allocates nothing, for the rare selection whose samples keep misleading it, or whose
-// categories collide. It's used in place of `sorted.sort_unstable`, which can't be proved to lose
-// none of a list of floats.
+// A sort of scores or categories that allocates nothing, for the rare selection whose samples keep
+// misleading it, or whose categories collide. It's used in place of `sorted.sort_unstable`, which
+// can't be proved to lose none of a list of floats.
 
-// Puts the first `size` scores in rising order. Only speed depends on that order.
-pub fn sort_first<Score: Number>(edit scores: [Score], size: Size) {
-  require size <= scores.size
-  claim is_permutation(scores[..size], (old scores)[..size])
+// Puts the first `size` numbers in rising order. Only speed depends on that order.
+pub fn sort_first<T: Number>(edit numbers: [T], size: Size) {
+  require size <= numbers.size
+  claim is_permutation(numbers[..size], (old numbers)[..size])
 
-  sort(edit scores[..size])
+  sort(edit numbers[..size])
 }
 
-fn sort<Score: Number>(edit scores: [Score]) {
-  claim is_permutation(scores, old scores)
+fn sort<T: Number>(edit numbers: [T]) {
+  claim is_permutation(numbers, old numbers)
 
-  for root in reverse 0..scores.size / 2 {
-    invariant is_permutation(scores, old scores)
+  for root in reverse 0..numbers.size / 2 {
+    invariant is_permutation(numbers, old numbers)
 
-    sift_down(edit scores, root, scores.size)
+    sift_down(edit numbers, root, numbers.size)
   }
 
-  for end in reverse 0..scores.size {
-    scores.swap(0, end)
-    sift_down(edit scores, 0, end)
+  for end in reverse 0..numbers.size {
+    numbers.swap(0, end)
+    sift_down(edit numbers, 0, end)
   }
 }
 
-fn sift_down<Score: Number>(edit heap: [Score], root: Size, size: Size) {
+fn sift_down<T: Number>(edit heap: [T], root: Size, size: Size) {
   require size <= heap.size
   claim is_permutation(heap, old heap)
 

@@ -1,8 +1,8 @@
-test "the first scores are sorted, and the rest are left alone" (
+test "the first numbers are sorted, and the rest are left alone" (
   first: List<Int>,
   rest: List<Int>,
 ) {
-  var scores = first + rest
-  sort_first(edit scores, first.size)
-  expect scores == first.sorted() + rest
+  var numbers = first + rest
+  sort_first(edit numbers, first.size)
+  expect numbers == first.sorted() + rest
 }

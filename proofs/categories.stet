@@ -16,16 +16,16 @@ spec fn hashes(categories: [Category], multiplier: u64, shift: Shift) -> [Int] {
   categories.map(category => hash(category, multiplier, shift))
 }
 
-spec fn ranks(sorted: [Category], categories: [Category]) -> [Int] {
+spec fn sorted_buckets(sorted: [Category], categories: [Category]) -> [Int] {
   opaque
 
   claim result.size == categories.size
-  claim every at in 0..result.size { result[at] == rank_in(sorted, categories[at]) }
+  claim every at in 0..result.size { result[at] == sorted_bucket(sorted, categories[at]) }
 
-  categories.map(category => rank_in(sorted, category))
+  categories.map(category => sorted_bucket(sorted, category))
 }
 
-// Whether the ranks before `first` have all been dealt with.
+// Whether the buckets before `first` have all been dealt with.
 spec fn are_left_from(first: Int, keys: [Int]) -> Bool {
   every key in keys { key == -1 or first <= key <= keys.size }
 }
