@@ -254,13 +254,12 @@ pub simd fn Limiter.find_excess(
   // A category only gets a cutoff that its quota of candidates reach.
   claim if is_sound { @has_fair_cutoffs(was, scores, categories) }
 
-  var excess = 0, steps_left = max_walks * scores.size
+  var excess = 0, steps_left: Int? = max_walks * scores.size
   crowded_count = @fill_buckets(categories)
   spec filled = self
-  spec var keys = @buckets_of(categories)
+  var keys: ProofOnly<List<Int>> = proof_only(@buckets_of(categories))
   for number in 0..crowded_count {
-    invariant links_lead_on(@links) and steps_left >= 0
-    invariant @is_partway(was, excess, keys, scores, categories)
+    invariant links_lead_on(@links) and @is_partway(was, excess, keys, scores, categories)
     invariant filled.are_keys(keys, categories)
     invariant every later in number..crowded_count {
       is_next(keys, @crowded[later], 0, filled.first_link(@crowded[later]))
@@ -273,38 +272,21 @@ pub simd fn Limiter.find_excess(
     }
 
     bucket = @crowded[number]
-    var link = link_of(@buckets[bucket])
+    crowd = crowded_at(@limit) - Int(@head_starts[bucket])
     spec first_keys = keys
-    while link != 0 {
-      invariant links_lead_on(@links) and steps_left >= 0
-      invariant @is_partway(was, excess, keys, scores, categories)
-      invariant filled.are_keys(keys, categories) and only_takes_from(bucket, keys, first_keys)
-      invariant if link == 0 {
-        not filled.is_crowded(keys, bucket)
-      } else {
-        is_next(keys, bucket, 0, link)
-      }
-
-      decreases if link == 0 { 0 } else { categories.size + 1 - link }
-
-      chain = @trim_first_category(
-        scores,
-        categories,
-        link,
-        edit excess,
-        edit scratch,
-        proof_only(was),
-        proof_only(keys),
-        proof_only(bucket),
-      )
-      proof keys_stay_right(filled, keys, first_keys, categories, link - 1)
-      spec keys = keys_without(keys, categories, categories[link - 1])
-      is_still_crowded = chain.other_count + Int(@head_starts[bucket]) >= crowded_at(@limit)
-      link = if is_still_crowded { chain.first_other } else { 0 }
-      steps_left -= chain.other_count
-      if steps_left < 0 {
-        return @find_excess_by_sorting(scores, categories, edit scratch)
-      }
+    is_done = @trim_chain(
+      scores,
+      categories,
+      bucket,
+      crowd,
+      edit steps_left,
+      edit excess,
+      edit scratch,
+      edit keys,
+      proof_only(was),
+    )
+    if not is_done {
+      return @find_excess_by_sorting(scores, categories, edit scratch)
     }
 
     proof other_buckets_stay(bucket, keys, first_keys)
@@ -338,10 +320,11 @@ simd fn Limiter.find_excess_by_sorting(
   // The sorted categories are only needed until they're chained, so they go in `positions`.
   for at, category in categories { @positions[at] = category }
   heapsort.sort_first(edit @positions, categories.size)
-  spec var keys = sorted_buckets(@positions[..categories.size], categories)
+  var keys: ProofOnly<List<Int>> =
+    proof_only(sorted_buckets(@positions[..categories.size], categories))
   chain_by_category(@positions[..categories.size], categories, edit @buckets, edit @links)
 
-  var excess = 0
+  var excess = 0, steps_left: Int? = none
   for bucket in 0..categories.size + 1 {
     invariant links_lead_on(@links) and @is_partway(was, excess, keys, scores, categories)
     invariant are_left_from(bucket, keys)
@@ -349,27 +332,19 @@ simd fn Limiter.find_excess_by_sorting(
       is_next(keys, later, 0, @first_link(later))
     }
 
-    // Each chain has just one category. But with this loop, only speed depends on the sort.
-    var link = link_of(@buckets[bucket])
-    spec first_keys = keys
-    while link != 0 {
-      invariant links_lead_on(@links) and @is_partway(was, excess, keys, scores, categories)
-      invariant only_takes_from(bucket, keys, first_keys) and is_next(keys, bucket, 0, link)
-      decreases if link == 0 { 0 } else { categories.size + 1 - link }
-
-      chain = @trim_first_category(
-        scores,
-        categories,
-        link,
-        edit excess,
-        edit scratch,
-        proof_only(was),
-        proof_only(keys),
-        proof_only(bucket),
-      )
-      spec keys = keys_without(keys, categories, categories[link - 1])
-      link = chain.first_other
-    }
+    // Each chain has just one category. But it's walked to its end, so only speed depends on the
+    // sort.
+    _ = @trim_chain(
+      scores,
+      categories,
+      bucket,
+      1,
+      edit steps_left,
+      edit excess,
+      edit scratch,
+      edit keys,
+      proof_only(was),
+    )
   }
 
   excess
@@ -407,6 +382,65 @@ fn sorted_bucket(sorted: [Category], category: Category) -> Int {
   claim 0 <= result <= sorted.size
 
   sorted.partition_point(other => other < category)
+}
+
+// Takes one category after another off a bucket's chain, until fewer than `crowd` candidates are
+// left on it. If it has `steps_left`, it spends one on each candidate that it walks past, and
+// returns false if they run out.
+inline fn Limiter.trim_chain(
+  edit self,
+  scores: [Score],
+  categories: [Category],
+  bucket: Int,
+  crowd: Int,
+  edit steps_left: Int?,
+  edit excess: Int,
+  edit scratch: [Score],
+  edit keys: ProofOnly<List<Int>>,
+  was: ProofOnly<Limiter<Score>>,
+) -> Bool {
+  require scores.size == categories.size, 0 <= bucket < @buckets.size, crowd > 0
+  spec is_sound = (old self).is_partway(was, old excess, old keys, scores, categories)
+    and is_next(old keys, bucket, 0, (old self).first_link(bucket))
+  claim if old steps_left is none { result and steps_left is none }
+  claim if is_sound {
+    @is_partway(was, excess, keys, scores, categories) and only_takes_from(bucket, keys, old keys)
+  }
+
+  claim if is_sound and result { keys.count_of(bucket) < crowd }
+
+  var link = link_of(@buckets[bucket])
+  while link != 0 {
+    invariant links_lead_on(@links) and (steps_left is none) == (old steps_left is none)
+    invariant if is_sound {
+      @is_partway(was, excess, keys, scores, categories) and only_takes_from(bucket, keys, old keys)
+    }
+
+    invariant if is_sound {
+      if link == 0 { keys.count_of(bucket) < crowd } else { is_next(keys, bucket, 0, link) }
+    }
+
+    decreases if link == 0 { 0 } else { categories.size + 1 - link }
+
+    chain = @trim_first_category(
+      scores,
+      categories,
+      link,
+      edit excess,
+      edit scratch,
+      was,
+      keys,
+      proof_only(bucket),
+    )
+    keys = proof_only(keys_without(keys, categories, categories[link - 1]))
+    link = if chain.other_count >= crowd { chain.first_other } else { 0 }
+    if edit steps_left is some(steps) {
+      if chain.other_count > steps { return false }
+      steps -= chain.other_count
+    }
+  }
+
+  true
 }
 
 // Takes a chain's first category off it, and adds the members that are over the limit to the

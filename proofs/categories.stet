@@ -270,22 +270,6 @@ proof fn relinked_is_chained(
   claim is_chained(links, rest), is_next(rest, bucket, 0, first)
 }
 
-proof fn keys_stay_right<Score: Number>(
-  limiter: Limiter<Score>,
-  keys: [Int],
-  first_keys: [Int],
-  categories: [Category],
-  member: Int,
-) {
-  require limiter.are_keys(keys, categories),
-    0 <= member < keys.size,
-    keys[member] >= 0,
-    only_takes_from(keys[member], keys, first_keys)
-
-  spec rest = keys_without(keys, categories, categories[member])
-  claim limiter.are_keys(rest, categories), only_takes_from(keys[member], rest, first_keys)
-}
-
 proof fn other_buckets_stay(bucket: Int, keys: [Int], before: [Int]) {
   require only_takes_from(bucket, keys, before)
   claim every other: Int {
