@@ -1,39 +1,21 @@
-// This file is only here for its proofs. A generic function's claims are proved for the types that
-// it's used with, so this uses every call with whole-number scores and with floats.
+// Shows that the claims of the package's calls join up, from making a collector to reading its
+// winners.
+//
+// Each call's claims only apply to a valid collector or gatherer, so by themselves they could leave
+// a gap between one call and the next. Each of these does a whole job with the real calls, and
+// claims the right winners with no such condition:
+// - `rank_in_parts` offers, batches and merges.
+// - `rank_in_place` merges parts whose positions are fixed.
+// - `rank_with_minimums` merges parts that have minimums.
+// - `page_by_skipping` passes over items, on any page.
+// - `gather` gathers shards and racks in any order.
+//
+// Nothing runs this file. `prove_for_int` and the others at its end choose the types of score.
 
 import ./bestfew { Collector, Cursor, Gatherer, Page, Report, Winner }
 import ./rank { Entry }
 import ./stretches { Stretch }
 import ./winning { Rules, within }
-
-pub fn use_int_scores(scores: [Int], cursor: Cursor<Int>) { use_every_call(scores, cursor) }
-pub fn use_f32_scores(scores: [F32], cursor: Cursor<F32>) { use_every_call(scores, cursor) }
-pub fn use_f64_scores(scores: [F64], cursor: Cursor<F64>) { use_every_call(scores, cursor) }
-
-fn use_every_call<Score: Number>(scores: [Score], cursor: Cursor<Score>) {
-  var first = Collector<Score, Int>.new(10), second = Collector<Score, Int>.after(cursor, 10)
-  for at, score in scores { first.offer(score, at) }
-  second.set_minimum(cursor.score)
-  second.pass_over(scores.size)
-  second.offer_all(scores, at => at)
-  first.merge(second)
-  _ = first.page()
-
-  var rack = Gatherer<Score, Int>.new(10, 1), all = Gatherer<Score, Int>.after(cursor, 10, 1)
-  rack.add(Report<Score, Int>.from_stand_in(second.report().stand_in()) else return)
-  add_in_fixed_memory(edit all, rack.report())
-  _ = (rack.winners(), all.page())
-}
-
-// This can't be claimed of `add` itself, which has to allocate to copy an item such as a Text.
-fn add_in_fixed_memory<Score: Number>(
-  edit gatherer: Gatherer<Score, Int>,
-  report: Report<Score, Int>,
-) {
-  claim never allocates
-
-  gatherer.add(report)
-}
 
 // A run of a stream.
 pub data Run<Score: Number> { scores: List<Score>, items: List<Int>, categories: List<Int> }
@@ -52,20 +34,8 @@ fn Run.offer_to(self, edit collector: Collector<Score, Int>) {
   )
 }
 
-pub fn rank_ints(count: Size, limit: Size?, first: Run<Int>, second: Run<Int>) {
-  _ = rank_in_parts(count, limit, first, second)
-}
-
-pub fn rank_f32s(count: Size, limit: Size?, first: Run<F32>, second: Run<F32>) {
-  _ = rank_in_parts(count, limit, first, second)
-}
-
-pub fn rank_f64s(count: Size, limit: Size?, first: Run<F64>, second: Run<F64>) {
-  _ = rank_in_parts(count, limit, first, second)
-}
-
-// Each call's claims only apply to a valid collector. This shows that they join up, from `new` to
-// `winners`, with no such condition. It offers one run singly and one as a batch, and merges them.
+// A run that's offered singly, merged with one that's offered as a batch, has the winners of the
+// two joined. Only a NaN is refused.
 fn rank_in_parts<Score: Number>(
   count: Size,
   per_category: Size?,
@@ -96,36 +66,6 @@ fn rank_in_parts<Score: Number>(
   best.merge(later)
   prove identical(best.offered, stream)
   best.winners()
-}
-
-pub fn place_ints(
-  count: Size,
-  limit: Size?,
-  first: Part<Int>,
-  second: Part<Int>,
-  is_relayed: Bool,
-) {
-  _ = rank_in_place(count, limit, first, second, is_relayed)
-}
-
-pub fn place_f32s(
-  count: Size,
-  limit: Size?,
-  first: Part<F32>,
-  second: Part<F32>,
-  is_relayed: Bool,
-) {
-  _ = rank_in_place(count, limit, first, second, is_relayed)
-}
-
-pub fn place_f64s(
-  count: Size,
-  limit: Size?,
-  first: Part<F64>,
-  second: Part<F64>,
-  is_relayed: Bool,
-) {
-  _ = rank_in_place(count, limit, first, second, is_relayed)
 }
 
 // A run, and the position that its caller says it starts at.
@@ -167,18 +107,6 @@ fn rank_in_place<Score: Number>(
   best.winners()
 }
 
-pub fn bound_ints(count: Size, limit: Size?, first: Bounded<Int>, second: Bounded<Int>) {
-  _ = rank_with_minimums(count, limit, first, second)
-}
-
-pub fn bound_f32s(count: Size, limit: Size?, first: Bounded<F32>, second: Bounded<F32>) {
-  _ = rank_with_minimums(count, limit, first, second)
-}
-
-pub fn bound_f64s(count: Size, limit: Size?, first: Bounded<F64>, second: Bounded<F64>) {
-  _ = rank_with_minimums(count, limit, first, second)
-}
-
 // A run, and the minimum of its collector, if that has one.
 pub data Bounded<Score: Number> { run: Run<Score>, minimum: Score? }
 
@@ -218,18 +146,6 @@ fn rank_with_minimums<Score: Number>(
   best.winners()
 }
 
-pub fn skip_ints(count: Size, limit: Size?, cursor: Cursor<Int>?, run: Run<Int>) {
-  _ = page_by_skipping(count, limit, cursor, run)
-}
-
-pub fn skip_f32s(count: Size, limit: Size?, cursor: Cursor<F32>?, run: Run<F32>) {
-  _ = page_by_skipping(count, limit, cursor, run)
-}
-
-pub fn skip_f64s(count: Size, limit: Size?, cursor: Cursor<F64>?, run: Run<F64>) {
-  _ = page_by_skipping(count, limit, cursor, run)
-}
-
 // A caller who passes over each item that's at or below the cutoff gets the page of the whole run.
 fn page_by_skipping<Score: Number>(
   count: Size,
@@ -262,24 +178,12 @@ fn page_by_skipping<Score: Number>(
   best.page()
 }
 
-pub fn gather_ints(count: Size, limit: Size?, all: Run<Int>, answers: [Answer], room: Size) {
-  _ = gather(count, limit, all, answers, room)
-}
-
-pub fn gather_f32s(count: Size, limit: Size?, all: Run<F32>, answers: [Answer], room: Size) {
-  _ = gather(count, limit, all, answers, room)
-}
-
-pub fn gather_f64s(count: Size, limit: Size?, all: Run<F64>, answers: [Answer], room: Size) {
-  _ = gather(count, limit, all, answers, room)
-}
-
 // A shard answers the whole search or a rack, or that rack passes on what it has so far.
 pub type Answer = to_search(Shard) | to_rack(Shard) | from_rack
 pub data Shard { start: Size, end: Size } where start <= end
 
 // However shards are cut, and in whatever order they answer, the winners are those of the positions
-// that are covered. This shows that the claims of collectors, reports and gatherers join up.
+// that are covered.
 fn gather<Score: Number>(
   count: Size,
   per_category: Size?,
@@ -332,3 +236,55 @@ fn Run.report(self, shard: Shard, count: Size, per_category: Size?) -> Report<Sc
 }
 
 type Beyond {}
+
+// A generic function is only proved for the types that a `pub` function here uses it with.
+pub fn prove_for_int(job: Job<Int>, count: Size, limit: Size?) { job.run(count, limit) }
+pub fn prove_for_f32(job: Job<F32>, count: Size, limit: Size?) { job.run(count, limit) }
+pub fn prove_for_f64(job: Job<F64>, count: Size, limit: Size?) { job.run(count, limit) }
+
+// Each case names a function of this file, and holds its other arguments.
+pub type Job<Score: Number> =
+  | rank_in_parts(Run<Score>, Run<Score>)
+  | rank_in_place(Part<Score>, Part<Score>, Bool)
+  | rank_with_minimums(Bounded<Score>, Bounded<Score>)
+  | page_by_skipping(Cursor<Score>?, Run<Score>)
+  | gather(Run<Score>, List<Answer>, Size)
+  | use_every_call(List<Score>, Cursor<Score>)
+
+fn Job.run(self, count: Size, limit: Size?) {
+  match self {
+    :rank_in_parts(first, second) => _ = rank_in_parts(count, limit, first, second)
+    :rank_in_place(first, second, is_relayed) =>
+      _ = rank_in_place(count, limit, first, second, is_relayed)
+    :rank_with_minimums(first, second) => _ = rank_with_minimums(count, limit, first, second)
+    :page_by_skipping(cursor, run) => _ = page_by_skipping(count, limit, cursor, run)
+    :gather(all, answers, room) => _ = gather(count, limit, all, answers, room)
+    :use_every_call(scores, cursor) => use_every_call(scores, cursor)
+  }
+}
+
+// This has each call's own claims proved, even if nothing above uses it.
+fn use_every_call<Score: Number>(scores: [Score], cursor: Cursor<Score>) {
+  var first = Collector<Score, Int>.new(10), second = Collector<Score, Int>.after(cursor, 10)
+  for at, score in scores { first.offer(score, at) }
+  second.set_minimum(cursor.score)
+  second.pass_over(scores.size)
+  second.offer_all(scores, at => at)
+  first.merge(second)
+  _ = first.page()
+
+  var rack = Gatherer<Score, Int>.new(10, 1), all = Gatherer<Score, Int>.after(cursor, 10, 1)
+  rack.add(Report<Score, Int>.from_stand_in(second.report().stand_in()) else return)
+  add_in_fixed_memory(edit all, rack.report())
+  _ = (rack.winners(), all.page())
+}
+
+// This can't be claimed of `add` itself, which has to allocate to copy an item such as a Text.
+fn add_in_fixed_memory<Score: Number>(
+  edit gatherer: Gatherer<Score, Int>,
+  report: Report<Score, Int>,
+) {
+  claim never allocates
+
+  gatherer.add(report)
+}
