@@ -37,6 +37,8 @@ pub inline fn Gate.cut_at<Score: Number, Item: Owned>(
   split: Split<Score>,
   edit candidates: Buffer<Score, Item>,
 ) {
+  require split.score == split.score
+
   candidates.partition(split)
   (@threshold, @has_cutoff, @is_branching) = (split.score, true, true)
 }
