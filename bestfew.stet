@@ -76,6 +76,10 @@ pub type Collector<Score: Number, Item: Owned> {
   pub readonly minimum: Score?,
   // Its cutoff is the minimum, or else `count` winners are at or above it.
   gate: Gate<Score>,
+  // Where the stream was when `offer` last chose whether to branch on the cutoff, and where it has
+  // to choose again, at the latest, if it chose not to.
+  round_start: Arrival,
+  busy_until: Arrival,
   // The last winner of the page before this one.
   last_shown: Rank<Score>?,
   buffer: Buffer<Score, Item>,
@@ -207,7 +211,9 @@ fn Collector.empty(
     has_fixed_positions: fixed_start is not none,
     tracker: SeenTracker.new(first_arrival),
     minimum: none,
-    gate: Gate<Score>.new(first_arrival),
+    gate: Gate<Score>.new(),
+    round_start: first_arrival,
+    busy_until: Int.max_value(),
     last_shown,
     buffer: Buffer<Score, Item>.new(capacity),
     scratch: List.filled(rows.padded(capacity), 0),

@@ -68,16 +68,21 @@ simd fn Collector.consider(
     admits_the_winners(self, was, if is_admitted { [entry] } else { [] })
   }
 
-  if @buffer.room() == 0 or arrival >= @gate.busy_until { @end_round() }
+  if @buffer.room() == 0 or arrival >= @busy_until { @end_round() }
 }
 
-// Makes room if the buffer is full, and chooses how `offer` tests the next items.
+// Makes room if the buffer is full, and chooses how `offer` tests the next items. A branch is the
+// quicker way when fewer than about one in three gets in.
 fn Collector.end_round(edit self) {
   claim if (old self).is_on_track() { @is_ready() }
 
   is_full = @buffer.room() == 0
   if is_full { @drop_losers() }
-  @gate.start_round(@next_arrival, @count, is_full)
+
+  is_busy = is_full and @next_arrival - @round_start < 3 * @count
+  @gate.branch_if(not is_busy)
+  @busy_until = if is_busy { @next_arrival + 4 * @count } else { Int.max_value() }
+  @round_start = @next_arrival
 }
 
 // Passes over the stream's next `count` items, which take up their positions but can't win. For
