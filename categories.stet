@@ -435,8 +435,8 @@ inline fn Limiter.trim_chain(
     keys = proof_only(keys_without(keys, categories, categories[link - 1]))
     link = if chain.other_count >= crowd { chain.first_other } else { 0 }
     if edit steps_left is some(steps) {
-      if chain.other_count > steps { return false }
       steps -= chain.other_count
+      if steps < 0 { return false }
     }
   }
 
@@ -617,13 +617,13 @@ pub spec fn Limiter.has_counted(self, counted: [Int]) -> Bool {
   }
 }
 
-// Returns whether it's sure that the limit has room for one more item, and if so counts it.
-// Categories that share a bucket are counted as one, which can only make that less likely.
+// Counts one more item, and returns whether it's sure that the limit has room for it. Categories
+// that share a bucket are counted as one, which can only make that less likely.
 pub inline fn Limiter.count(edit self, category: Category) -> Bool {
   edit bucket = @buckets[hash(category, @multiplier, @bucket_shift)]
-  has_room = tally_of(bucket) + 1 < crowded_at(@limit)
-  bucket = bucket_with(0, tally_of(bucket) + Int(has_room))
-  has_room
+  tally = min(tally_of(bucket) + 1, max_tally)
+  bucket = bucket_with(0, tally)
+  tally < crowded_at(@limit)
 }
 
 // Chains the candidates of each bucket in order, lists the crowded buckets, and returns how many.
