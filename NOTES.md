@@ -30,7 +30,6 @@ None.
 14. No choice of categories makes the time grow with the square of the count, whatever the seed.
 
 ## Other rules
-- The default `hash_seed` is a constant.
 - A collector for 0 items, or with a category limit of 0, is allowed. It has no winners and no next
   page.
 - 0.0 and -0.0 tie, and an infinite score is ranked like any other.
@@ -45,8 +44,6 @@ None.
 - Positions that a merge skipped are only a gap once some on each side have been offered or passed
   over. If there are several gaps, `GapInPositions` names one of them.
 - `pass_over` panics if its count is negative, or would take the position past the largest Int.
-- `offer_all` makes its items in order, and each at most once. It may ask for a category ahead of
-  earlier items, and more than once. If the answers differ, winners can be lost with no warning.
 - A report whose stretches are listed out of order "runs backward", so it's damaged. So is one whose
   limit isn't its cursor's.
 - A report that's read may list its winners in any order, and may have stretches that touch or are

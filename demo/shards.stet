@@ -1,4 +1,4 @@
-// Searches three shards a page at a time, as README.md shows. Only JSON goes between the machines.
+// Searches three shards a page at a time. Only JSON goes between the machines.
 
 import bestfew { Collector, Cursor, Gatherer, Report, Stretch }
 import json
